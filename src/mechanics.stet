@@ -1,0 +1,110 @@
+// Works out what happens when a tool is put to work. It sees only bodies and joints, never names.
+import ./body { Body, Cm, Kg }
+import ./joints { Joint, Strain }
+
+// A chain of bodies, from the hand outward. Joint i is between bodies i and i + 1.
+pub data Tool { bodies: List<Body>, joints: List<Joint> } where bodies.size == joints.size + 1
+
+// A position along a tool.
+pub type Spot = part(Size) | joint(Size)
+
+// How a tool stands up to a load. Each weight is the load at which it gave way.
+pub type Outcome = holds | yields(part: Size, load: Kg) | breaks(joint: Size, load: Kg)
+
+const max_overlap = 10
+
+// The length from the near end of body `first` to the far end of body `last`.
+pub fn Tool.length_between(self, first: Size, last: Size) -> Cm {
+  require first <= last < @bodies.size
+
+  var length = @bodies[first].length()
+  for at in first..last {
+    near = @bodies[at].length()
+    far = @bodies[at + 1].length()
+    length += far - min(max_overlap, min(near, far) / 2)
+  }
+
+  length
+}
+
+pub fn Tool.length(self) -> Cm { @length_between(0, @joints.size) }
+
+// The working end is the farthest body that suits the job. Whatever is beyond it just dangles.
+pub fn Tool.hook(self) -> Size? { @bodies.find_last_where(body => body.grip() > 0) }
+
+pub fn Tool.grip(self) -> Kg {
+  if @hook() is some(at) { @bodies[at].grip() } else { 0 }
+}
+
+// A tool is as stiff as its floppiest part or joint.
+pub fn Tool.stiffness(self) -> Kg {
+  var stiffness = @bodies[@floppiest_part(@joints.size)].stiffness()
+  for joint in @joints { stiffness = min(stiffness, joint.max_bend) }
+  stiffness
+}
+
+fn Tool.floppiest_part(self, tip: Size) -> Size {
+  require tip < @bodies.size
+  claim result <= tip
+  claim every at in 0..=tip { @bodies[result].stiffness() <= @bodies[at].stiffness() }
+
+  @bodies[..tip + 1].find_min_by(body => body.stiffness()) else panic("a tool has a body")
+}
+
+// Only the joints between the hand and the tip are loaded. Of equals, the nearest is the weakest.
+pub fn Tool.weakest_joint(self, tip: Size, strain: Strain) -> Size? {
+  require tip < @bodies.size
+  claim (result is none) == (tip == 0)
+  claim if result is some(weakest) {
+    weakest < tip
+      and every at in 0..tip { @joints[weakest].limit(strain) <= @joints[at].limit(strain) }
+  }
+
+  @joints[..tip].find_min_by(joint => joint.limit(strain))
+}
+
+// Raises the load until the job is done or something gives: a joint breaks, or else a part yields,
+// by slipping if it's pulled or bowing if it's bent. A part that yields spares the joints the rest.
+pub fn Tool.bear(self, tip: Size, strain: Strain, load: Kg) -> Outcome {
+  require tip < @bodies.size
+
+  // What breaks is the weakest loaded joint, at its own limit, and it was asked for more than that.
+  claim if result is :breaks(broken, limit) {
+    broken < tip
+      and limit == @joints[broken].limit(strain)
+      and limit < load
+      and every at in 0..tip { limit <= @joints[at].limit(strain) }
+  }
+
+  // It holds exactly when everything that's loaded is up to the job.
+  claim (result is :holds) == (@parts_bear(tip, strain, load) and @joints_bear(tip, strain, load))
+
+  // If the parts are up to the job, then any failure is a break.
+  claim if result is :yields(_, _) { not @parts_bear(tip, strain, load) }
+
+  (part, give) = match strain {
+    :pull => (tip, @bodies[tip].grip())
+    :bend => {
+      floppiest = @floppiest_part(tip)
+      (floppiest, @bodies[floppiest].stiffness())
+    }
+  }
+
+  if @weakest_joint(tip, strain) is some(weakest) {
+    limit = @joints[weakest].limit(strain)
+    if limit < min(load, give) { return :breaks(weakest, limit) }
+  }
+
+  if give < load { :yields(part, give) } else { :holds }
+}
+
+spec fn Tool.parts_bear(self, tip: Size, strain: Strain, load: Kg) -> Bool {
+  match strain {
+    :pull => @bodies[tip].grip() >= load
+    :bend => every at in 0..=tip { @bodies[at].stiffness() >= load }
+  }
+}
+
+spec fn Tool.joints_bear(self, tip: Size, strain: Strain, load: Kg) -> Bool {
+  every at in 0..tip { @joints[at].limit(strain) >= load }
+}
