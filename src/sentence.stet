@@ -1,0 +1,98 @@
+// Turns a typed line into a verb and its nouns. It knows words, but nothing of what they do.
+import ./parts { Part }
+
+pub table Verb | words: Str {
+  look         | "look l examine x inspect read search"
+  inventory    | "inventory inv i pockets"
+  help         | "help commands verbs"
+  quit         | "quit q exit"
+  walk         | "walk go step run jump climb leave north south east west n s e w"
+}
+
+pub table Landmark | words: Str {
+  boot             | "boot boots foot leg"
+  mud              | "mud ground"
+  gate             | "gate post"
+  church           | "church tower steeple"
+  field            | "field around"
+  me               | "me myself self"
+}
+
+pub type Noun = part(Part) | landmark(Landmark)
+
+// `instrument` is the noun after "with", and `objects` are the others, in the order typed.
+pub data Sentence { verb: Verb, objects: List<Noun> = [], instrument: Noun? = none }
+
+// What "it" and "the contraption" mean at the moment.
+pub data Context { it: Part? = none, contraption: Part? = none }
+
+// The line can't be acted on. The reply says why.
+pub data Confusion { reply: Text }
+
+const filler = "the a an my your some this that to at on onto in into inside from of off out up down over round and through together end tip please for back again free towards"
+const contraption_words = "contraption tool hook loop noose line pole rope lever"
+
+fn is_among(word: Str, words: Str) -> Bool { words.words().has(word) }
+
+fn verb_for(word: Str) -> Verb? { Verb.all.first_where(verb => is_among(word, verb.words)) }
+
+fn noun_for(word: Str, context: Context) -> Noun {
+  for part in Part.all {
+    if is_among(word, part.words) { return :part(part) }
+  }
+
+  for landmark in Landmark.all {
+    if is_among(word, landmark.words) { return :landmark(landmark) }
+  }
+
+  meant = if word == "it" or word == "them" {
+    context.it
+  } else if is_among(word, contraption_words) {
+    context.contraption else context.it
+  } else {
+    fail Confusion { reply: "I don't know the word \"{word}\"." }
+  }
+
+  :part(meant else fail Confusion { reply: "I'm not sure what you mean by \"{word}\"." })
+}
+
+fn words_of(line: Str) -> List<Text> {
+  var plain = ""
+  for letter in line.lower_ascii().replace("'s", "").chars {
+    is_gap = letter.is_unsafe_to_print() or letter is '.' | ',' | '!' | '?' | ';' | '"' | '-'
+    plain.push_char(if is_gap { ' ' } else { letter })
+  }
+
+  plain.replace("boot lace", "bootlace").words().map(word => copy word)
+}
+
+pub fn parse(line: Str, context: Context) -> Sentence {
+  words = words_of(line)
+  first = words.first() else fail Confusion { reply: "The mud waits. Type HELP for some ideas." }
+  verb = verb_for(first)
+    else fail Confusion { reply: "I don't know how to \"{first}\". Type HELP for what I do know." }
+
+  var sentence = Sentence { verb }
+  if verb is :walk { return sentence }  // It doesn't matter where to.
+
+  var is_after_with = false, previous: Noun? = none
+  for word in words[1..] {
+    if word == "with" or word == "using" {
+      is_after_with = true
+      previous = none
+    } else if not is_among(word, filler) {
+      noun = noun_for(word, context)
+      if previous == noun { continue }  // "Cake tin" names the tin twice.
+      previous = noun
+      if not is_after_with {
+        sentence.objects.push(noun)
+      } else if sentence.instrument is none {
+        sentence.instrument = noun
+      } else {
+        fail Confusion { reply: "One tool at a time. To use two things, fasten them together." }
+      }
+    }
+  }
+
+  sentence
+}

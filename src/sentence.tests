@@ -1,0 +1,44 @@
+fn read(line: Str) -> Sentence { parse(line, Context {}) }
+
+test "case, punctuation, small words and double names don't matter" {
+  line = each("look tin", "  Look at the CAKE-TIN! ", "x my cake", "examine\ttin")
+  expect read(line) == Sentence { verb: :look, objects: [:part(:tin)] }
+}
+
+test "a boot lace isn't a boot" {
+  expect read("x boot lace").objects == [:part(:bootlace)]
+  expect read("x boot").objects == [:landmark(:boot)]
+}
+
+test "the noun after \"with\" is the instrument" {
+  expect read("look at hat with the tape measure")
+    == Sentence { verb: :look, objects: [:part(:hat)], instrument: some(:part(:tape)) }
+  expect read("look at hat with tape and belt") fails Confusion { .. }
+}
+
+test "\"it\" and \"the contraption\" come from the context" {
+  context = Context { it: :hat, contraption: :belt }
+  expect parse("x it contraption", context).objects == [:part(:hat), :part(:belt)]
+  expect read("x it") fails Confusion { reply: "I'm not sure what you mean by \"it\"." }
+}
+
+test "an unknown word is named" {
+  expect read("x the moon") fails Confusion { reply: "I don't know the word \"moon\"." }
+  expect read(each("dance", "", " ?")) fails Confusion { .. }
+}
+
+test "every word means what its table says, and so no two rows share one" {
+  for verb in Verb.all {
+    for word in verb.words.words() { expect read(word).verb == verb }
+  }
+
+  for part in Part.all {
+    for word in "{part.label} {part.words}".words() {
+      expect read("x {word}").objects == [:part(part)]
+    }
+  }
+
+  for landmark in Landmark.all {
+    for word in landmark.words.words() { expect read("x {word}").objects == [:landmark(landmark)] }
+  }
+}
