@@ -1,0 +1,43 @@
+// A game in progress, which takes a line and answers it. It uses no ports.
+import ./scenery
+import ./sentence { Confusion, Context, Sentence }
+import ./wording { clock }
+import ./world { World }
+
+const help = """
+  These take no time:
+    LOOK, INVENTORY, EXAMINE something, HELP, QUIT
+  """
+
+pub type Game { world: World, context: Context = Context {}, pub readonly is_over: Bool = false }
+
+pub fn Game.new() -> Game { Game { world: World.new() } }
+
+pub fn Game.opening(self) -> Text {
+  "{scenery.opening}\n\n{scenery.surroundings(@world)}\n\n{scenery.inventory(@world)}\n\nType HELP for the commands."
+}
+
+// The line that stands in for a prompt.
+pub fn Game.status(self) -> Text { "[{clock(@world.now)}]" }
+
+pub fn Game.respond(edit self, line: Str) -> Text {
+  @obey(sentence.parse(line, @context)) catch Confusion { reply } { reply }
+}
+
+fn Game.obey(edit self, said: Sentence) -> Text {
+  if said.objects.first() is some(:part(part)) { @context.it = part }
+  match said.verb {
+    :look => match said.objects.first() {
+      none => scenery.surroundings(@world)
+      some(:part(part)) => scenery.part_in_detail(@world, part)
+      some(:landmark(landmark)) => scenery.landmark_in_detail(@world, landmark)
+    }
+    :inventory => scenery.inventory(@world)
+    :help => help
+    :walk => "You set off. Your left boot does not, and after a moment you rejoin it."
+    :quit => {
+      @is_over = true
+      "You are, for all anyone knows, still there."
+    }
+  }
+}

@@ -1,0 +1,15 @@
+// Helpers for tests that play the game by typing at it.
+import ./game { Game }
+
+// Types commands that are separated by semicolons, and returns the answer to the last one.
+pub fn type_in(edit game: Game, commands: Str) -> Text {
+  var answer = ""
+  for command in commands.split(';') { answer = game.respond(command) }
+  answer
+}
+
+// Does the same in a new game.
+pub fn play(commands: Str) -> Text {
+  var game = Game.new()
+  type_in(edit game, commands)
+}

@@ -1,0 +1,101 @@
+// What the player sees by looking, which takes no time and changes nothing.
+import ./body { Body, Shape, Temper }
+import ./parts { Part }
+import ./sentence { Landmark }
+import ./things { Piece, Thing }
+import ./wording { capitalized, clock, listed, metres, name, stiffness_word }
+import ./world { World, arm_reach }
+
+pub const opening = """
+  ONE BOOT IN THE MUD
+
+  The christening is at eleven, you are the godparent, and the footpath was going to be a short cut. Halfway across the field your left boot went in to the shin, and there it has stayed. The wind has had your hat. The church is five minutes' walk beyond the gate, for those who can walk.
+  """
+
+pub fn surroundings(world: World) -> Text {
+  var in_sight = List<(Int, Text)>()
+  for thing in world.stock.things {
+    if thing.place is :lying(distance) { in_sight.push((distance, name(thing))) }
+  }
+
+  sights = in_sight.sorted().map(((distance, what)) => "{what} ({metres(distance)})")
+  "Stooping, you can reach {metres(arm_reach)}. Out on the tussocks you can see {listed(sights)}."
+}
+
+pub fn inventory(world: World) -> Text {
+  var lines: List<Text> = ["You have:"]
+  for thing in world.stock.things {
+    if thing.place is :carried { lines.push("  {heading(thing)}: {summary(thing)}") }
+  }
+
+  if lines.size == 1 { "You have nothing left but your resolve." } else { lines.join("\n") }
+}
+
+fn heading(thing: Thing) -> Text {
+  if thing.is_contraption() { name(thing).trim_prefix("the ") } else { condition(thing.tip()) }
+}
+
+fn condition(piece: Piece) -> Text {
+  shape = if piece.body.shape is :as_made { "" } else { "{piece.body.shape.name} " }
+  "{if piece.is_muddy { "muddy " } else { "" }}{shape}{piece.part.label}"
+}
+
+// The reach, stiffness and grip of an object or a contraption.
+pub fn summary(thing: Thing) -> Text {
+  tool = thing.tool()
+  stiffness = tool.stiffness()
+  bows = if stiffness > 0 { " (to {stiffness}kg)" } else { "" }
+  grip = if tool.grip() > 0 { "grips {tool.grip()}kg" } else { "no grip" }
+  "{metres(tool.length())}, {stiffness_word(stiffness)}{bows}, {grip}"
+}
+
+pub fn part_in_detail(world: World, part: Part) -> Text {
+  thing = world.stock.thing(part)
+  body = world.stock.piece(part).body
+  whereabouts = match thing.place {
+    :carried => ""
+    :lying(distance) => " It's lying {metres(distance)} away."
+  }
+
+  "{part.description()}{whereabouts} {capitalized(listed(qualities(body)))}.\n  {heading(thing)}: {summary(thing)}"
+}
+
+fn qualities(body: Body) -> List<Text> {
+  var found: List<Text> = [
+    "it weighs {body.make.grams.with_commas()}g",
+    "is good for {body.make.strength}kg in a joint",
+  ]
+  if body.girth() > 0 {
+    found.push("is {body.girth().with_noun("finger", "fingers")} thick")
+  }
+
+  if body.bore() > 0 {
+    found.push("has a socket {body.bore().with_noun("finger", "fingers")} wide")
+  }
+
+  if body.scoop() > 0 { found.push("would scoop mud") }
+  if body.footing() > 0 { found.push("is broad enough to stand on") }
+  if possibility(body.make.temper, body.shape) is some(words) { found.push(words) }
+  found
+}
+
+table possibility(temper: Temper, shape: Shape) -> Str? {
+  :pliable    | _        => "could be bent, straightened or twisted round something"
+  :cord       | :as_made => "could be tied, or bent into a loop"
+  :cord       | _        => "could be tied, or straightened"
+  :sheet      | :as_made => "could be rolled into a tube"
+  :sheet      | _        => "could be unrolled"
+  :telescopic | :as_made => "could be extended"
+  :telescopic | _        => "could be collapsed"
+  :fixed      | _        => none
+}
+
+pub fn landmark_in_detail(world: World, landmark: Landmark) -> Text {
+  match landmark {
+    :boot | :mud => "Grey, cold and in no hurry. It has your left boot to the shin."
+    :gate => "A five-barred gate, hung on a post that has outlasted three farmers."
+    :church => "St Swithin's, very pretty from here. The tower clock says {clock(world.now)}."
+    :field => surroundings(world)
+    :me => "From the left knee up, a credit to any font."
+  }
+}

@@ -1,0 +1,20 @@
+import ./playing { play }
+
+test "looking lists what's in the field, nearest first" {
+  expect play("look").contains("the hat (1.60m), the twine (1.65m)")
+}
+
+test "the inventory gives each thing's reach, stiffness and grip" {
+  expect play("i").lines().has("  umbrella: 55cm, springy (to 14kg), grips 35kg")
+  expect play("i").lines().has("  scarf: 1.40m, limp, no grip")
+}
+
+test "examining something says where it is and what it's good for" {
+  expect play("x plank").contains("It's lying 3.30m away. It weighs 6,000g")
+  expect play("x plank; x it").contains("broad enough to stand on")
+  expect play("x umbrella").contains("could be extended")
+}
+
+test "there's no walking" {
+  expect play("go to the pub").contains("Your left boot does not")
+}
