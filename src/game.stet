@@ -1,10 +1,17 @@
 // A game in progress, which takes a line and answers it. It uses no ports.
+import ./events { Refusal }
+import ./narrator
+import ./orders
 import ./scenery
 import ./sentence { Confusion, Context, Sentence }
+import ./turn { Action }
 import ./wording { clock }
 import ./world { World }
 
 const help = """
+  Each of these takes a minute:
+    TAKE, DROP or STAND ON something
+    WAIT
   These take no time:
     LOOK, INVENTORY, EXAMINE something, HELP, QUIT
   """
@@ -21,7 +28,12 @@ pub fn Game.opening(self) -> Text {
 pub fn Game.status(self) -> Text { "[{clock(@world.now)}]" }
 
 pub fn Game.respond(edit self, line: Str) -> Text {
-  @obey(sentence.parse(line, @context)) catch Confusion { reply } { reply }
+  @obey(sentence.parse(line, @context)) catch problem {
+    match problem {
+      Confusion(confusion) => confusion.reply
+      Refusal(refusal) => narrator.explain(refusal, @world)
+    }
+  }
 }
 
 fn Game.obey(edit self, said: Sentence) -> Text {
@@ -35,9 +47,19 @@ fn Game.obey(edit self, said: Sentence) -> Text {
     :inventory => scenery.inventory(@world)
     :help => help
     :walk => "You set off. Your left boot does not, and after a moment you rejoin it."
+    :wait => @act(:wait)
+    :get => @act(orders.get(said))
+    :drop => @act(orders.drop(said))
+    :tread => @act(orders.tread(said))
     :quit => {
       @is_over = true
       "You are, for all anyone knows, still there."
     }
   }
+}
+
+fn Game.act(edit self, action: Action) -> Text {
+  played = turn.play(@world, action)
+  @world = played.world
+  played.events.map(event => narrator.tell(event)).join("\n\n")
 }

@@ -13,13 +13,25 @@ pub const opening = """
   """
 
 pub fn surroundings(world: World) -> Text {
-  var in_sight = List<(Int, Text)>()
+  var in_sight = List<(Int, Text)>(), sinking = List<Text>(), underfoot = List<Text>()
   for thing in world.stock.things {
-    if thing.place is :lying(distance) { in_sight.push((distance, name(thing))) }
+    match thing.place {
+      :lying(distance) => in_sight.push((distance, name(thing)))
+      :sinking(_) => sinking.push(name(thing))
+      :foothold => underfoot.push(name(thing))
+      :carried | :swallowed => {}
+    }
   }
 
+  var view = "Stooping, you can reach {metres(arm_reach)}."
   sights = in_sight.sorted().map(((distance, what)) => "{what} ({metres(distance)})")
-  "Stooping, you can reach {metres(arm_reach)}. Out on the tussocks you can see {listed(sights)}."
+  if not sights.is_empty() {
+    view.add(" Out on the tussocks you can see {listed(sights)}.")
+  }
+
+  if not sinking.is_empty() { view.add(" The mud is working on {listed(sinking)}.") }
+  if not underfoot.is_empty() { view.add(" Underfoot you have {listed(underfoot)}.") }
+  view
 }
 
 pub fn inventory(world: World) -> Text {
@@ -49,15 +61,22 @@ pub fn summary(thing: Thing) -> Text {
   "{metres(tool.length())}, {stiffness_word(stiffness)}{bows}, {grip}"
 }
 
+pub fn whereabouts(world: World, part: Part) -> Text {
+  match world.stock.thing(part).place {
+    :carried => "You have it."
+    :lying(distance) => "It's lying {metres(distance)} away."
+    :sinking(_) => "It's sinking beside your boot."
+    :foothold => "You're standing on it."
+    :swallowed => "The mud has had it."
+  }
+}
+
 pub fn part_in_detail(world: World, part: Part) -> Text {
   thing = world.stock.thing(part)
   body = world.stock.piece(part).body
-  whereabouts = match thing.place {
-    :carried => ""
-    :lying(distance) => " It's lying {metres(distance)} away."
-  }
+  place = if thing.place is :carried { "" } else { " {whereabouts(world, part)}" }
 
-  "{part.description()}{whereabouts} {capitalized(listed(qualities(body)))}.\n  {heading(thing)}: {summary(thing)}"
+  "{part.description()}{place} {capitalized(listed(qualities(body)))}.\n  {heading(thing)}: {summary(thing)}"
 }
 
 fn qualities(body: Body) -> List<Text> {

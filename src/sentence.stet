@@ -7,6 +7,10 @@ pub table Verb | words: Str {
   help         | "help commands verbs"
   quit         | "quit q exit"
   walk         | "walk go step run jump climb leave north south east west n s e w"
+  wait         | "wait z rest"
+  get          | "take get grab pick"
+  drop         | "drop lay discard"
+  tread        | "stand tread stamp trample"
 }
 
 pub table Landmark | words: Str {

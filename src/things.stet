@@ -1,11 +1,16 @@
 // Where everything is. Only this module can move, join or split things, so it alone has to keep the
 // rule that every part is in exactly one place.
-import ./body { Body, Cm, Shape }
+import ./body { Body, Cm, Kg, Shape }
 import ./joints { Joint }
 import ./mechanics { Tool }
 import ./parts { Part }
 
-pub type Place = carried | lying(distance: Cm)
+pub type Place =
+  | carried
+  | lying(distance: Cm)   // on a tussock, out of arm's reach
+  | sinking(depth: Size)  // in the mud beside the boot
+  | foothold
+  | swallowed
 
 pub data Piece { part: Part, body: Body, is_muddy: Bool = false }
 
@@ -31,6 +36,10 @@ pub fn Thing.position(self, part: Part) -> Size? { @pieces.find_where(piece => p
 pub fn Thing.all_pieces(self) -> List<Piece> { @pieces + @links.filter_map(link => link.cord) }
 
 pub fn Thing.has(self, part: Part) -> Bool { @all_pieces().any(piece => piece.part == part) }
+
+pub fn Thing.grams(self) -> Int { @all_pieces().sum(piece => piece.body.make.grams) }
+
+pub fn Thing.footing(self) -> Kg { @pieces.sum(piece => piece.body.footing()) }
 
 pub fn Thing.tool(self) -> Tool {
   Tool { bodies: @pieces.map(piece => piece.body), joints: @links.map(link => link.joint) }
@@ -76,6 +85,12 @@ pub fn Stock.piece(self, part: Part) -> Piece {
 
 pub fn Stock.move(edit self, part: Part, place: Place) {
   @things[index_of(@things, part)].place = place
+}
+
+// A lashing is wound too tightly to get dirty.
+pub fn Stock.muddy(edit self, part: Part) {
+  edit thing = @things[index_of(@things, part)]
+  if thing.position(part) is some(at) { thing.pieces[at].is_muddy = true }
 }
 
 pub fn Stock.reshape(edit self, part: Part, shape: Shape) {

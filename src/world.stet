@@ -1,7 +1,9 @@
 // The state of the field and of the person stuck in it.
 import ./body { Cm }
+import ./events { Event, Refusal }
+import ./mud
 import ./parts { Part }
-import ./things { Place, Stock }
+import ./things { Place, Stock, Thing }
 
 // Minutes since midnight.
 pub type Minute = Int
@@ -25,4 +27,41 @@ pub table starting_place(part: Part) -> Place {
 
 pub fn World.new() -> World {
   World { stock: Stock.new(part => part.body(), starting_place) }
+}
+
+// The thing that a part belongs to, which has to be in the player's hands.
+pub fn World.carried(self, part: Part) -> Thing {
+  thing = @stock.thing(part)
+  if thing.place is not :carried { fail Refusal.not_carried(part) }
+  thing
+}
+
+pub fn World.footholds(self) -> List<Thing> {
+  @stock.things.filter(thing => thing.place is :foothold)
+}
+
+pub fn World.pass_minute(edit self) -> List<Event> {
+  @now += 1
+  @let_things_sink()
+}
+
+fn World.let_things_sink(edit self) -> List<Event> {
+  var events = List<Event>()
+  for thing in copy @stock.things {
+    if thing.place is :sinking(_) | :foothold {
+      for piece in thing.pieces { @stock.muddy(piece.part) }
+    }
+
+    :sinking(depth) = thing.place else continue
+    place = mud.sink(depth, thing.grams(), thing.footing())
+    @stock.move(thing.tip().part, place)
+    match place {
+      :foothold => events.push(:bedded_in(thing))
+      :swallowed => events.push(:swallowed(thing))
+      :sinking(deeper) if deeper == mud.warning_depth => events.push(:going_under(thing))
+      else => {}
+    }
+  }
+
+  events
 }

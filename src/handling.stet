@@ -1,0 +1,31 @@
+// What can be done with bare hands and one free foot.
+import ./events { Event, Refusal }
+import ./parts { Part }
+import ./world { World }
+
+pub fn pick_up(edit world: World, part: Part) -> Event {
+  thing = world.stock.thing(part)
+  match thing.place {
+    :carried => fail Refusal.already_carried(part)
+    :lying(_) | :swallowed => fail Refusal.out_of_reach(part)
+    :sinking(_) | :foothold => world.stock.move(part, :carried)
+  }
+
+  :picked_up(thing)
+}
+
+pub fn drop(edit world: World, part: Part) -> Event {
+  thing = world.carried(part)
+  world.stock.move(part, :sinking(0))
+  :dropped(thing)
+}
+
+// Makes a foothold at once of something that would have settled into one.
+pub fn tread_in(edit world: World, part: Part) -> Event {
+  thing = world.stock.thing(part)
+  if thing.place is :foothold { fail Refusal.already_underfoot(part) }
+  if thing.place is not :carried | :sinking(_) { fail Refusal.out_of_reach(part) }
+  if thing.footing() == 0 { fail Refusal.too_narrow(part) }
+  world.stock.move(part, :foothold)
+  :trodden_in(thing)
+}

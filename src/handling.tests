@@ -1,0 +1,45 @@
+import ./game { Game }
+import ./playing { play, type_in }
+
+test "a narrow thing sinks for eight minutes, with a warning, and is then gone for good" {
+  var game = Game.new()
+  expect type_in(edit game, "drop spoon").contains("It begins, slowly, to sink.")
+  expect type_in(edit game, "z; z; z; z; z").contains("The spoon is nearly under.")
+  expect not type_in(edit game, "z").contains("spoon")
+  expect type_in(edit game, "z").contains("the mud closes over the spoon")
+  expect type_in(edit game, "take spoon") == "Your arm won't reach the spoon. The mud has had it."
+}
+
+test "it can be snatched back at the last moment, but it's muddy" {
+  expect play("drop spoon; z; z; z; z; z; z; pick it up; i").contains("muddy spoon")
+}
+
+test "a broad thing settles into a foothold, and sooner if it's heavy" {
+  expect play("drop tin; z")
+    .contains("The cake tin stops sinking. It's now a foothold, worth 12kg.")
+  expect play("drop newspaper; z; z; z").contains("The newspaper stops sinking.")
+  expect play("drop tin; z; z; z; z; z; z; z; z; look").contains("Underfoot you have the cake tin")
+}
+
+test "treading makes a foothold at once, but only of something broad that's to hand" {
+  expect play("stand on tin").contains("a foothold worth 12kg")
+  expect play("drop paper; stand on it").contains("a foothold worth 4kg")
+  expect play("stand on tin; stand on tin") == "You're standing on the cake tin already."
+  expect play("stand on spoon").contains("A foothold has to be broad.")
+  expect play("stand on plank").contains("Your arm won't reach the plank.")
+}
+
+test "a foothold can be taken up again" {
+  expect not play("stand on tin; take tin; look").contains("Underfoot")
+}
+
+test "an action takes a minute, and a refusal takes none" {
+  var game = Game.new()
+  _ = type_in(
+    edit game,
+    "take hat; drop hat; take spoon; drop; drop tin spoon; drop gate; frob; look",
+  )
+  expect game.status().contains("10:25")
+  _ = type_in(edit game, "drop spoon")
+  expect game.status().contains("10:26")
+}

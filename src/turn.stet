@@ -1,0 +1,23 @@
+// One turn: the player's action, and then the minute that it took.
+import ./events { Event }
+import ./handling
+import ./parts { Part }
+import ./world { World }
+
+pub type Action = wait | pick_up(Part) | drop(Part) | tread_in(Part)
+
+pub data Turn { world: World, events: List<Event> }
+
+// Fails with a Refusal. It works on a copy of the world, so a refused action changes nothing.
+pub fn play(before: World, action: Action) -> Turn {
+  var world = before
+  event: Event = match action {
+    :wait => :waited
+    :pick_up(part) => handling.pick_up(edit world, part)
+    :drop(part) => handling.drop(edit world, part)
+    :tread_in(part) => handling.tread_in(edit world, part)
+  }
+
+  meanwhile = world.pass_minute()
+  Turn { world, events: [event] + meanwhile }
+}
