@@ -1,6 +1,7 @@
 // What the rules tell the narrator. A Thing in an event is a copy, as it was at that moment.
+import ./body { Reshaping }
 import ./parts { Part }
-import ./things { Thing }
+import ./things { Piece, Thing }
 
 pub type Event =
   | waited
@@ -10,6 +11,7 @@ pub type Event =
   | bedded_in(Thing)
   | going_under(Thing)
   | swallowed(Thing)
+  | reshaped(Piece, Thing)
 
 // Why an action wasn't even begun.
 pub type Refusal =
@@ -18,3 +20,5 @@ pub type Refusal =
   | out_of_reach(Part)
   | too_narrow(Part)
   | already_underfoot(Part)
+  | keeps_shape(Part, Reshaping)
+  | already_shaped(Part)

@@ -11,6 +11,7 @@ import ./world { World }
 const help = """
   Each of these takes a minute:
     TAKE, DROP or STAND ON something
+    BEND, STRAIGHTEN, EXTEND, COLLAPSE, ROLL, UNROLL or LOOP something
     WAIT
   These take no time:
     LOOK, INVENTORY, EXAMINE something, HELP, QUIT
@@ -51,6 +52,11 @@ fn Game.obey(edit self, said: Sentence) -> Text {
     :get => @act(orders.get(said))
     :drop => @act(orders.drop(said))
     :tread => @act(orders.tread(said))
+    :bend => @act(orders.reshape(said, :bend))
+    :straighten => @act(orders.reshape(said, :straighten))
+    :roll => @act(orders.reshape(said, :roll))
+    :extend => @act(orders.reshape(said, :extend))
+    :collapse => @act(orders.reshape(said, :collapse))
     :quit => {
       @is_over = true
       "You are, for all anyone knows, still there."

@@ -1,4 +1,5 @@
 // Works out which action a sentence asks for.
+import ./body { Reshaping }
 import ./parts { Part }
 import ./sentence { Confusion, Noun, Sentence }
 import ./turn { Action }
@@ -25,3 +26,7 @@ pub fn get(said: Sentence) -> Action { :pick_up(only_object(said, "Take what?"))
 pub fn drop(said: Sentence) -> Action { :drop(only_object(said, "Drop what?")) }
 
 pub fn tread(said: Sentence) -> Action { :tread_in(only_object(said, "Stand on what?")) }
+
+pub fn reshape(said: Sentence, reshaping: Reshaping) -> Action {
+  :reshape(only_object(said, "What do you want to {reshaping.name}?"), reshaping)
+}

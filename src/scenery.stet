@@ -37,7 +37,7 @@ pub fn surroundings(world: World) -> Text {
 pub fn inventory(world: World) -> Text {
   var lines: List<Text> = ["You have:"]
   for thing in world.stock.things {
-    if thing.place is :carried { lines.push("  {heading(thing)}: {summary(thing)}") }
+    if thing.place is :carried { lines.push(entry(thing)) }
   }
 
   if lines.size == 1 { "You have nothing left but your resolve." } else { lines.join("\n") }
@@ -52,13 +52,13 @@ fn condition(piece: Piece) -> Text {
   "{if piece.is_muddy { "muddy " } else { "" }}{shape}{piece.part.label}"
 }
 
-// The reach, stiffness and grip of an object or a contraption.
-pub fn summary(thing: Thing) -> Text {
+// An indented line with the reach, stiffness and grip of an object or a contraption.
+pub fn entry(thing: Thing) -> Text {
   tool = thing.tool()
   stiffness = tool.stiffness()
   bows = if stiffness > 0 { " (to {stiffness}kg)" } else { "" }
   grip = if tool.grip() > 0 { "grips {tool.grip()}kg" } else { "no grip" }
-  "{metres(tool.length())}, {stiffness_word(stiffness)}{bows}, {grip}"
+  "  {heading(thing)}: {metres(tool.length())}, {stiffness_word(stiffness)}{bows}, {grip}"
 }
 
 pub fn whereabouts(world: World, part: Part) -> Text {
@@ -76,7 +76,7 @@ pub fn part_in_detail(world: World, part: Part) -> Text {
   body = world.stock.piece(part).body
   place = if thing.place is :carried { "" } else { " {whereabouts(world, part)}" }
 
-  "{part.description()}{place} {capitalized(listed(qualities(body)))}.\n  {heading(thing)}: {summary(thing)}"
+  "{part.description()}{place} {capitalized(listed(qualities(body)))}.\n{entry(thing)}"
 }
 
 fn qualities(body: Body) -> List<Text> {

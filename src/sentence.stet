@@ -11,6 +11,11 @@ pub table Verb | words: Str {
   get          | "take get grab pick"
   drop         | "drop lay discard"
   tread        | "stand tread stamp trample"
+  bend         | "bend loop curl"
+  straighten   | "straighten unbend unloop unroll unfold flatten"
+  roll         | "roll"
+  extend       | "extend open lengthen stretch"
+  collapse     | "collapse close shorten retract fold"
 }
 
 pub table Landmark | words: Str {
@@ -34,6 +39,7 @@ pub data Context { it: Part? = none, contraption: Part? = none }
 pub data Confusion { reply: Text }
 
 const filler = "the a an my your some this that to at on onto in into inside from of off out up down over round and through together end tip please for back again free towards"
+const shape_words = "hook loop noose tube"
 const contraption_words = "contraption tool hook loop noose line pole rope lever"
 
 fn is_among(word: Str, words: Str) -> Bool { words.words().has(word) }
@@ -70,6 +76,13 @@ fn words_of(line: Str) -> List<Text> {
   plain.replace("boot lace", "bootlace").words().map(word => copy word)
 }
 
+// In "bend the hanger into a hook", the hook isn't a second object.
+fn is_result_of_reshaping(words: [Text], at: Size) -> Bool {
+  is_among(words[at], shape_words)
+    and verb_for(words[0]) is some(:bend | :roll)
+    and words[..at].any(word => word == "into" or word == "in")
+}
+
 pub fn parse(line: Str, context: Context) -> Sentence {
   words = words_of(line)
   first = words.first() else fail Confusion { reply: "The mud waits. Type HELP for some ideas." }
@@ -80,7 +93,9 @@ pub fn parse(line: Str, context: Context) -> Sentence {
   if verb is :walk { return sentence }  // It doesn't matter where to.
 
   var is_after_with = false, previous: Noun? = none
-  for word in words[1..] {
+  for at in 1..words.size {
+    word = words[at]
+    if is_result_of_reshaping(words, at) { continue }
     if word == "with" or word == "using" {
       is_after_with = true
       previous = none

@@ -1,10 +1,12 @@
 // One turn: the player's action, and then the minute that it took.
+import ./body { Reshaping }
 import ./events { Event }
 import ./handling
 import ./parts { Part }
+import ./workshop
 import ./world { World }
 
-pub type Action = wait | pick_up(Part) | drop(Part) | tread_in(Part)
+pub type Action = wait | pick_up(Part) | drop(Part) | tread_in(Part) | reshape(Part, Reshaping)
 
 pub data Turn { world: World, events: List<Event> }
 
@@ -16,6 +18,7 @@ pub fn play(before: World, action: Action) -> Turn {
     :pick_up(part) => handling.pick_up(edit world, part)
     :drop(part) => handling.drop(edit world, part)
     :tread_in(part) => handling.tread_in(edit world, part)
+    :reshape(part, reshaping) => workshop.reshape(edit world, part, reshaping)
   }
 
   meanwhile = world.pass_minute()
