@@ -1,7 +1,8 @@
 // What the rules tell the narrator. A Thing in an event is a copy, as it was at that moment.
 import ./body { Reshaping }
+import ./joints { Method }
 import ./parts { Part }
-import ./things { Piece, Thing }
+import ./things { Link, Piece, Thing }
 
 pub type Event =
   | waited
@@ -12,6 +13,8 @@ pub type Event =
   | going_under(Thing)
   | swallowed(Thing)
   | reshaped(Piece, Thing)
+  | joined(part: Part, onto: Part, Link, Thing)
+  | reversed(Thing)
 
 // Why an action wasn't even begun.
 pub type Refusal =
@@ -22,3 +25,9 @@ pub type Refusal =
   | already_underfoot(Part)
   | keeps_shape(Part, Reshaping)
   | already_shaped(Part)
+  | built_in(Part)
+  | already_joined(Part, Part)
+  | no_free_end(Part)
+  | not_a_cord(Part)
+  | wont_fasten(Part, Part, Method)
+  | not_a_contraption(Part)

@@ -2,6 +2,7 @@
 import ./events { Refusal }
 import ./narrator
 import ./orders
+import ./parts { Part }
 import ./scenery
 import ./sentence { Confusion, Context, Sentence }
 import ./turn { Action }
@@ -12,12 +13,16 @@ const help = """
   Each of these takes a minute:
     TAKE, DROP or STAND ON something
     BEND, STRAIGHTEN, EXTEND, COLLAPSE, ROLL, UNROLL or LOOP something
+    TIE one thing TO another (WITH a cord, if neither of them is one)
+    WEDGE one thing INTO another, or TWIST one thing ROUND another
+    EXTEND one thing WITH another, by whichever joint is handiest
+    REVERSE a contraption, to hold it by the other end
     WAIT
   These take no time:
     LOOK, INVENTORY, EXAMINE something, HELP, QUIT
   """
 
-pub type Game { world: World, context: Context = Context {}, pub readonly is_over: Bool = false }
+pub type Game { world: World, it: Part? = none, pub readonly is_over: Bool = false }
 
 pub fn Game.new() -> Game { Game { world: World.new() } }
 
@@ -29,7 +34,7 @@ pub fn Game.opening(self) -> Text {
 pub fn Game.status(self) -> Text { "[{clock(@world.now)}]" }
 
 pub fn Game.respond(edit self, line: Str) -> Text {
-  @obey(sentence.parse(line, @context)) catch problem {
+  @obey(sentence.parse(line, @context())) catch problem {
     match problem {
       Confusion(confusion) => confusion.reply
       Refusal(refusal) => narrator.explain(refusal, @world)
@@ -37,8 +42,16 @@ pub fn Game.respond(edit self, line: Str) -> Text {
   }
 }
 
+// "The contraption" is the newest one in hand. Its handle stands for it, since that's the end to
+// add to.
+fn Game.context(self) -> Context {
+  newest =
+    @world.stock.things.last_where(thing => thing.place is :carried and thing.is_contraption())
+  Context { it: @it, contraption: newest.map(thing => thing.handle().part) }
+}
+
 fn Game.obey(edit self, said: Sentence) -> Text {
-  if said.objects.first() is some(:part(part)) { @context.it = part }
+  if said.objects.first() is some(:part(part)) { @it = part }
   match said.verb {
     :look => match said.objects.first() {
       none => scenery.surroundings(@world)
@@ -57,6 +70,11 @@ fn Game.obey(edit self, said: Sentence) -> Text {
     :roll => @act(orders.reshape(said, :roll))
     :extend => @act(orders.reshape(said, :extend))
     :collapse => @act(orders.reshape(said, :collapse))
+    :tie => @act(orders.tie(said))
+    :wedge => @act(orders.wedge(said))
+    :twist => @act(orders.join(said, :twist))
+    :join => @act(orders.join(said, :whatever_works))
+    :reverse => @act(orders.reverse(said))
     :quit => {
       @is_over = true
       "You are, for all anyone knows, still there."

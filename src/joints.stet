@@ -20,7 +20,7 @@ const loose_wedge_pull = 2
 
 // Ties one object straight to the other, so one of them has to be a cord. The knot is a hinge, and
 // it holds less well on something that can't be knotted back.
-pub fn knot(a: Body, b: Body) -> Joint? {
+fn knot(a: Body, b: Body) -> Joint? {
   if not a.is_cord() and not b.is_cord() { return none }
   weaker = min(a.make.strength, b.make.strength)
   max_pull = if a.is_cord() and b.is_cord() { weaker } else { weaker * 3 / 4 }
@@ -35,7 +35,7 @@ pub fn lashing(a: Body, b: Body, cord: Body) -> Joint? {
 }
 
 // Pushes the end of either object into the other. That resists bending, but pulls out easily.
-pub fn wedge(a: Body, b: Body) -> Joint? { wedge_into(a, b) else wedge_into(b, a) }
+fn wedge(a: Body, b: Body) -> Joint? { wedge_into(a, b) else wedge_into(b, a) }
 
 fn wedge_into(peg: Body, socket: Body) -> Joint? {
   if not (0 < peg.girth() <= socket.bore()) { return none }
@@ -48,7 +48,7 @@ fn wedge_into(peg: Body, socket: Body) -> Joint? {
 }
 
 // Winds one object around the other, so it has to be pliable. If both are, the softer one is wound.
-pub fn twist(a: Body, b: Body) -> Joint? {
+fn twist(a: Body, b: Body) -> Joint? {
   (softer, stiffer) = if a.stiffness() <= b.stiffness() { (a, b) } else { (b, a) }
   twist_around(softer, stiffer) else twist_around(stiffer, softer)
 }
@@ -60,4 +60,16 @@ fn twist_around(wire: Body, post: Body) -> Joint? {
 }
 
 // Picks a joint for a player who hasn't said how to fasten two objects, and has offered no cord.
-pub fn handiest(a: Body, b: Body) -> Joint? { knot(a, b) else wedge(a, b) else twist(a, b) }
+fn handiest(a: Body, b: Body) -> Joint? { knot(a, b) else wedge(a, b) else twist(a, b) }
+
+// How the player asked for two objects to be fastened, apart from by a lashing.
+pub type Method = tie | wedge | twist | whatever_works
+
+pub fn fasten(a: Body, b: Body, method: Method) -> Joint? {
+  match method {
+    :tie => knot(a, b)
+    :wedge => wedge(a, b)
+    :twist => twist(a, b)
+    :whatever_works => handiest(a, b)
+  }
+}

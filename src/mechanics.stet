@@ -32,6 +32,15 @@ pub fn Tool.length(self) -> Cm { @length_between(0, @joints.size) }
 // The working end is the farthest body that suits the job. Whatever is beyond it just dangles.
 pub fn Tool.hook(self) -> Size? { @bodies.find_last_where(body => body.grip() > 0) }
 
+// How far from the hand the hook is, or 0 if there's none.
+pub fn Tool.reach(self) -> Cm {
+  if @hook() is some(at) { @length_between(0, at) } else { 0 }
+}
+
+pub fn Tool.reversed(self) -> Tool {
+  Tool { bodies: @bodies.reversed(), joints: @joints.reversed() }
+}
+
 pub fn Tool.grip(self) -> Kg {
   if @hook() is some(at) { @bodies[at].grip() } else { 0 }
 }

@@ -1,8 +1,10 @@
 // Puts events and refusals into words.
 import ./events { Event, Refusal }
+import ./joints { Method }
+import ./parts { Part }
 import ./scenery { entry, whereabouts }
-import ./things { Piece }
-import ./wording { capitalized, name }
+import ./things { Link, Piece, Thing }
+import ./wording { capitalized, kind_of, name, rating }
 import ./world { World }
 
 pub fn tell(event: Event) -> Text {
@@ -15,7 +17,10 @@ pub fn tell(event: Event) -> Text {
       "{capitalized(name(thing))} stops sinking. It's now a foothold, worth {thing.footing()}kg."
     :going_under(thing) => "{capitalized(name(thing))} is nearly under. It's now or never."
     :swallowed(thing) => "With a small, satisfied noise, the mud closes over {name(thing)}."
-    :reshaped(piece, thing) => "{reshaping(piece)}\n{entry(thing)}"
+    :reshaped(piece, thing) => "{reshaping(piece)}{in_hand(thing)}"
+    :joined(part, onto, link, thing) =>
+      "{joining(part, onto, link)} The {kind_of(link)} {rating(link.joint)}.{in_hand(thing)}"
+    :reversed(thing) => "You pass it hand over hand.{in_hand(thing)}"
   }
 }
 
@@ -31,6 +36,35 @@ fn reshaping(piece: Piece) -> Text {
   }
 }
 
+fn joining(part: Part, onto: Part, link: Link) -> Text {
+  both = "the {part.label} and the {onto.label}"
+  match link.joint.fastening {
+    :knot => "You tie {both} together."
+    :lashing => "You lay {both} side by side, and bind them."
+    :wedge => "You jam {both} together, one inside the other."
+    :twist => "You wind {both} together."
+  }
+}
+
+// Says which way round a new tool is held, and what it can do.
+fn in_hand(thing: Thing) -> Text {
+  if not thing.is_contraption() { return "\n{entry(thing)}" }
+  business = match thing.tool().hook() {
+    none => "nothing on it would catch hold"
+    some(at) if at == thing.links.size => "the {thing.tip().part.label} is the business end"
+    some(at) => "whatever is beyond the {thing.pieces[at].part.label} just dangles"
+  }
+
+  " You hold it by the {thing.handle().part.label}, and {business}.\n{entry(thing)}"
+}
+
+table why_not(method: Method) -> Str {
+  :tie            => "Neither is a cord. Name one to lash them with, as in TIE ... TO ... WITH BOOTLACE."
+  :wedge          => "Neither has a socket that the other would fit."
+  :twist          => "Neither is soft metal that would stay wound."
+  :whatever_works => "Neither ties, fits or winds round the other. TIE them WITH a cord."
+}
+
 pub fn explain(refusal: Refusal, world: World) -> Text {
   match refusal {
     :not_carried(part) => "You aren't holding the {part.label}. {whereabouts(world, part)}"
@@ -40,5 +74,15 @@ pub fn explain(refusal: Refusal, world: World) -> Text {
     :already_underfoot(part) => "You're standing on the {part.label} already."
     :keeps_shape(part, attempted) => "The {part.label} won't {attempted.name}."
     :already_shaped(part) => "The {part.label} is like that already."
+    :built_in(part) => "You'd have to UNTIE the {part.label} first."
+    :already_joined(part, onto) if part == onto =>
+      "The {part.label} is already firmly attached to itself."
+    :already_joined(part, onto) =>
+      "The {part.label} and the {onto.label} are already in the same contraption."
+    :no_free_end(part) => "The {part.label} has no free end. Add to one end of the contraption."
+    :not_a_cord(part) => "You can't lash anything with the {part.label}. It takes a cord."
+    :wont_fasten(part, onto, method) =>
+      "You offer the {part.label} up to the {onto.label}. {why_not(method)}"
+    :not_a_contraption(part) => "The {part.label} isn't joined to anything."
   }
 }

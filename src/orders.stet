@@ -1,5 +1,6 @@
 // Works out which action a sentence asks for.
 import ./body { Reshaping }
+import ./joints { Method }
 import ./parts { Part }
 import ./sentence { Confusion, Noun, Sentence }
 import ./turn { Action }
@@ -28,5 +29,37 @@ pub fn drop(said: Sentence) -> Action { :drop(only_object(said, "Drop what?")) }
 pub fn tread(said: Sentence) -> Action { :tread_in(only_object(said, "Stand on what?")) }
 
 pub fn reshape(said: Sentence, reshaping: Reshaping) -> Action {
+  // "Extend the umbrella with the cane" and "bend the hanger round the cane" both make a joint.
+  if reshaping is :extend and said.instrument is not none { return join(said, :whatever_works) }
+  if reshaping is :bend and said.objects.size == 2 { return join(said, :twist) }
   :reshape(only_object(said, "What do you want to {reshaping.name}?"), reshaping)
 }
+
+pub fn join(said: Sentence, method: Method) -> Action {
+  question = "Name both things, as in TIE BELT TO UMBRELLA or WEDGE SPOON INTO CANE."
+  first = part_named(said.objects.first(), question)
+  match (said.objects.size, said.instrument) {
+    (1, _) => :join(part_named(said.instrument, question), first, method)
+    (2, none) => :join(first, part_named(said.objects[1], question), method)
+    (2, some(cord)) =>
+      :lash(first, part_named(said.objects[1], question), part_named(cord, question))
+    else => fail Confusion { reply: "One joint at a time." }
+  }
+}
+
+// "Tie the belt in a loop" names one thing, and makes no joint.
+pub fn tie(said: Sentence) -> Action {
+  if said is Sentence { objects: [:part(cord)], instrument: none, .. } and cord.body().is_cord() {
+    return :reshape(cord, :bend)
+  }
+
+  join(said, :tie)
+}
+
+// "Put the tin down" and "stick it in the mud" make no joint either.
+pub fn wedge(said: Sentence) -> Action {
+  if said.objects is [_] | [_, :landmark(:mud)] and said.instrument is none { return drop(said) }
+  join(said, :wedge)
+}
+
+pub fn reverse(said: Sentence) -> Action { :reverse(only_object(said, "Reverse what?")) }

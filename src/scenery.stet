@@ -3,7 +3,7 @@ import ./body { Body, Shape, Temper }
 import ./parts { Part }
 import ./sentence { Landmark }
 import ./things { Piece, Thing }
-import ./wording { capitalized, clock, listed, metres, name, stiffness_word }
+import ./wording { capitalized, clock, kind_of, listed, metres, name, rating, stiffness_word }
 import ./world { World, arm_reach }
 
 pub const opening = """
@@ -76,7 +76,21 @@ pub fn part_in_detail(world: World, part: Part) -> Text {
   body = world.stock.piece(part).body
   place = if thing.place is :carried { "" } else { " {whereabouts(world, part)}" }
 
-  "{part.description()}{place} {capitalized(listed(qualities(body)))}.\n{entry(thing)}"
+  about = "{part.description()}{place} {capitalized(listed(qualities(body)))}."
+  if not thing.is_contraption() { return "{about}\n{entry(thing)}" }
+  "{about}\n\nIt's part of this, from your hand outward:\n{anatomy(thing)}\nAll told:\n{entry(thing)}"
+}
+
+fn anatomy(thing: Thing) -> Text {
+  var lines = List<Text>()
+  for at, piece in thing.pieces {
+    lines.push("  {condition(piece)}, {metres(piece.body.length())}")
+    if thing.links.get(at) is some(link) {
+      lines.push("    a {kind_of(link)}, which {rating(link.joint)}")
+    }
+  }
+
+  lines.join("\n")
 }
 
 fn qualities(body: Body) -> List<Text> {

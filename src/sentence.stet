@@ -16,6 +16,11 @@ pub table Verb | words: Str {
   roll         | "roll"
   extend       | "extend open lengthen stretch"
   collapse     | "collapse close shorten retract fold"
+  tie          | "tie knot lash bind"
+  wedge        | "wedge jam insert stick slot shove put"
+  twist        | "twist wind wrap"
+  join         | "join attach fasten fix connect combine add"
+  reverse      | "reverse turn flip swap"
 }
 
 pub table Landmark | words: Str {
@@ -79,7 +84,7 @@ fn words_of(line: Str) -> List<Text> {
 // In "bend the hanger into a hook", the hook isn't a second object.
 fn is_result_of_reshaping(words: [Text], at: Size) -> Bool {
   is_among(words[at], shape_words)
-    and verb_for(words[0]) is some(:bend | :roll)
+    and verb_for(words[0]) is some(:bend | :roll | :tie)
     and words[..at].any(word => word == "into" or word == "in")
 }
 

@@ -27,6 +27,8 @@ fn Thing.single(take piece: Piece, place: Place) -> Thing {
 
 pub fn Thing.is_contraption(self) -> Bool { not @links.is_empty() }
 
+pub fn Thing.handle(self) -> Piece { @pieces[0] }
+
 pub fn Thing.tip(self) -> Piece { @pieces[@links.size] }
 
 // Returns none for a part that's elsewhere, or is only a lashing here.

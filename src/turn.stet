@@ -2,11 +2,20 @@
 import ./body { Reshaping }
 import ./events { Event }
 import ./handling
+import ./joints { Method }
 import ./parts { Part }
 import ./workshop
 import ./world { World }
 
-pub type Action = wait | pick_up(Part) | drop(Part) | tread_in(Part) | reshape(Part, Reshaping)
+pub type Action =
+  | wait
+  | pick_up(Part)
+  | drop(Part)
+  | tread_in(Part)
+  | reshape(Part, Reshaping)
+  | join(part: Part, onto: Part, Method)
+  | lash(part: Part, onto: Part, cord: Part)
+  | reverse(Part)
 
 pub data Turn { world: World, events: List<Event> }
 
@@ -19,6 +28,9 @@ pub fn play(before: World, action: Action) -> Turn {
     :drop(part) => handling.drop(edit world, part)
     :tread_in(part) => handling.tread_in(edit world, part)
     :reshape(part, reshaping) => workshop.reshape(edit world, part, reshaping)
+    :join(part, onto, method) => workshop.join(edit world, part, onto, method)
+    :lash(part, onto, cord) => workshop.lash(edit world, part, onto, cord)
+    :reverse(part) => workshop.reverse(edit world, part)
   }
 
   meanwhile = world.pass_minute()

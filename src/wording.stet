@@ -1,6 +1,7 @@
 // Small phrases that all of the narration shares.
 import ./body { Cm, Kg }
-import ./things { Thing }
+import ./joints { Joint }
+import ./things { Link, Thing }
 import ./world { Minute }
 
 pub fn metres(length: Cm) -> Text {
@@ -24,6 +25,17 @@ pub fn capitalized(text: Str) -> Text {
 pub fn name(thing: Thing) -> Text {
   if not thing.is_contraption() { return "the {thing.tip().part.label}" }
   "the {thing.pieces.map(piece => copy piece.part.name).join("-")} contraption"
+}
+
+// "Knot", or "belt lashing".
+pub fn kind_of(link: Link) -> Text {
+  if link.cord is some(cord) { return "{cord.part.label} lashing" }
+  if link.joint.fastening is :wedge { "wedged joint" } else { link.joint.fastening.name }
+}
+
+pub fn rating(joint: Joint) -> Text {
+  if joint.max_bend == 0 { return "bears {joint.max_pull}kg pulled, and swings freely" }
+  "bears {joint.max_pull}kg pulled or {joint.max_bend}kg bent"
 }
 
 pub table stiffness_word(stiffness: Kg) -> Str {

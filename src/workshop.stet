@@ -1,15 +1,72 @@
 // Building tools: changing an object's shape, and fastening objects together.
 import ./body { Reshaping, shape_after }
 import ./events { Event, Refusal }
+import ./joints { Joint, Method }
 import ./parts { Part }
+import ./things { Link }
 import ./world { World }
 
 pub fn reshape(edit world: World, part: Part, reshaping: Reshaping) -> Event {
-  _ = world.carried(part)
+  thing = world.carried(part)
   body = world.stock.piece(part).body
   shape = shape_after(body.make.temper, reshaping) else fail Refusal.keeps_shape(part, reshaping)
   if shape == body.shape { fail Refusal.already_shaped(part) }
 
+  // Rolling or unrolling a sheet would change the joints that were made on it.
+  is_fixed = thing.position(part) is none or (thing.is_contraption() and body.make.temper is :sheet)
+  if is_fixed { fail Refusal.built_in(part) }
+
   world.stock.reshape(part, shape)
+  point_hook_outward(edit world, part)
   :reshaped(world.stock.piece(part), world.stock.thing(part))
+}
+
+pub fn join(edit world: World, part: Part, onto: Part, method: Method) -> Event {
+  check_ends(world, part, onto)
+  joint = joints.fasten(world.stock.piece(part).body, world.stock.piece(onto).body, method)
+    else fail Refusal.wont_fasten(part, onto, method)
+  assemble(edit world, part, onto, joint, none)
+}
+
+pub fn lash(edit world: World, part: Part, onto: Part, cord: Part) -> Event {
+  if cord == part or cord == onto { return join(edit world, part, onto, :tie) }
+  check_ends(world, part, onto)
+  binding = world.carried(cord)
+  if binding.is_contraption() { fail Refusal.built_in(cord) }
+  joint = joints.lashing(
+    world.stock.piece(part).body,
+    world.stock.piece(onto).body,
+    binding.tip().body,
+  ) else fail Refusal.not_a_cord(cord)
+  assemble(edit world, part, onto, joint, cord)
+}
+
+// A contraption is a chain, so it can only be added to at its two ends.
+fn check_ends(world: World, part: Part, onto: Part) {
+  if world.carried(part).has(onto) { fail Refusal.already_joined(part, onto) }
+  for end in [part, onto] {
+    thing = world.carried(end)
+    if thing.handle().part != end and thing.tip().part != end { fail Refusal.no_free_end(end) }
+  }
+}
+
+fn assemble(edit world: World, part: Part, onto: Part, joint: Joint, cord: Part?) -> Event {
+  link = Link { joint, cord: cord.map(used => world.stock.piece(used)) }
+  if world.stock.thing(onto).tip().part != onto { world.stock.reverse(onto) }
+  if world.stock.thing(part).handle().part != part { world.stock.reverse(part) }
+  world.stock.join(onto, part, joint, cord)
+  point_hook_outward(edit world, part)
+  :joined(part, onto, link, world.stock.thing(part))
+}
+
+// Nobody holds a boathook by the hook, whichever way round they said it.
+fn point_hook_outward(edit world: World, part: Part) {
+  tool = world.stock.thing(part).tool()
+  if tool.reversed().reach() > tool.reach() { world.stock.reverse(part) }
+}
+
+pub fn reverse(edit world: World, part: Part) -> Event {
+  if not world.carried(part).is_contraption() { fail Refusal.not_a_contraption(part) }
+  world.stock.reverse(part)
+  :reversed(world.stock.thing(part))
 }
