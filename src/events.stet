@@ -15,6 +15,7 @@ pub type Event =
   | reshaped(Piece, Thing)
   | joined(part: Part, onto: Part, Link, Thing)
   | reversed(Thing)
+  | separated(List<Thing>)
 
 // Why an action wasn't even begun.
 pub type Refusal =
@@ -31,3 +32,4 @@ pub type Refusal =
   | not_a_cord(Part)
   | wont_fasten(Part, Part, Method)
   | not_a_contraption(Part)
+  | not_joined(Part, Part)

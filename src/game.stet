@@ -17,6 +17,7 @@ const help = """
     WEDGE one thing INTO another, or TWIST one thing ROUND another
     EXTEND one thing WITH another, by whichever joint is handiest
     REVERSE a contraption, to hold it by the other end
+    UNTIE one thing (FROM another), or DISMANTLE a whole contraption
     WAIT
   These take no time:
     LOOK, INVENTORY, EXAMINE something, HELP, QUIT
@@ -75,6 +76,8 @@ fn Game.obey(edit self, said: Sentence) -> Text {
     :twist => @act(orders.join(said, :twist))
     :join => @act(orders.join(said, :whatever_works))
     :reverse => @act(orders.reverse(said))
+    :untie => @act(orders.untie(said))
+    :dismantle => @act(orders.dismantle(said))
     :quit => {
       @is_over = true
       "You are, for all anyone knows, still there."

@@ -4,7 +4,7 @@ import ./joints { Method }
 import ./parts { Part }
 import ./scenery { entry, whereabouts }
 import ./things { Link, Piece, Thing }
-import ./wording { capitalized, kind_of, name, rating }
+import ./wording { capitalized, kind_of, listed, name, rating }
 import ./world { World }
 
 pub fn tell(event: Event) -> Text {
@@ -21,6 +21,7 @@ pub fn tell(event: Event) -> Text {
     :joined(part, onto, link, thing) =>
       "{joining(part, onto, link)} The {kind_of(link)} {rating(link.joint)}.{in_hand(thing)}"
     :reversed(thing) => "You pass it hand over hand.{in_hand(thing)}"
+    :separated(things) => "You pick it apart, which gives you {listed(things.map(name))}."
   }
 }
 
@@ -84,5 +85,6 @@ pub fn explain(refusal: Refusal, world: World) -> Text {
     :wont_fasten(part, onto, method) =>
       "You offer the {part.label} up to the {onto.label}. {why_not(method)}"
     :not_a_contraption(part) => "The {part.label} isn't joined to anything."
+    :not_joined(part, other) => "There's no joint between the {part.label} and the {other.label}."
   }
 }

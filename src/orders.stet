@@ -63,3 +63,11 @@ pub fn wedge(said: Sentence) -> Action {
 }
 
 pub fn reverse(said: Sentence) -> Action { :reverse(only_object(said, "Reverse what?")) }
+
+pub fn untie(said: Sentence) -> Action {
+  part = part_named(said.objects.first(), "Untie what?")
+  if said.objects.size == 1 { return :untie(part, none) }
+  :untie(part, part_named(said.objects[1], "Untie it from what?"))
+}
+
+pub fn dismantle(said: Sentence) -> Action { :dismantle(only_object(said, "Dismantle what?")) }

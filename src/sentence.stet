@@ -21,6 +21,8 @@ pub table Verb | words: Str {
   twist        | "twist wind wrap"
   join         | "join attach fasten fix connect combine add"
   reverse      | "reverse turn flip swap"
+  untie        | "untie unfasten detach remove unwedge untwist unwind separate"
+  dismantle    | "dismantle disassemble"
 }
 
 pub table Landmark | words: Str {
@@ -43,7 +45,7 @@ pub data Context { it: Part? = none, contraption: Part? = none }
 // The line can't be acted on. The reply says why.
 pub data Confusion { reply: Text }
 
-const filler = "the a an my your some this that to at on onto in into inside from of off out up down over round and through together end tip please for back again free towards"
+const filler = "the a an my your some this that to at on onto in into inside from of off out up down over round and through together apart end tip please for back again free towards"
 const shape_words = "hook loop noose tube"
 const contraption_words = "contraption tool hook loop noose line pole rope lever"
 
@@ -96,6 +98,7 @@ pub fn parse(line: Str, context: Context) -> Sentence {
 
   var sentence = Sentence { verb }
   if verb is :walk { return sentence }  // It doesn't matter where to.
+  if words.has("apart") { sentence.verb = :dismantle }
 
   var is_after_with = false, previous: Noun? = none
   for at in 1..words.size {

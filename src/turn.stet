@@ -16,6 +16,8 @@ pub type Action =
   | join(part: Part, onto: Part, Method)
   | lash(part: Part, onto: Part, cord: Part)
   | reverse(Part)
+  | untie(part: Part, from: Part?)
+  | dismantle(Part)
 
 pub data Turn { world: World, events: List<Event> }
 
@@ -31,6 +33,8 @@ pub fn play(before: World, action: Action) -> Turn {
     :join(part, onto, method) => workshop.join(edit world, part, onto, method)
     :lash(part, onto, cord) => workshop.lash(edit world, part, onto, cord)
     :reverse(part) => workshop.reverse(edit world, part)
+    :untie(part, from) => workshop.untie(edit world, part, from)
+    :dismantle(part) => workshop.dismantle(edit world, part)
   }
 
   meanwhile = world.pass_minute()

@@ -3,7 +3,7 @@ import ./body { Reshaping, shape_after }
 import ./events { Event, Refusal }
 import ./joints { Joint, Method }
 import ./parts { Part }
-import ./things { Link }
+import ./things { Link, Thing }
 import ./world { World }
 
 pub fn reshape(edit world: World, part: Part, reshaping: Reshaping) -> Event {
@@ -66,7 +66,56 @@ fn point_hook_outward(edit world: World, part: Part) {
 }
 
 pub fn reverse(edit world: World, part: Part) -> Event {
-  if not world.carried(part).is_contraption() { fail Refusal.not_a_contraption(part) }
+  _ = contraption_with(world, part)
   world.stock.reverse(part)
   :reversed(world.stock.thing(part))
+}
+
+fn contraption_with(world: World, part: Part) -> Thing {
+  thing = world.carried(part)
+  if not thing.is_contraption() { fail Refusal.not_a_contraption(part) }
+  thing
+}
+
+// Undoes the joints that a part is in, or just the one that it shares with another part.
+pub fn untie(edit world: World, part: Part, from: Part?) -> Event {
+  thing = contraption_with(world, part)
+  if from is some(other) and not any_joint_involves(thing, [part, other]) {
+    fail Refusal.not_joined(part, other)
+  }
+
+  take_apart(edit world, thing, if from is some(other) { [part, other] } else { [part] })
+}
+
+pub fn dismantle(edit world: World, part: Part) -> Event {
+  take_apart(edit world, contraption_with(world, part), [])
+}
+
+fn joint_involves(thing: Thing, at: Size, involved: [Part]) -> Bool {
+  involved.all(part => {
+    thing.pieces[at].part == part
+      or thing.pieces[at + 1].part == part
+      or thing.links[at].cord?.part == part
+  })
+}
+
+fn any_joint_involves(thing: Thing, involved: [Part]) -> Bool {
+  for at in 0..thing.links.size {
+    if joint_involves(thing, at, involved) { return true }
+  }
+
+  false
+}
+
+// Undoes each joint that all of the given parts are in.
+fn take_apart(edit world: World, thing: Thing, involved: [Part]) -> Event {
+  // Working back from the tip leaves the nearer joints' numbers as they were.
+  for at in reverse 0..thing.links.size {
+    if joint_involves(thing, at, involved) {
+      world.stock.split(thing.handle().part, at, :carried, :carried)
+    }
+  }
+
+  for piece in thing.pieces { point_hook_outward(edit world, piece.part) }
+  :separated(world.stock.things.filter(each => thing.has(each.tip().part)))
 }

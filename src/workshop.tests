@@ -84,3 +84,22 @@ test "a joint that can't be made is refused, with the reason" {
     .contains("UNTIE the newspaper first")
   expect play("tie spoon to tin with belt; loop belt").contains("UNTIE the belt first")
 }
+
+const chain = "tie spoon to umbrella with lace; tie belt to spoon; tie scarf to belt"
+
+test "untying a piece undoes its joints, and gives back their lashings" {
+  expect play("{chain}; untie spoon")
+    .ends_with("the umbrella, the bootlace, the scarf-belt contraption and the spoon.")
+}
+
+test "one joint can be undone, by naming its two sides or its lashing" {
+  expect play("{chain}; {each("untie spoon from umbrella", "remove lace")}")
+    .ends_with("the scarf-belt-spoon contraption, the umbrella and the bootlace.")
+  expect play("{chain}; untie scarf from umbrella").contains("There's no joint between")
+  expect play("untie scarf") == "The scarf isn't joined to anything."
+}
+
+test "dismantling undoes every joint" {
+  expect not play("{chain}; {each("dismantle it", "take contraption apart")}; i")
+    .contains("contraption")
+}
