@@ -1,10 +1,11 @@
 // What the player sees by looking, which takes no time and changes nothing.
 import ./body { Body, Shape, Temper }
+import ./casting { arm_reach }
 import ./parts { Part }
 import ./sentence { Landmark }
 import ./things { Piece, Thing }
 import ./wording { capitalized, clock, kind_of, listed, metres, name, rating, stiffness_word }
-import ./world { World, arm_reach }
+import ./world { World }
 
 pub const opening = """
   ONE BOOT IN THE MUD

@@ -1,5 +1,4 @@
 // The state of the field and of the person stuck in it.
-import ./body { Cm }
 import ./events { Event, Refusal }
 import ./mud
 import ./parts { Part }
@@ -8,7 +7,6 @@ import ./things { Place, Stock, Thing }
 // Minutes since midnight.
 pub type Minute = Int
 
-pub const arm_reach: Cm = 80
 pub const start_time: Minute = 10 * 60 + 25
 
 pub data World { stock: Stock, now: Minute = start_time }

@@ -1,0 +1,66 @@
+// Getting a tool's hook to something out of reach, and pulling. It sees only properties.
+import ./body { Cm, Kg }
+import ./mechanics { Outcome, Spot, Tool }
+
+pub const arm_reach: Cm = 80
+
+// A thrown hook can't be steered, so it only catches a target that's broad.
+pub data Target { distance: Cm, load: Kg, is_broad: Bool }
+
+// Why a hook never got hold. Nothing was loaded, so nothing breaks.
+pub type Miss =
+  | no_hook
+  | short(by: Cm)
+  | too_light_to_throw(droop: Spot, range: Cm)
+  | too_slender_to_throw_at(droop: Spot)
+
+pub type Cast = missed(Miss) | caught(is_thrown: Bool, Outcome)
+
+// The length that something of this stiffness can hold out level.
+fn overhang_limit(stiffness: Kg) -> Cm {
+  if stiffness == 0 { 0 } else { 100 + 25 * stiffness }
+}
+
+// The spot nearest the hand that can't hold up all that lies between it and the tip.
+fn droop(tool: Tool, tip: Size) -> Spot? {
+  for at in 0..=tip {
+    if tool.length_between(at, tip) > overhang_limit(tool.bodies[at].stiffness()) {
+      return :part(at)
+    }
+
+    if at < tip and tool.length_between(at + 1, tip) > overhang_limit(tool.joints[at].max_bend) {
+      return :joint(at)
+    }
+  }
+
+  none
+}
+
+// It's the weight at the far end that carries a line.
+fn throwing_range(tool: Tool, tip: Size) -> Cm {
+  100 + tool.bodies[tip..].sum(body => body.make.grams)
+}
+
+// Holds the tool out if it's stiff enough, and otherwise throws it.
+pub fn cast(tool: Tool, target: Target) -> Cast {
+  // Nothing is caught beyond the arm and the tool, and what then happens is up to the loaded
+  // joints.
+  claim if result is :caught(_, outcome) {
+    tool.hook() is some(tip)
+      and target.distance <= arm_reach + tool.length_between(0, tip)
+      and outcome == tool.bear(tip, :pull, target.load)
+  }
+
+  tip = tool.hook() else return :missed(:no_hook)
+  gap = target.distance - arm_reach - tool.length_between(0, tip)
+  if gap > 0 { return :missed(:short(gap)) }
+
+  slack = droop(tool, tip)
+  if slack is some(spot) {
+    range = throwing_range(tool, tip)
+    if range < target.distance { return :missed(:too_light_to_throw(spot, range)) }
+    if not target.is_broad { return :missed(:too_slender_to_throw_at(spot)) }
+  }
+
+  :caught(slack is not none, tool.bear(tip, :pull, target.load))
+}
