@@ -1,5 +1,6 @@
 // What the rules tell the narrator. A Thing in an event is a copy, as it was at that moment.
 import ./body { Reshaping }
+import ./casting { Cast, Target }
 import ./joints { Method }
 import ./parts { Part }
 import ./things { Link, Piece, Thing }
@@ -16,6 +17,7 @@ pub type Event =
   | joined(part: Part, onto: Part, Link, Thing)
   | reversed(Thing)
   | separated(List<Thing>)
+  | fished(wanted: Thing, tool: Thing, Target, Cast)
 
 // Why an action wasn't even begun.
 pub type Refusal =

@@ -11,7 +11,7 @@ import ./world { World }
 
 const help = """
   Each of these takes a minute:
-    TAKE, DROP or STAND ON something
+    TAKE something (WITH a tool), DROP it or STAND ON it
     BEND, STRAIGHTEN, EXTEND, COLLAPSE, ROLL, UNROLL or LOOP something
     TIE one thing TO another (WITH a cord, if neither of them is one)
     WEDGE one thing INTO another, or TWIST one thing ROUND another
@@ -64,6 +64,7 @@ fn Game.obey(edit self, said: Sentence) -> Text {
     :walk => "You set off. Your left boot does not, and after a moment you rejoin it."
     :wait => @act(:wait)
     :get => @act(orders.get(said))
+    :use => @act(orders.use(said))
     :drop => @act(orders.drop(said))
     :tread => @act(orders.tread(said))
     :bend => @act(orders.reshape(said, :bend))
@@ -88,5 +89,5 @@ fn Game.obey(edit self, said: Sentence) -> Text {
 fn Game.act(edit self, action: Action) -> Text {
   played = turn.play(@world, action)
   @world = played.world
-  played.events.map(event => narrator.tell(event)).join("\n\n")
+  played.events.map(event => narrator.tell(event, @world)).join("\n\n")
 }

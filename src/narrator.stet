@@ -1,13 +1,16 @@
 // Puts events and refusals into words.
+import ./casting { Cast, Target }
 import ./events { Event, Refusal }
 import ./joints { Method }
+import ./mishaps
 import ./parts { Part }
 import ./scenery { entry, whereabouts }
 import ./things { Link, Piece, Thing }
 import ./wording { capitalized, kind_of, listed, name, rating }
 import ./world { World }
 
-pub fn tell(event: Event) -> Text {
+// `world` is as the turn left it.
+pub fn tell(event: Event, world: World) -> Text {
   match event {
     :waited => "You stand in a field."
     :picked_up(thing) => "You work {name(thing)} out of the mud, which parts with it noisily."
@@ -22,6 +25,38 @@ pub fn tell(event: Event) -> Text {
       "{joining(part, onto, link)} The {kind_of(link)} {rating(link.joint)}.{in_hand(thing)}"
     :reversed(thing) => "You pass it hand over hand.{in_hand(thing)}"
     :separated(things) => "You pick it apart, which gives you {listed(things.map(name))}."
+    :fished(wanted, tool, target, cast) => {
+      success = "You draw it in, a little at a time, and {name(wanted)} is yours."
+      casting_at(name(wanted), tool, target, cast, success, world)
+    }
+  }
+}
+
+fn casting_at(
+  what: Str,
+  tool: Thing,
+  target: Target,
+  cast: Cast,
+  success: Str,
+  world: World,
+) -> Text {
+  match cast {
+    :missed(miss) => mishaps.missed(tool, what, miss)
+    :caught(is_thrown, outcome) => {
+      delivery = if is_thrown {
+        "whirl {name(tool)} round and let fly"
+      } else {
+        "ease {name(tool)} out over the mud"
+      }
+
+      ending = match outcome {
+        :holds => success
+        :yields(at, held) => mishaps.slipped(tool, at, held, target.load)
+        :breaks(at, held) => mishaps.broke(world, tool, at, held, target.load)
+      }
+
+      "You {delivery}, and it catches {what}. {ending}"
+    }
   }
 }
 

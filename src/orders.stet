@@ -22,7 +22,19 @@ fn only_object(said: Sentence, question: Str) -> Part {
   part_named(said.objects.first(), question)
 }
 
-pub fn get(said: Sentence) -> Action { :pick_up(only_object(said, "Take what?")) }
+pub fn get(said: Sentence) -> Action {
+  part = only_object(said, "Take what?")
+  if said.instrument is none { return :pick_up(part) }
+  :fetch(part, part_named(said.instrument, "With what?"))
+}
+
+// "Use the umbrella on the hat" is "take the hat with the umbrella".
+pub fn use(said: Sentence) -> Action {
+  [tool, target] = said.objects
+    else fail Confusion { reply: "Name a tool and then a target, as in USE UMBRELLA ON HAT." }
+
+  get(Sentence { verb: :get, objects: [target], instrument: tool })
+}
 
 pub fn drop(said: Sentence) -> Action { :drop(only_object(said, "Drop what?")) }
 

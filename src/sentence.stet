@@ -8,7 +8,8 @@ pub table Verb | words: Str {
   quit         | "quit q exit"
   walk         | "walk go step run jump climb leave north south east west n s e w"
   wait         | "wait z rest"
-  get          | "take get grab pick"
+  get          | "take get grab pick hook catch snag fetch fish reach lasso"
+  use          | "use throw cast swing"
   drop         | "drop lay discard"
   tread        | "stand tread stamp trample"
   bend         | "bend loop curl"

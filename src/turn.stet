@@ -1,4 +1,5 @@
 // One turn: the player's action, and then the minute that it took.
+import ./attempts
 import ./body { Reshaping }
 import ./events { Event }
 import ./handling
@@ -18,6 +19,7 @@ pub type Action =
   | reverse(Part)
   | untie(part: Part, from: Part?)
   | dismantle(Part)
+  | fetch(part: Part, tool: Part)
 
 pub data Turn { world: World, events: List<Event> }
 
@@ -35,6 +37,7 @@ pub fn play(before: World, action: Action) -> Turn {
     :reverse(part) => workshop.reverse(edit world, part)
     :untie(part, from) => workshop.untie(edit world, part, from)
     :dismantle(part) => workshop.dismantle(edit world, part)
+    :fetch(part, tool) => attempts.fetch(edit world, part, tool)
   }
 
   meanwhile = world.pass_minute()

@@ -1,0 +1,47 @@
+import ./game { Game }
+import ./playing { play, type_in }
+
+const get_cane =
+  "extend umbrella; bend hanger; twist hanger round umbrella; take cane with contraption"
+
+test "a tool that falls short says by how much" {
+  expect play("take hat with umbrella").ends_with("The umbrella falls 25cm short of the hat.")
+  expect play("take hat with scarf").contains("nothing on it that would catch hold")
+}
+
+test "anything that's long enough and grips will fetch the hat" {
+  tool = each(
+    "extend umbrella",
+    "extend tape",
+    "bend hanger",
+    "loop scarf",
+    "bend spoon; tie spoon to scarf",
+  )
+  expect play(
+    "{tool}; {each("take hat with it", "use it on the hat", "throw it at hat", "hook hat using it")}; i"
+  ).contains("\n  hat: ")
+}
+
+test "a grip that's too weak slips, and breaks nothing" {
+  expect play("extend tape; take cane with tape")
+    .contains("a pull of 2kg, and at 1kg the tape measure loses its grip")
+}
+
+test "something slender needs a pole, and the narrator says where a line droops" {
+  expect play("tie umbrella to scarf; take cane with it").contains("droops at the scarf")
+  expect play(get_cane).contains("the cane is yours")
+}
+
+test "a failed contraption breaks at its weakest loaded joint, which is named" {
+  var game = Game.new()
+  story = type_in(
+    edit game,
+    "extend umbrella; tie belt to scarf; tie umbrella to belt; take plank with it",
+  )
+  expect story.contains(
+    "It needs 19kg, and at 18kg the knot between the scarf and the belt pulls through."
+  )
+  expect story.contains("You're left holding the scarf, and the belt-umbrella contraption goes")
+  expect type_in(edit game, "look").contains("the belt-umbrella contraption (1.40m)")
+  expect type_in(edit game, "loop scarf; take umbrella with scarf").contains("too slender")
+}
