@@ -14,9 +14,13 @@ fn drag(thing: Thing) -> Kg { 1 + thing.grams() * 3 / 1000 }
 pub fn fetch(edit world: World, part: Part, tool_part: Part) -> Event {
   tool = world.carried(tool_part)
   wanted = world.stock.thing(part)
-  :lying(distance) = wanted.place else return handling.pick_up(edit world, part)
+  (distance, tug) = match wanted.place {
+    :lying(away) => (away, 0)
+    :passing(passer) if world.can_see(passer) => (passer.distance, passer.tug)
+    else => return handling.pick_up(edit world, part)  // A tool makes no difference.
+  }
 
-  target = Target { distance, load: drag(wanted), is_broad: wanted.footing() > 0 }
+  target = Target { distance, load: drag(wanted) + tug, is_broad: wanted.footing() > 0 }
   cast = casting.cast(tool.tool(), target)
   if cast is :caught(_, outcome) {
     if outcome is :holds { world.stock.move(part, :carried) }

@@ -3,6 +3,7 @@ import ./body { Reshaping }
 import ./casting { Cast, Target }
 import ./joints { Method }
 import ./parts { Part }
+import ./passers { Passer }
 import ./things { Link, Piece, Thing }
 
 pub type Event =
@@ -18,6 +19,9 @@ pub type Event =
   | reversed(Thing)
   | separated(List<Thing>)
   | fished(wanted: Thing, tool: Thing, Target, Cast)
+  | arrived(Passer)
+  | restless(Passer)
+  | departed(Passer)
 
 // Why an action wasn't even begun.
 pub type Refusal =
@@ -35,3 +39,4 @@ pub type Refusal =
   | wont_fasten(Part, Part, Method)
   | not_a_contraption(Part)
   | not_joined(Part, Part)
+  | out_of_sight(Part)

@@ -58,6 +58,7 @@ fn Game.obey(edit self, said: Sentence) -> Text {
       none => scenery.surroundings(@world)
       some(:part(part)) => scenery.part_in_detail(@world, part)
       some(:landmark(landmark)) => scenery.landmark_in_detail(@world, landmark)
+      some(:passer(passer)) => scenery.passer_in_detail(@world, passer)
     }
     :inventory => scenery.inventory(@world)
     :help => help

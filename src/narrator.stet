@@ -6,7 +6,7 @@ import ./mishaps
 import ./parts { Part }
 import ./scenery { entry, whereabouts }
 import ./things { Link, Piece, Thing }
-import ./wording { capitalized, kind_of, listed, name, rating }
+import ./wording { capitalized, kind_of, listed, metres, name, rating }
 import ./world { World }
 
 // `world` is as the turn left it.
@@ -26,9 +26,13 @@ pub fn tell(event: Event, world: World) -> Text {
     :reversed(thing) => "You pass it hand over hand.{in_hand(thing)}"
     :separated(things) => "You pick it apart, which gives you {listed(things.map(name))}."
     :fished(wanted, tool, target, cast) => {
-      success = "You draw it in, a little at a time, and {name(wanted)} is yours."
+      var success = "You draw it in, a little at a time, and {name(wanted)} is yours."
+      if wanted.place is :passing(passer) { success.add(" {passer.farewell()}") }
       casting_at(name(wanted), tool, target, cast, success, world)
     }
+    :arrived(passer) => "{passer.arrival()} That's {metres(passer.distance)} away."
+    :restless(passer) => passer.restlessness()
+    :departed(passer) => passer.departure()
   }
 }
 
@@ -121,5 +125,6 @@ pub fn explain(refusal: Refusal, world: World) -> Text {
       "You offer the {part.label} up to the {onto.label}. {why_not(method)}"
     :not_a_contraption(part) => "The {part.label} isn't joined to anything."
     :not_joined(part, other) => "There's no joint between the {part.label} and the {other.label}."
+    :out_of_sight(part) => "The {part.label} is nowhere in sight."
   }
 }

@@ -23,7 +23,11 @@ fn only_object(said: Sentence, question: Str) -> Part {
 }
 
 pub fn get(said: Sentence) -> Action {
-  part = only_object(said, "Take what?")
+  part = match said.objects {
+    [:passer(passer)] if passer.cargo is some(cargo) => cargo
+    else => only_object(said, "Take what?")
+  }
+
   if said.instrument is none { return :pick_up(part) }
   :fetch(part, part_named(said.instrument, "With what?"))
 }

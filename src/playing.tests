@@ -13,3 +13,6 @@ pub fn play(commands: Str) -> Text {
   var game = Game.new()
   type_in(edit game, commands)
 }
+
+// The commands that let some minutes pass.
+pub fn waits(minutes: Size) -> Text { (["look"] + List.filled(minutes, "wait")).join("; ") }

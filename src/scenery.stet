@@ -2,6 +2,7 @@
 import ./body { Body, Shape, Temper }
 import ./casting { arm_reach }
 import ./parts { Part }
+import ./passers { Passer }
 import ./sentence { Landmark }
 import ./things { Piece, Thing }
 import ./wording { capitalized, clock, kind_of, listed, metres, name, rating, stiffness_word }
@@ -17,7 +18,12 @@ pub fn surroundings(world: World) -> Text {
   var in_sight = List<(Int, Text)>(), sinking = List<Text>(), underfoot = List<Text>()
   for thing in world.stock.things {
     match thing.place {
-      :lying(distance) => in_sight.push((distance, name(thing)))
+      :lying(distance) => in_sight.push((distance, "{name(thing)} ({metres(distance)})"))
+      :passing(passer) => if world.can_see(passer) {
+        in_sight.push(
+          (passer.distance, "{name(thing)} ({metres(passer.distance)}, with the {passer.name})")
+        )
+      }
       :sinking(_) => sinking.push(name(thing))
       :foothold => underfoot.push(name(thing))
       :carried | :swallowed => {}
@@ -25,7 +31,7 @@ pub fn surroundings(world: World) -> Text {
   }
 
   var view = "Stooping, you can reach {metres(arm_reach)}."
-  sights = in_sight.sorted().map(((distance, what)) => "{what} ({metres(distance)})")
+  sights = in_sight.sorted().map(((_, sight)) => sight)
   if not sights.is_empty() {
     view.add(" Out on the tussocks you can see {listed(sights)}.")
   }
@@ -67,6 +73,9 @@ pub fn whereabouts(world: World, part: Part) -> Text {
     :carried => "You have it."
     :lying(distance) => "It's lying {metres(distance)} away."
     :sinking(_) => "It's sinking beside your boot."
+    :passing(passer) if world.can_see(passer) =>
+      "The {passer.name} has it, {metres(passer.distance)} away."
+    :passing(_) => "It's nowhere in sight."
     :foothold => "You're standing on it."
     :swallowed => "The mud has had it."
   }
@@ -74,6 +83,10 @@ pub fn whereabouts(world: World, part: Part) -> Text {
 
 pub fn part_in_detail(world: World, part: Part) -> Text {
   thing = world.stock.thing(part)
+  if thing.place is :passing(passer) and not world.can_see(passer) {
+    return whereabouts(world, part)
+  }
+
   body = world.stock.piece(part).body
   place = if thing.place is :carried { "" } else { " {whereabouts(world, part)}" }
 
@@ -132,4 +145,9 @@ pub fn landmark_in_detail(world: World, landmark: Landmark) -> Text {
     :field => surroundings(world)
     :me => "From the left knee up, a credit to any font."
   }
+}
+
+pub fn passer_in_detail(world: World, passer: Passer) -> Text {
+  if not world.can_see(passer) { return "There's no sign of the {passer.name}." }
+  "{passer.arrival()} That's {metres(passer.distance)} away."
 }

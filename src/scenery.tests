@@ -1,7 +1,7 @@
 import ./playing { play }
 
 test "looking lists what's in the field, nearest first" {
-  expect play("look").contains("the hat (1.60m), the twine (1.65m)")
+  expect play("look").contains("the hat (1.60m), the cane (2.10m)")
 }
 
 test "the inventory gives each thing's reach, stiffness and grip" {

@@ -1,5 +1,6 @@
 // Turns a typed line into a verb and its nouns. It knows words, but nothing of what they do.
 import ./parts { Part }
+import ./passers { Passer }
 
 pub table Verb | words: Str {
   look         | "look l examine x inspect read search"
@@ -35,7 +36,7 @@ pub table Landmark | words: Str {
   me               | "me myself self"
 }
 
-pub type Noun = part(Part) | landmark(Landmark)
+pub type Noun = part(Part) | landmark(Landmark) | passer(Passer)
 
 // `instrument` is the noun after "with", and `objects` are the others, in the order typed.
 pub data Sentence { verb: Verb, objects: List<Noun> = [], instrument: Noun? = none }
@@ -61,6 +62,10 @@ fn noun_for(word: Str, context: Context) -> Noun {
 
   for landmark in Landmark.all {
     if is_among(word, landmark.words) { return :landmark(landmark) }
+  }
+
+  for passer in Passer.all {
+    if is_among(word, passer.words) { return :passer(passer) }
   }
 
   meant = if word == "it" or word == "them" {

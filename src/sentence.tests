@@ -38,6 +38,10 @@ test "every word means what its table says, and so no two rows share one" {
     }
   }
 
+  for passer in Passer.all {
+    for word in passer.words.words() { expect read("x {word}").objects == [:passer(passer)] }
+  }
+
   for landmark in Landmark.all {
     for word in landmark.words.words() { expect read("x {word}").objects == [:landmark(landmark)] }
   }

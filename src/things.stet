@@ -4,11 +4,13 @@ import ./body { Body, Cm, Kg, Shape }
 import ./joints { Joint }
 import ./mechanics { Tool }
 import ./parts { Part }
+import ./passers { Passer }
 
 pub type Place =
   | carried
   | lying(distance: Cm)   // on a tussock, out of arm's reach
   | sinking(depth: Size)  // in the mud beside the boot
+  | passing(Passer)       // with a passer, who may be out of sight
   | foothold
   | swallowed
 

@@ -25,7 +25,8 @@ test "a contraption gets its reach, stiffness and grip from its parts" {
   expect play("extend umbrella; tie it to the belt")
     .ends_with("belt-umbrella contraption: 1.80m, limp, grips 35kg")
   expect play("extend umbrella; bend hanger; tie hanger to umbrella with lace")
-    .ends_with("umbrella-hanger contraption: 1.70m, whippy (to 3kg), grips 8kg")
+    .lines()
+    .has("  umbrella-hanger contraption: 1.70m, whippy (to 3kg), grips 8kg")
 }
 
 test "each way of asking for a joint makes that joint" {

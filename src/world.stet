@@ -2,6 +2,7 @@
 import ./events { Event, Refusal }
 import ./mud
 import ./parts { Part }
+import ./passers { Passer }
 import ./things { Place, Stock, Thing }
 
 // Minutes since midnight.
@@ -18,9 +19,9 @@ pub table starting_place(part: Part) -> Place {
   :cane                                 => :lying(210)
   :pipe                                 => :lying(290)
   :plank                                => :lying(330)
-  :twine                                => :lying(165)
-  :sack                                 => :lying(220)
-  :stick                                => :lying(190)
+  :twine                                => :passing(:ewe)
+  :sack                                 => :passing(:wind)
+  :stick                                => :passing(:spaniel)
 }
 
 pub fn World.new() -> World {
@@ -38,9 +39,27 @@ pub fn World.footholds(self) -> List<Thing> {
   @stock.things.filter(thing => thing.place is :foothold)
 }
 
+// A passer that has lost its cargo has no more reason to visit.
+fn World.is_visiting(self, passer: Passer) -> Bool {
+  cargo = passer.cargo else return true
+  @stock.thing(cargo).place == :passing(passer)
+}
+
+pub fn World.can_see(self, passer: Passer) -> Bool {
+  @is_visiting(passer) and passer.is_present(@now - start_time)
+}
+
 pub fn World.pass_minute(edit self) -> List<Event> {
   @now += 1
-  @let_things_sink()
+  @let_things_sink() + Passer.all.filter_map(passer => @movement_of(passer))
+}
+
+fn World.movement_of(self, passer: Passer) -> Event? {
+  if not @is_visiting(passer) { return none }
+  minutes = try passer.since_arrival(@now - start_time)
+  if minutes == 0 { return :arrived(passer) }
+  if minutes == passers.stay - 1 { return :restless(passer) }
+  if minutes == passers.stay { :departed(passer) } else { none }
 }
 
 fn World.let_things_sink(edit self) -> List<Event> {
