@@ -24,17 +24,17 @@ pub fn fetch(edit world: World, part: Part, tool_part: Part) -> Event {
   cast = casting.cast(tool.tool(), target)
   if cast is :caught(_, outcome) {
     if outcome is :holds { world.stock.move(part, :carried) }
-    break_if_overloaded(edit world, tool, outcome)
+    break_if_overloaded(edit world, tool, outcome, is_at_boot: false)
   }
 
   :fished(wanted, tool, target, cast)
 }
 
-// The handle stays in the hand. The rest falls where the joint was, and a lashing drops at the
-// boot.
-fn break_if_overloaded(edit world: World, tool: Thing, outcome: Outcome) {
+// The handle stays in the hand. The rest falls where the joint was, which is in the mud if the work
+// was at the boot, and a lashing always drops there.
+pub fn break_if_overloaded(edit world: World, tool: Thing, outcome: Outcome, is_at_boot: Bool) {
   :breaks(joint, _) = outcome else return
   distance = tool.tool().length_between(0, joint)
-  landing: Place = if distance > arm_reach { :lying(distance) } else { :sinking(0) }
+  landing: Place = if is_at_boot or distance <= arm_reach { :sinking(0) } else { :lying(distance) }
   world.stock.split(tool.handle().part, joint, landing, :sinking(0))
 }

@@ -1,7 +1,9 @@
 // What the rules tell the narrator. A Thing in an event is a copy, as it was at that moment.
-import ./body { Reshaping }
+import ./body { Kg, Reshaping }
 import ./casting { Cast, Target }
 import ./joints { Method }
+import ./levering { Heave }
+import ./mechanics { Outcome }
 import ./parts { Part }
 import ./passers { Passer }
 import ./things { Link, Piece, Thing }
@@ -22,6 +24,10 @@ pub type Event =
   | arrived(Passer)
   | restless(Passer)
   | departed(Passer)
+  | dug(scoop: Part?, gained: Kg)
+  | failed_to_dig(Thing, Outcome)
+  | struggled(shortfall: Kg)
+  | levered(Thing, Heave, needed: Kg)
 
 // Why an action wasn't even begun.
 pub type Refusal =
@@ -40,3 +46,6 @@ pub type Refusal =
   | not_a_contraption(Part)
   | not_joined(Part, Part)
   | out_of_sight(Part)
+  | dug_enough
+  | no_scoop(Part)
+  | no_fulcrum

@@ -18,6 +18,7 @@ const help = """
     EXTEND one thing WITH another, by whichever joint is handiest
     REVERSE a contraption, to hold it by the other end
     UNTIE one thing (FROM another), or DISMANTLE a whole contraption
+    DIG (WITH something), PULL at your boot, or LEVER it WITH something
     WAIT
   These take no time:
     LOOK, INVENTORY, EXAMINE something, HELP, QUIT
@@ -32,7 +33,16 @@ pub fn Game.opening(self) -> Text {
 }
 
 // The line that stands in for a prompt.
-pub fn Game.status(self) -> Text { "[{clock(@world.now)}]" }
+pub fn Game.status(self) -> Text {
+  shortfall = @world.shortfall()
+  score = if shortfall == 0 {
+    "one good PULL would do it"
+  } else {
+    "the mud is winning by {shortfall}kg"
+  }
+
+  "[{clock(@world.now)}, and {score}]"
+}
 
 pub fn Game.respond(edit self, line: Str) -> Text {
   @obey(sentence.parse(line, @context())) catch problem {
@@ -62,10 +72,14 @@ fn Game.obey(edit self, said: Sentence) -> Text {
     }
     :inventory => scenery.inventory(@world)
     :help => help
+    :walk if @world.shortfall() == 0 => @act(:struggle)
     :walk => "You set off. Your left boot does not, and after a moment you rejoin it."
     :wait => @act(:wait)
     :get => @act(orders.get(said))
     :use => @act(orders.use(said))
+    :dig => @act(orders.dig(said))
+    :pull => @act(orders.pull(said))
+    :lever => @act(orders.lever(said))
     :drop => @act(orders.drop(said))
     :tread => @act(orders.tread(said))
     :bend => @act(orders.reshape(said, :bend))
@@ -90,5 +104,6 @@ fn Game.obey(edit self, said: Sentence) -> Text {
 fn Game.act(edit self, action: Action) -> Text {
   played = turn.play(@world, action)
   @world = played.world
+  @is_over = @world.exit is not none
   played.events.map(event => narrator.tell(event, @world)).join("\n\n")
 }

@@ -1,7 +1,7 @@
 // Says exactly where an attempt gave way.
 import ./body { Kg }
 import ./casting { Miss }
-import ./mechanics { Spot }
+import ./mechanics { Outcome, Spot }
 import ./scenery { whereabouts }
 import ./things { Thing }
 import ./wording { capitalized, kind_of, listed, metres, name }
@@ -32,6 +32,15 @@ pub fn missed(tool: Thing, target: Str, miss: Miss) -> Text {
 
 pub fn slipped(tool: Thing, at: Size, held: Kg, needed: Kg) -> Text {
   "It needs a pull of {needed}kg, and at {held}kg the {tool.pieces[at].part.label} loses its grip and comes skittering home alone."
+}
+
+pub fn under_bending(world: World, tool: Thing, outcome: Outcome, needed: Kg) -> Text {
+  match outcome {
+    :holds => "It holds."
+    :yields(at, 0) => "It needs {needed}kg, and the {tool.pieces[at].part.label} just folds."
+    :yields(at, held) => "It needs {needed}kg, and at {held}kg the {tool.pieces[at].part.label} bows and will give no more."
+    :breaks(at, held) => broke(world, tool, at, held, needed)
+  }
 }
 
 // `world` is as the break left it.

@@ -1,6 +1,10 @@
-// How things sink.
+// How things sink, and how hard the mud holds a boot.
 import ./body { Kg }
 import ./things { Place }
+
+const hold: Kg = 60
+const unaided_push: Kg = 10
+pub const max_dug: Kg = 15
 
 const heavy_grams = 1000
 const foothold_depth = 4
@@ -23,3 +27,6 @@ pub fn sink(depth: Size, grams: Int, footing: Kg) -> Place {
   if footing > 0 and deeper >= foothold_depth { return :foothold }
   if deeper >= lost_depth { :swallowed } else { :sinking(deeper) }
 }
+
+// How much more it would take to free the boot than the other leg can give.
+pub fn shortfall(dug: Kg, footing: Kg) -> Kg { max(hold - dug - unaided_push - footing, 0) }

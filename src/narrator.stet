@@ -1,7 +1,9 @@
 // Puts events and refusals into words.
+import ./body { Kg }
 import ./casting { Cast, Target }
 import ./events { Event, Refusal }
 import ./joints { Method }
+import ./levering { Heave, digging_load }
 import ./mishaps
 import ./parts { Part }
 import ./scenery { entry, whereabouts }
@@ -33,6 +35,14 @@ pub fn tell(event: Event, world: World) -> Text {
     :arrived(passer) => "{passer.arrival()} That's {metres(passer.distance)} away."
     :restless(passer) => passer.restlessness()
     :departed(passer) => passer.departure()
+    :dug(none, gained) => "You push back your cuffs, for all the good it does, and dig with your hands. That loosens the mud's hold by {gained}kg."
+    :dug(some(scoop), gained) => "You ladle mud away from your ankle with the {scoop.label}, which loosens its hold by {gained}kg."
+    :failed_to_dig(tool, outcome) =>
+      "You dig in with {name(tool)}. {mishaps.under_bending(world, tool, outcome, digging_load)}"
+    :struggled(0) => "You plant your free foot and push. There is a long, low, personal noise, and you step out of the mud."
+    :struggled(shortfall) =>
+      "You heave until you see stars, and are {shortfall}kg short. The mud hardly notices."
+    :levered(tool, heave, needed) => levering_with(tool, heave, needed, world)
   }
 }
 
@@ -62,6 +72,18 @@ fn casting_at(
       "You {delivery}, and it catches {what}. {ending}"
     }
   }
+}
+
+fn levering_with(tool: Thing, heave: Heave, needed: Kg, world: World) -> Text {
+  result = if heave.outcome is not :holds {
+    mishaps.under_bending(world, tool, heave.outcome, needed)
+  } else if heave.force < needed {
+    "It holds, but a lever of this length is only good for {heave.force}kg, and it needs {needed}kg."
+  } else {
+    "It creaks, it holds, and the boot comes up like a cork."
+  }
+
+  "You work {name(tool)} under your heel, across your foothold, and lean. {result}"
 }
 
 fn reshaping(piece: Piece) -> Text {
@@ -126,5 +148,8 @@ pub fn explain(refusal: Refusal, world: World) -> Text {
     :not_a_contraption(part) => "The {part.label} isn't joined to anything."
     :not_joined(part, other) => "There's no joint between the {part.label} and the {other.label}."
     :out_of_sight(part) => "The {part.label} is nowhere in sight."
+    :dug_enough => "The hole now fills as fast as you empty it. Digging has done all it can."
+    :no_scoop(part) => "The {part.label} wouldn't lift any mud. It takes something with a bowl."
+    :no_fulcrum => "You need something to lever against. A foothold would do."
   }
 }

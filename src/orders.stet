@@ -22,14 +22,27 @@ fn only_object(said: Sentence, question: Str) -> Part {
   part_named(said.objects.first(), question)
 }
 
+// Bare hands count as no tool.
+fn tool_if_any(said: Sentence) -> Part? {
+  if said.instrument is none | some(:landmark(:me)) {
+    none
+  } else {
+    part_named(said.instrument, "With what?")
+  }
+}
+
 pub fn get(said: Sentence) -> Action {
+  if said.objects is [:landmark(:boot | :me), ..] {
+    return if tool_if_any(said) is some(tool) { :lever(tool) } else { :struggle }
+  }
+
+  if said.objects is [:landmark(:mud)] { return dig(said) }
   part = match said.objects {
     [:passer(passer)] if passer.cargo is some(cargo) => cargo
     else => only_object(said, "Take what?")
   }
 
-  if said.instrument is none { return :pick_up(part) }
-  :fetch(part, part_named(said.instrument, "With what?"))
+  if tool_if_any(said) is some(tool) { :fetch(part, tool) } else { :pick_up(part) }
 }
 
 // "Use the umbrella on the hat" is "take the hat with the umbrella".
@@ -75,6 +88,7 @@ pub fn tie(said: Sentence) -> Action {
 // "Put the tin down" and "stick it in the mud" make no joint either.
 pub fn wedge(said: Sentence) -> Action {
   if said.objects is [_] | [_, :landmark(:mud)] and said.instrument is none { return drop(said) }
+  if said.objects is [:part(tool), :landmark(:boot)] { return :lever(tool) }
   join(said, :wedge)
 }
 
@@ -87,3 +101,12 @@ pub fn untie(said: Sentence) -> Action {
 }
 
 pub fn dismantle(said: Sentence) -> Action { :dismantle(only_object(said, "Dismantle what?")) }
+
+pub fn dig(said: Sentence) -> Action { :dig(tool_if_any(said)) }
+
+// With nothing named, it's the boot that's pulled.
+pub fn pull(said: Sentence) -> Action {
+  get(if said.objects.is_empty() { Sentence { ..said, objects: [:landmark(:boot)] } } else { said })
+}
+
+pub fn lever(said: Sentence) -> Action { :lever(part_named(said.instrument, "Lever with what?")) }

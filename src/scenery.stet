@@ -139,7 +139,7 @@ table possibility(temper: Temper, shape: Shape) -> Str? {
 
 pub fn landmark_in_detail(world: World, landmark: Landmark) -> Text {
   match landmark {
-    :boot | :mud => "Grey, cold and in no hurry. It has your left boot to the shin."
+    :boot | :mud => "The mud is grey, cold and in no hurry, and has your left boot to the shin. Freeing it would take {world.shortfall()}kg more than your other leg can push. Digging would help, and so would something broad to stand on."
     :gate => "A five-barred gate, hung on a post that has outlasted three farmers."
     :church => "St Swithin's, very pretty from here. The tower clock says {clock(world.now)}."
     :field => surroundings(world)

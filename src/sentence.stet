@@ -25,6 +25,9 @@ pub table Verb | words: Str {
   reverse      | "reverse turn flip swap"
   untie        | "untie unfasten detach remove unwedge untwist unwind separate"
   dismantle    | "dismantle disassemble"
+  dig          | "dig scoop shovel"
+  pull         | "pull haul heave tug drag struggle push free lift"
+  lever        | "lever prise pry prize"
 }
 
 pub table Landmark | words: Str {
@@ -33,7 +36,7 @@ pub table Landmark | words: Str {
   gate             | "gate post"
   church           | "church tower steeple"
   field            | "field around"
-  me               | "me myself self"
+  me               | "me myself self hand hands arm fingers"
 }
 
 pub type Noun = part(Part) | landmark(Landmark) | passer(Passer)
@@ -47,7 +50,7 @@ pub data Context { it: Part? = none, contraption: Part? = none }
 // The line can't be acted on. The reply says why.
 pub data Confusion { reply: Text }
 
-const filler = "the a an my your some this that to at on onto in into inside from of off out up down over round and through together apart end tip please for back again free towards"
+const filler = "the a an my your some this that to at on onto in into inside from of off out up down over round and through together apart under against end tip please for back again free towards"
 const shape_words = "hook loop noose tube"
 const contraption_words = "contraption tool hook loop noose line pole rope lever"
 
@@ -96,8 +99,16 @@ fn is_result_of_reshaping(words: [Text], at: Size) -> Bool {
     and words[..at].any(word => word == "into" or word == "in")
 }
 
+// "Use the stick to lever the boot" becomes "lever the boot with the stick".
+fn with_real_verb_first(take words: List<Text>) -> List<Text> {
+  if words.first() != "use" { return words }
+  to = words.find("to") else return words
+  if to + 1 == words.size or verb_for(words[to + 1]) is none { return words }
+  words[to + 1..] + ["with"] + words[1..to]
+}
+
 pub fn parse(line: Str, context: Context) -> Sentence {
-  words = words_of(line)
+  words = with_real_verb_first(words_of(line))
   first = words.first() else fail Confusion { reply: "The mud waits. Type HELP for some ideas." }
   verb = verb_for(first)
     else fail Confusion { reply: "I don't know how to \"{first}\". Type HELP for what I do know." }

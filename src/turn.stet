@@ -1,6 +1,7 @@
 // One turn: the player's action, and then the minute that it took.
 import ./attempts
 import ./body { Reshaping }
+import ./escapes
 import ./events { Event }
 import ./handling
 import ./joints { Method }
@@ -20,6 +21,9 @@ pub type Action =
   | untie(part: Part, from: Part?)
   | dismantle(Part)
   | fetch(part: Part, tool: Part)
+  | dig(Part?)
+  | struggle
+  | lever(Part)
 
 pub data Turn { world: World, events: List<Event> }
 
@@ -38,8 +42,12 @@ pub fn play(before: World, action: Action) -> Turn {
     :untie(part, from) => workshop.untie(edit world, part, from)
     :dismantle(part) => workshop.dismantle(edit world, part)
     :fetch(part, tool) => attempts.fetch(edit world, part, tool)
+    :dig(tool) => escapes.dig(edit world, tool)
+    :struggle => escapes.struggle(edit world)
+    :lever(tool) => escapes.lever(edit world, tool)
   }
 
+  if world.exit is not none { return Turn { world, events: [event] } }
   meanwhile = world.pass_minute()
   Turn { world, events: [event] + meanwhile }
 }

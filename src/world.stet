@@ -1,4 +1,5 @@
 // The state of the field and of the person stuck in it.
+import ./body { Kg }
 import ./events { Event, Refusal }
 import ./mud
 import ./parts { Part }
@@ -10,7 +11,15 @@ pub type Minute = Int
 
 pub const start_time: Minute = 10 * 60 + 25
 
-pub data World { stock: Stock, now: Minute = start_time }
+pub type Exit = stepped_out | levered_out
+
+pub data World {
+  stock: Stock,
+  now: Minute = start_time,
+  dug: Kg = 0,
+  has_muddy_hands: Bool = false,
+  exit: Exit? = none,  // This is none for as long as the player is stuck.
+}
 
 pub table starting_place(part: Part) -> Place {
   :umbrella or :scarf or :belt or :bootlace or :hanger => :carried
@@ -37,6 +46,10 @@ pub fn World.carried(self, part: Part) -> Thing {
 
 pub fn World.footholds(self) -> List<Thing> {
   @stock.things.filter(thing => thing.place is :foothold)
+}
+
+pub fn World.shortfall(self) -> Kg {
+  mud.shortfall(@dug, @footholds().sum(thing => thing.footing()))
 }
 
 // A passer that has lost its cargo has no more reason to visit.

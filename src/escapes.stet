@@ -1,0 +1,55 @@
+// Loosening the mud's hold, and the ways of getting out of it.
+import ./attempts { break_if_overloaded }
+import ./body { Kg }
+import ./events { Event, Refusal }
+import ./levering
+import ./mud
+import ./parts { Part }
+import ./world { World }
+
+const handful: Kg = 2
+
+pub fn dig(edit world: World, tool_part: Part?) -> Event {
+  if world.dug == mud.max_dug { fail Refusal.dug_enough }
+  part = tool_part else {
+    world.has_muddy_hands = true
+    return :dug(none, loosen(edit world, handful))
+  }
+
+  thing = world.carried(part)
+  tool = thing.tool()
+  tip = levering.scoop(tool) else fail Refusal.no_scoop(part)
+  world.stock.muddy(thing.pieces[tip].part)
+  outcome = tool.bear(tip, :bend, levering.digging_load)
+  if outcome is :holds {
+    return :dug(thing.pieces[tip].part, loosen(edit world, tool.bodies[tip].scoop()))
+  }
+
+  break_if_overloaded(edit world, thing, outcome, is_at_boot: true)
+  :failed_to_dig(thing, outcome)
+}
+
+// Returns how much was gained. Past a certain depth the hole refills as fast as it's dug.
+fn loosen(edit world: World, amount: Kg) -> Kg {
+  gained = min(amount, mud.max_dug - world.dug)
+  world.dug += gained
+  gained
+}
+
+pub fn struggle(edit world: World) -> Event {
+  if world.shortfall() == 0 { world.exit = :stepped_out }
+  :struggled(world.shortfall())
+}
+
+pub fn lever(edit world: World, part: Part) -> Event {
+  thing = world.carried(part)
+  needed = world.shortfall()
+  if needed == 0 { return struggle(edit world) }
+  if world.footholds().is_empty() { fail Refusal.no_fulcrum }
+
+  heave = levering.heave(thing.tool(), needed)
+  if heave.outcome is :holds and heave.force >= needed { world.exit = :levered_out }
+  world.stock.muddy(thing.tip().part)
+  break_if_overloaded(edit world, thing, heave.outcome, is_at_boot: true)
+  :levered(thing, heave, needed)
+}

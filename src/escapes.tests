@@ -1,0 +1,56 @@
+import ./game { Game }
+import ./playing { play, type_in, waits }
+
+const dig_out = "dig with tin; dig with tin; dig with tin"
+const get_stick = "extend umbrella; bend hanger; tie hanger to umbrella with lace; {waits(10)}; take stick with hanger"
+
+const get_plank =
+  "extend umbrella; z; z; take twine with umbrella; tie umbrella to twine; take plank with umbrella"
+
+test "digging and footholds each count against the mud, which the status line shows" {
+  var game = Game.new()
+  expect game.status() == "[10:25, and the mud is winning by 50kg]"
+  _ = type_in(edit game, "dig; dig with spoon; stand on tin")
+  expect game.status() == "[10:28, and the mud is winning by 33kg]"
+}
+
+test "digging needs a scoop, and only helps so far" {
+  expect play("dig with belt").contains("wouldn't lift")
+  expect play("dig with hands; {dig_out}").contains("by 3kg")
+  expect play("{dig_out}; dig").contains("as fast as")
+}
+
+test "a spade on a weak joint breaks there, and its end starts to sink" {
+  story =
+    play("twist hanger round umbrella; tie spoon to umbrella with lace; reverse it; dig with spoon")
+  expect story.contains("at 2kg the twist between the coat hanger and the umbrella unwinds")
+  expect story.contains("It's sinking beside your boot.")
+}
+
+test "with enough underfoot you can simply pull, and not before" {
+  var game = Game.new()
+  _ = type_in(edit game, "{get_plank}; stand on plank; {dig_out}; stand on tin")
+  expect type_in(edit game, "pull").contains("3kg short") and not game.is_over
+  expect type_in(edit game, "stand on paper; pull boot").contains("step out") and game.is_over
+}
+
+test "a lever needs a fulcrum, stiffness and length" {
+  expect play("lever boot with umbrella").contains("something to lever against")
+  expect play("stand on paper; lever boot with belt").contains("the belt just folds")
+  expect play("stand on paper; extend umbrella; prise boot with it")
+    .contains("at 14kg the umbrella bows")
+  expect play("{get_stick}; stand on tin; wedge stick under boot")
+    .contains("only good for 22kg, and it needs 38kg")
+}
+
+test "a lever that has all three gets you out" {
+  var game = Game.new()
+  _ = type_in(edit game, "{get_stick}; {dig_out}; stand on tin; stand on paper")
+  expect type_in(edit game, "use stick to lever boot").contains("comes up") and game.is_over
+}
+
+test "a lever breaks at the joint that's weakest in bending" {
+  expect play(
+    "{get_stick}; dismantle hanger; tie stick to umbrella with lace; stand on tin; lever with stick"
+  ).contains("at 9kg the bootlace lashing between the stick and the umbrella bursts")
+}
