@@ -1,13 +1,18 @@
 // Loosening the mud's hold, and the ways of getting out of it.
 import ./attempts { break_if_overloaded }
 import ./body { Kg }
+import ./casting { Target }
 import ./events { Event, Refusal }
 import ./levering
 import ./mud
 import ./parts { Part }
-import ./world { World }
+import ./passers { Passer }
+import ./world { Anchor, World, gate_distance }
 
 const handful: Kg = 2
+
+// A line pulls on the leg and not the boot. With any more than this, the foot comes out alone.
+const boot_grip: Kg = 25
 
 pub fn dig(edit world: World, tool_part: Part?) -> Event {
   if world.dug == mud.max_dug { fail Refusal.dug_enough }
@@ -52,4 +57,27 @@ pub fn lever(edit world: World, part: Part) -> Event {
   world.stock.muddy(thing.tip().part)
   break_if_overloaded(edit world, thing, heave.outcome, is_at_boot: true)
   :levered(thing, heave, needed)
+}
+
+pub fn haul(edit world: World, anchor: Anchor, part: Part) -> Event {
+  thing = world.carried(part)
+  if anchor is :tractor and not world.can_see(:tractor) { fail Refusal.no_tractor }
+  distance = match anchor {
+    :gate => gate_distance
+    :tractor => Passer.tractor.distance
+  }
+
+  target = Target { distance, load: world.shortfall(), is_broad: true }
+  cast = casting.cast(thing.tool(), target)
+  if cast is :caught(_, outcome) {
+    if outcome is :holds {
+      world.exit = :hauled_out(anchor)
+      world.has_boot = target.load <= boot_grip
+    }
+
+    if outcome is :breaks(_, _) { world.falls += 1 }
+    break_if_overloaded(edit world, thing, outcome, is_at_boot: false)
+  }
+
+  :hauled(anchor, thing, target, cast)
 }

@@ -54,3 +54,29 @@ test "a lever breaks at the joint that's weakest in bending" {
     "{get_stick}; dismantle hanger; tie stick to umbrella with lace; stand on tin; lever with stick"
   ).contains("at 9kg the bootlace lashing between the stick and the umbrella bursts")
 }
+
+const long_line =
+  "extend umbrella; z; z; take twine with umbrella; tie belt to twine; tie umbrella to belt"
+
+test "your own clothes will just reach the gate, and part at the bootlace" {
+  story =
+    play("extend umbrella; tie belt to it; tie scarf to belt; tie lace to scarf; hook gate with it")
+  expect story.contains("It needs 50kg, and at 14kg the knot between the bootlace and the scarf")
+  expect story.contains("You sit down")
+}
+
+test "a line that holds gets you out, with the boot only if the mud has been loosened enough" {
+  haul = each("hook gate with umbrella", "throw umbrella at gate", "tie umbrella to gate")
+  expect play("{long_line}; {dig_out}; stand on paper; {haul}")
+    .contains("It needs 31kg, and at 30kg the knot")
+  expect play("{long_line}; {dig_out}; dig with spoon; stand on tin; {haul}")
+    .contains("boot and all")
+  expect play("{long_line}; dig with tin; dig with tin; stand on tin; {haul}")
+    .contains("At 28kg, something has to give")
+}
+
+test "the tractor is nearer than the gate, while it's there" {
+  prepare = "extend umbrella; tie it to belt; {dig_out}; stand on tin"
+  expect play("{prepare}; hook tractor with umbrella").contains("no tractor near")
+  expect play("{prepare}; {waits(18)}; hook tractor with umbrella").contains("The slack runs out")
+}

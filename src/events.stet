@@ -7,6 +7,7 @@ import ./mechanics { Outcome }
 import ./parts { Part }
 import ./passers { Passer }
 import ./things { Link, Piece, Thing }
+import ./world { Anchor }
 
 pub type Event =
   | waited
@@ -28,6 +29,7 @@ pub type Event =
   | failed_to_dig(Thing, Outcome)
   | struggled(shortfall: Kg)
   | levered(Thing, Heave, needed: Kg)
+  | hauled(Anchor, Thing, Target, Cast)
 
 // Why an action wasn't even begun.
 pub type Refusal =
@@ -49,3 +51,4 @@ pub type Refusal =
   | dug_enough
   | no_scoop(Part)
   | no_fulcrum
+  | no_tractor

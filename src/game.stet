@@ -19,6 +19,7 @@ const help = """
     REVERSE a contraption, to hold it by the other end
     UNTIE one thing (FROM another), or DISMANTLE a whole contraption
     DIG (WITH something), PULL at your boot, or LEVER it WITH something
+    HOOK something solid WITH a tool, to haul yourself out
     WAIT
   These take no time:
     LOOK, INVENTORY, EXAMINE something, HELP, QUIT

@@ -9,7 +9,7 @@ import ./parts { Part }
 import ./scenery { entry, whereabouts }
 import ./things { Link, Piece, Thing }
 import ./wording { capitalized, kind_of, listed, metres, name, rating }
-import ./world { World }
+import ./world { Anchor, World }
 
 // `world` is as the turn left it.
 pub fn tell(event: Event, world: World) -> Text {
@@ -43,6 +43,7 @@ pub fn tell(event: Event, world: World) -> Text {
     :struggled(shortfall) =>
       "You heave until you see stars, and are {shortfall}kg short. The mud hardly notices."
     :levered(tool, heave, needed) => levering_with(tool, heave, needed, world)
+    :hauled(anchor, tool, target, cast) => hauling(anchor, tool, target, cast, world)
   }
 }
 
@@ -71,6 +72,26 @@ fn casting_at(
 
       "You {delivery}, and it catches {what}. {ending}"
     }
+  }
+}
+
+fn hauling(anchor: Anchor, tool: Thing, target: Target, cast: Cast, world: World) -> Text {
+  how = match anchor {
+    :gate => "You haul, and everything holds."
+    :tractor => "The slack runs out, and everything holds, including you, for rather longer than you meant to."
+  }
+
+  boot = if world.has_boot {
+    "The mud lets go, boot and all."
+  } else {
+    "At {target.load}kg, something has to give, and your foot comes out of its boot."
+  }
+
+  story = casting_at("the {anchor.name}", tool, target, cast, "{how} {boot}", world)
+  if cast is :caught(_, :breaks(_, _)) {
+    "{story} You sit down, suddenly and deeply."
+  } else {
+    story
   }
 }
 
@@ -151,5 +172,6 @@ pub fn explain(refusal: Refusal, world: World) -> Text {
     :dug_enough => "The hole now fills as fast as you empty it. Digging has done all it can."
     :no_scoop(part) => "The {part.label} wouldn't lift any mud. It takes something with a bowl."
     :no_fulcrum => "You need something to lever against. A foothold would do."
+    :no_tractor => "There's no tractor near, though you can hear one somewhere up the field."
   }
 }

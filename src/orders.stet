@@ -4,6 +4,7 @@ import ./joints { Method }
 import ./parts { Part }
 import ./sentence { Confusion, Noun, Sentence }
 import ./turn { Action }
+import ./world { Anchor }
 
 // Asks the question if the noun is missing.
 pub fn part_named(noun: Noun?, question: Str) -> Part {
@@ -31,7 +32,18 @@ fn tool_if_any(said: Sentence) -> Part? {
   }
 }
 
+fn anchor_among(nouns: [Noun]) -> Anchor? {
+  if nouns.has(:landmark(:gate)) { return :gate }
+  if nouns.has(:passer(:tractor)) { :tractor } else { none }
+}
+
 pub fn get(said: Sentence) -> Action {
+  if anchor_among(said.objects) is some(anchor) {
+    question = "It's far beyond your arm. Try HOOK {anchor.name.upper_ascii()} WITH something."
+    tool = said.instrument else said.objects.first_where(noun => noun is :part(_))
+    return :haul(anchor, part_named(tool, question))
+  }
+
   if said.objects is [:landmark(:boot | :me), ..] {
     return if tool_if_any(said) is some(tool) { :lever(tool) } else { :struggle }
   }
@@ -65,6 +77,7 @@ pub fn reshape(said: Sentence, reshaping: Reshaping) -> Action {
 }
 
 pub fn join(said: Sentence, method: Method) -> Action {
+  if anchor_among(said.objects) is not none { return get(said) }
   question = "Name both things, as in TIE BELT TO UMBRELLA or WEDGE SPOON INTO CANE."
   first = part_named(said.objects.first(), question)
   match (said.objects.size, said.instrument) {

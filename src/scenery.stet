@@ -6,7 +6,7 @@ import ./passers { Passer }
 import ./sentence { Landmark }
 import ./things { Piece, Thing }
 import ./wording { capitalized, clock, kind_of, listed, metres, name, rating, stiffness_word }
-import ./world { World }
+import ./world { World, gate_distance }
 
 pub const opening = """
   ONE BOOT IN THE MUD
@@ -30,7 +30,12 @@ pub fn surroundings(world: World) -> Text {
     }
   }
 
-  var view = "Stooping, you can reach {metres(arm_reach)}."
+  var view =
+    "Stooping, you can reach {metres(arm_reach)}. The gate is {metres(gate_distance)} away."
+  if world.can_see(:tractor) {
+    view.add(" A tractor is passing at {metres(Passer.tractor.distance)}.")
+  }
+
   sights = in_sight.sorted().map(((_, sight)) => sight)
   if not sights.is_empty() {
     view.add(" Out on the tussocks you can see {listed(sights)}.")
@@ -140,7 +145,7 @@ table possibility(temper: Temper, shape: Shape) -> Str? {
 pub fn landmark_in_detail(world: World, landmark: Landmark) -> Text {
   match landmark {
     :boot | :mud => "The mud is grey, cold and in no hurry, and has your left boot to the shin. Freeing it would take {world.shortfall()}kg more than your other leg can push. Digging would help, and so would something broad to stand on."
-    :gate => "A five-barred gate, hung on a post that has outlasted three farmers."
+    :gate => "A five-barred gate, hung on a post that has outlasted three farmers. It would take your weight, if you could get a line across the {metres(gate_distance)} to it."
     :church => "St Swithin's, very pretty from here. The tower clock says {clock(world.now)}."
     :field => surroundings(world)
     :me => "From the left knee up, a credit to any font."

@@ -7,7 +7,7 @@ import ./handling
 import ./joints { Method }
 import ./parts { Part }
 import ./workshop
-import ./world { World }
+import ./world { Anchor, World }
 
 pub type Action =
   | wait
@@ -24,6 +24,7 @@ pub type Action =
   | dig(Part?)
   | struggle
   | lever(Part)
+  | haul(Anchor, tool: Part)
 
 pub data Turn { world: World, events: List<Event> }
 
@@ -45,6 +46,7 @@ pub fn play(before: World, action: Action) -> Turn {
     :dig(tool) => escapes.dig(edit world, tool)
     :struggle => escapes.struggle(edit world)
     :lever(tool) => escapes.lever(edit world, tool)
+    :haul(anchor, tool) => escapes.haul(edit world, anchor, tool)
   }
 
   if world.exit is not none { return Turn { world, events: [event] } }

@@ -1,5 +1,5 @@
 // The state of the field and of the person stuck in it.
-import ./body { Kg }
+import ./body { Cm, Kg }
 import ./events { Event, Refusal }
 import ./mud
 import ./parts { Part }
@@ -11,13 +11,20 @@ pub type Minute = Int
 
 pub const start_time: Minute = 10 * 60 + 25
 
-pub type Exit = stepped_out | levered_out
+pub const gate_distance: Cm = 460
+
+// Something that a line can be hooked to, and that won't come to you.
+pub type Anchor = gate | tractor
+
+pub type Exit = stepped_out | levered_out | hauled_out(Anchor)
 
 pub data World {
   stock: Stock,
   now: Minute = start_time,
   dug: Kg = 0,
   has_muddy_hands: Bool = false,
+  falls: Size = 0,
+  has_boot: Bool = true,
   exit: Exit? = none,  // This is none for as long as the player is stuck.
 }
 
