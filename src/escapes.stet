@@ -81,3 +81,8 @@ pub fn haul(edit world: World, anchor: Anchor, part: Part) -> Event {
 
   :hauled(anchor, thing, target, cast)
 }
+
+pub fn give_up(edit world: World) -> Event {
+  while world.exit is none { _ = world.pass_minute() }
+  :gave_up
+}

@@ -30,6 +30,10 @@ pub type Event =
   | struggled(shortfall: Kg)
   | levered(Thing, Heave, needed: Kg)
   | hauled(Anchor, Thing, Target, Cast)
+  | bells
+  | christening_began
+  | gave_up
+  | rescued
 
 // Why an action wasn't even begun.
 pub type Refusal =

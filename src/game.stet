@@ -1,4 +1,5 @@
 // A game in progress, which takes a line and answers it. It uses no ports.
+import ./ending
 import ./events { Refusal }
 import ./narrator
 import ./orders
@@ -20,7 +21,7 @@ const help = """
     UNTIE one thing (FROM another), or DISMANTLE a whole contraption
     DIG (WITH something), PULL at your boot, or LEVER it WITH something
     HOOK something solid WITH a tool, to haul yourself out
-    WAIT
+    WAIT, or GIVE UP and wait as long as it takes
   These take no time:
     LOOK, INVENTORY, EXAMINE something, HELP, QUIT
   """
@@ -81,6 +82,7 @@ fn Game.obey(edit self, said: Sentence) -> Text {
     :dig => @act(orders.dig(said))
     :pull => @act(orders.pull(said))
     :lever => @act(orders.lever(said))
+    :give_up => @act(:give_up)
     :drop => @act(orders.drop(said))
     :tread => @act(orders.tread(said))
     :bend => @act(orders.reshape(said, :bend))
@@ -106,5 +108,7 @@ fn Game.act(edit self, action: Action) -> Text {
   played = turn.play(@world, action)
   @world = played.world
   @is_over = @world.exit is not none
-  played.events.map(event => narrator.tell(event, @world)).join("\n\n")
+  var paragraphs = played.events.map(event => narrator.tell(event, @world))
+  if @is_over { paragraphs.push(ending.closing_paragraph(@world)) }
+  paragraphs.join("\n\n")
 }

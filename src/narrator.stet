@@ -11,6 +11,8 @@ import ./things { Link, Piece, Thing }
 import ./wording { capitalized, kind_of, listed, metres, name, rating }
 import ./world { Anchor, World }
 
+const rescue = "At half past eleven the farmer stops for his flask, sees you, and lifts you out under the arms like a lamb. The boot stays."
+
 // `world` is as the turn left it.
 pub fn tell(event: Event, world: World) -> Text {
   match event {
@@ -44,6 +46,10 @@ pub fn tell(event: Event, world: World) -> Text {
       "You heave until you see stars, and are {shortfall}kg short. The mud hardly notices."
     :levered(tool, heave, needed) => levering_with(tool, heave, needed, world)
     :hauled(anchor, tool, target, cast) => hauling(anchor, tool, target, cast, world)
+    :bells => "The bells of St Swithin's start up. If you were free in five minutes, you'd make it."
+    :christening_began => "The tower clock strikes eleven. Faintly, an organ begins without you."
+    :gave_up => "You fold your arms and become part of the landscape. {rescue}"
+    :rescued => rescue
   }
 }
 

@@ -28,6 +28,7 @@ pub table Verb | words: Str {
   dig          | "dig scoop shovel"
   pull         | "pull haul heave tug drag struggle push free lift"
   lever        | "lever prise pry prize"
+  give_up      | "surrender"
 }
 
 pub table Landmark | words: Str {
@@ -89,7 +90,11 @@ fn words_of(line: Str) -> List<Text> {
     plain.push_char(if is_gap { ' ' } else { letter })
   }
 
-  plain.replace("boot lace", "bootlace").words().map(word => copy word)
+  plain
+    .replace("boot lace", "bootlace")
+    .replace("give up", "surrender")
+    .words()
+    .map(word => copy word)
 }
 
 // In "bend the hanger into a hook", the hook isn't a second object.

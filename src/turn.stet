@@ -25,6 +25,7 @@ pub type Action =
   | struggle
   | lever(Part)
   | haul(Anchor, tool: Part)
+  | give_up
 
 pub data Turn { world: World, events: List<Event> }
 
@@ -47,6 +48,7 @@ pub fn play(before: World, action: Action) -> Turn {
     :struggle => escapes.struggle(edit world)
     :lever(tool) => escapes.lever(edit world, tool)
     :haul(anchor, tool) => escapes.haul(edit world, anchor, tool)
+    :give_up => escapes.give_up(edit world)
   }
 
   if world.exit is not none { return Turn { world, events: [event] } }

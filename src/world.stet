@@ -10,13 +10,15 @@ import ./things { Place, Stock, Thing }
 pub type Minute = Int
 
 pub const start_time: Minute = 10 * 60 + 25
+pub const christening_time: Minute = 11 * 60
+pub const rescue_time: Minute = 11 * 60 + 30
 
 pub const gate_distance: Cm = 460
 
 // Something that a line can be hooked to, and that won't come to you.
 pub type Anchor = gate | tractor
 
-pub type Exit = stepped_out | levered_out | hauled_out(Anchor)
+pub type Exit = stepped_out | levered_out | hauled_out(Anchor) | rescued
 
 pub data World {
   stock: Stock,
@@ -71,7 +73,16 @@ pub fn World.can_see(self, passer: Passer) -> Bool {
 
 pub fn World.pass_minute(edit self) -> List<Event> {
   @now += 1
-  @let_things_sink() + Passer.all.filter_map(passer => @movement_of(passer))
+  var events = @let_things_sink()
+  if @now >= rescue_time {
+    @exit = :rescued
+    @has_boot = false
+    return events + [:rescued]
+  }
+
+  if @now == christening_time - 10 { events.push(:bells) }
+  if @now == christening_time { events.push(:christening_began) }
+  events + Passer.all.filter_map(passer => @movement_of(passer))
 }
 
 fn World.movement_of(self, passer: Passer) -> Event? {

@@ -1,0 +1,60 @@
+import ./game { Game }
+import ./playing { play, type_in, waits }
+
+fn closing(commands: Str) -> Text {
+  play(commands).lines().last() else panic("every answer has a line")
+}
+
+const get_plank = "extend umbrella; take hat with umbrella; z; take twine with umbrella; tie umbrella to twine; take plank with umbrella; stand on plank"
+const to_the_gate = "{get_plank}; stand on paper; tie belt to twine; hook gate with umbrella"
+
+test "a careful escape arrives on time, with everything but the belt" {
+  expect closing(
+    "{get_plank}; stand on paper; z; z; take sack with umbrella; stand on sack; tie belt to twine; hook gate with umbrella"
+  )
+    == "You reach St Swithin's at 10:43, with time to be shown to your pew. You have both boots, one brown and one grey. From the knee up, your suit is spotless. Your hat is on your head. One hand is fully employed in doing the job of your belt. The cake is perfect. The baby gets a silver spoon. You bring with you the belt-twine-umbrella contraption, and nobody likes to ask. The field keeps your newspaper. You are handed the baby without a moment's hesitation."
+}
+
+test "a lost boot shows, and slows the walk" {
+  expect closing(to_the_gate).starts_with(
+    "You reach St Swithin's at 10:42, with time to be shown to your pew. You have one boot"
+  )
+}
+
+test "eleven o'clock is on time, and a minute past isn't" {
+  expect closing(
+    "{waits(15)}; {get_plank}; stand on paper; {waits(3)}; tie belt to twine; hook gate with umbrella"
+  ).contains("at 11:00, just ahead")
+  expect closing(
+    "{waits(15)}; {get_plank}; stand on paper; {waits(4)}; tie belt to twine; hook gate with umbrella"
+  ).contains("at 11:01, and the door")
+}
+
+test "what was done to the presents shows" {
+  expect closing("dig with spoon; bend spoon; dig with tin; give up").contains(
+    "passed off as chocolate. The baby gets a silver spoon that has seen service. You explain"
+  )
+  expect closing("drop spoon; stand on tin; give up")
+    .contains("There is no cake. The baby's silver spoon awaits")
+}
+
+test "so does each way of getting dirty" {
+  expect closing(
+    "dig; extend umbrella; tie it to belt; tie scarf to belt; {waits(20)}; hook tractor with umbrella; give up"
+  ).contains("You are mud to the elbows and all down the back.")
+  expect closing(
+    "extend umbrella; tie it to belt; dig with tin; dig with tin; stand on tin; {waits(19)}; hook tractor with umbrella"
+  ).contains("You are mud all up the front")
+}
+
+test "the farmer comes at half past eleven, whether you give up or not" {
+  var game = Game.new()
+  expect type_in(edit game, waits(35)).contains("strikes eleven")
+  _ = type_in(edit game, waits(29))
+  expect not game.is_over
+  last = type_in(edit game, "wait")
+  expect game.is_over and last.contains("lifts you out")
+  expect last.lines().last() == closing("give up")
+  expect closing("give up")
+    .starts_with("You reach St Swithin's at 11:38, in time for the photographs")
+}
