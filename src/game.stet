@@ -1,6 +1,7 @@
 // A game in progress, which takes a line and answers it. It uses no ports.
 import ./ending
 import ./events { Refusal }
+import ./hints
 import ./narrator
 import ./orders
 import ./parts { Part }
@@ -21,12 +22,21 @@ const help = """
     UNTIE one thing (FROM another), or DISMANTLE a whole contraption
     DIG (WITH something), PULL at your boot, or LEVER it WITH something
     HOOK something solid WITH a tool, to haul yourself out
-    WAIT, or GIVE UP and wait as long as it takes
+    WAIT, do the same AGAIN, or GIVE UP and wait as long as it takes
   These take no time:
-    LOOK, INVENTORY, EXAMINE something, HELP, QUIT
+    LOOK, INVENTORY, EXAMINE something, HINT, UNDO, HELP, QUIT
   """
 
-pub type Game { world: World, it: Part? = none, pub readonly is_over: Bool = false }
+// An action that was played, and the world before it.
+data Step { before: World, action: Action }
+
+pub type Game {
+  world: World,
+  history: List<Step> = [],
+  it: Part? = none,
+  tool: Part? = none,
+  pub readonly is_over: Bool = false,
+}
 
 pub fn Game.new() -> Game { Game { world: World.new() } }
 
@@ -60,11 +70,23 @@ pub fn Game.respond(edit self, line: Str) -> Text {
 fn Game.context(self) -> Context {
   newest =
     @world.stock.things.last_where(thing => thing.place is :carried and thing.is_contraption())
-  Context { it: @it, contraption: newest.map(thing => thing.handle().part) }
+  Context { it: @it, tool: @tool, contraption: newest.map(thing => thing.handle().part) }
+}
+
+// The latest tool is the last thing that was used as one, or else named while it was in hand.
+fn Game.remember(edit self, said: Sentence) {
+  if said.objects.first() is some(:part(part)) {
+    @it = part
+    if @world.stock.thing(part).place is :carried { @tool = part }
+  }
+
+  if said.verb is :get | :pull | :dig | :lever and said.instrument is some(:part(part)) {
+    @tool = part
+  }
 }
 
 fn Game.obey(edit self, said: Sentence) -> Text {
-  if said.objects.first() is some(:part(part)) { @it = part }
+  @remember(said)
   match said.verb {
     :look => match said.objects.first() {
       none => scenery.surroundings(@world)
@@ -83,6 +105,15 @@ fn Game.obey(edit self, said: Sentence) -> Text {
     :pull => @act(orders.pull(said))
     :lever => @act(orders.lever(said))
     :give_up => @act(:give_up)
+    :again => match @history.last() {
+      some(step) => @act(step.action)
+      none => "You haven't done anything yet."
+    }
+    :undo => @undo()
+    :hint => hints.next_step(@world)
+    :shout => "A rook passes on your remarks to another rook."
+    :eat => "Not before the christening."
+    :wear => "Whatever is still in one piece and tied to nothing, you'll put back on at the gate."
     :drop => @act(orders.drop(said))
     :tread => @act(orders.tread(said))
     :bend => @act(orders.reshape(said, :bend))
@@ -106,9 +137,15 @@ fn Game.obey(edit self, said: Sentence) -> Text {
 
 fn Game.act(edit self, action: Action) -> Text {
   played = turn.play(@world, action)
-  @world = played.world
+  @history.push(Step { before: replace(edit @world, played.world), action })
   @is_over = @world.exit is not none
   var paragraphs = played.events.map(event => narrator.tell(event, @world))
   if @is_over { paragraphs.push(ending.closing_paragraph(@world)) }
   paragraphs.join("\n\n")
+}
+
+fn Game.undo(edit self) -> Text {
+  step = @history.pop() else return "There's nothing to undo, short of the footpath."
+  @world = step.before
+  "On second thoughts, it's still {clock(@world.now)} and you never did that."
 }

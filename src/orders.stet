@@ -108,6 +108,12 @@ pub fn wedge(said: Sentence) -> Action {
 pub fn reverse(said: Sentence) -> Action { :reverse(only_object(said, "Reverse what?")) }
 
 pub fn untie(said: Sentence) -> Action {
+  if said.objects is [:landmark(:boot)] {
+    fail Confusion {
+      reply: "The mud is over the top of it. You'd need a good pull even to leave in your sock.",
+    }
+  }
+
   part = part_named(said.objects.first(), "Untie what?")
   if said.objects.size == 1 { return :untie(part, none) }
   :untie(part, part_named(said.objects[1], "Untie it from what?"))

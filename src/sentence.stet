@@ -29,6 +29,12 @@ pub table Verb | words: Str {
   pull         | "pull haul heave tug drag struggle push free lift"
   lever        | "lever prise pry prize"
   give_up      | "surrender"
+  again        | "again g repeat"
+  undo         | "undo oops"
+  hint         | "hint hints clue think"
+  shout        | "shout call yell scream cry whistle wave sing pray swear"
+  eat          | "eat taste"
+  wear         | "wear don"
 }
 
 pub table Landmark | words: Str {
@@ -45,8 +51,8 @@ pub type Noun = part(Part) | landmark(Landmark) | passer(Passer)
 // `instrument` is the noun after "with", and `objects` are the others, in the order typed.
 pub data Sentence { verb: Verb, objects: List<Noun> = [], instrument: Noun? = none }
 
-// What "it" and "the contraption" mean at the moment.
-pub data Context { it: Part? = none, contraption: Part? = none }
+// What "it", "the contraption" and "with it" mean at the moment.
+pub data Context { it: Part? = none, contraption: Part? = none, tool: Part? = none }
 
 // The line can't be acted on. The reply says why.
 pub data Confusion { reply: Text }
@@ -93,6 +99,7 @@ fn words_of(line: Str) -> List<Text> {
   plain
     .replace("boot lace", "bootlace")
     .replace("give up", "surrender")
+    .replace("take off", "remove")
     .words()
     .map(word => copy word)
 }
@@ -130,7 +137,14 @@ pub fn parse(line: Str, context: Context) -> Sentence {
       is_after_with = true
       previous = none
     } else if not is_among(word, filler) {
-      noun = noun_for(word, context)
+      noun = noun_for(
+        word,
+        if is_after_with {
+          Context { ..context, it: context.tool else context.it }
+        } else {
+          context
+        },
+      )
       if previous == noun { continue }  // "Cake tin" names the tin twice.
       previous = noun
       if not is_after_with {

@@ -1,0 +1,48 @@
+import ./playing { play, type_in }
+
+test "undo takes back one action at a time, and its minute" {
+  var game = Game.new()
+  _ = type_in(edit game, "extend umbrella; tie it to scarf")
+  before = game.world
+  _ = type_in(edit game, "take plank with umbrella; look; frob; undo")
+  expect game.world == before
+  expect type_in(edit game, "undo; undo").contains("10:25") and game.world == World.new()
+  expect type_in(edit game, "undo") == "There's nothing to undo, short of the footpath."
+}
+
+test "after \"with\", \"it\" is the latest tool and not the latest catch" {
+  expect play("extend umbrella; take hat with it; take cane with it").contains("The umbrella falls")
+  expect play("extend umbrella; take hat with it; drop it").contains("You let the hat fall")
+  expect play("extend umbrella; x tin; dig with it").contains("with the cake tin")
+}
+
+test "\"again\" repeats the last action" {
+  expect play("dig with tin; again; look; g; dig").contains("Digging has done all it can.")
+  expect play("again") == "You haven't done anything yet."
+}
+
+test "following the hints gets you out" {
+  var game = Game.new()
+  steps = [
+    ("EXTEND UMBRELLA", "extend umbrella; take hat with umbrella"),
+    ("The ewe", "wait; take twine with umbrella"),
+    ("The plank", "tie umbrella to twine; take plank with umbrella"),
+    ("STAND ON something", "stand on plank"),
+    ("down to 25kg", "dig with tin"),
+    ("HOOK the GATE", "tie belt to twine; hook gate with umbrella"),
+  ]
+
+  for (hint, commands) in steps {
+    expect type_in(edit game, "hint").contains(hint)
+    _ = type_in(edit game, commands)
+  }
+
+  expect game.is_over and game.world.has_boot
+}
+
+test "the obvious things to try have answers" {
+  expect play("shout").contains("rook")
+  expect play("eat cake").contains("christening")
+  expect play("wear hat").contains("put back on")
+  expect play(each("take off boot", "remove boot", "untie boot")).contains("sock")
+}
