@@ -61,7 +61,7 @@ pub fn lever(edit world: World, part: Part) -> Event {
 
 pub fn haul(edit world: World, anchor: Anchor, part: Part) -> Event {
   thing = world.carried(part)
-  if anchor is :tractor and not world.can_see(:tractor) { fail Refusal.no_tractor }
+  if anchor is :tractor and not world.can_see(:tractor) { fail Refusal.out_of_sight(:tractor) }
   distance = match anchor {
     :gate => gate_distance
     :tractor => Passer.tractor.distance

@@ -77,6 +77,6 @@ test "a line that holds gets you out, with the boot only if the mud has been loo
 
 test "the tractor is nearer than the gate, while it's there" {
   prepare = "extend umbrella; tie it to belt; {dig_out}; stand on tin"
-  expect play("{prepare}; hook tractor with umbrella").contains("no tractor near")
+  expect play("{prepare}; hook tractor with umbrella").contains("no sign of the tractor")
   expect play("{prepare}; {waits(18)}; hook tractor with umbrella").contains("The slack runs out")
 }

@@ -51,8 +51,7 @@ pub type Refusal =
   | wont_fasten(Part, Part, Method)
   | not_a_contraption(Part)
   | not_joined(Part, Part)
-  | out_of_sight(Part)
+  | out_of_sight(Passer)
   | dug_enough
   | no_scoop(Part)
   | no_fulcrum
-  | no_tractor

@@ -114,6 +114,7 @@ fn Game.obey(edit self, said: Sentence) -> Text {
     :shout => "A rook passes on your remarks to another rook."
     :eat => "Not before the christening."
     :wear => "Whatever is still in one piece and tied to nothing, you'll put back on at the gate."
+    :make => "Say how: BEND the hanger, say, or TIE the belt TO the umbrella. HELP has more."
     :drop => @act(orders.drop(said))
     :tread => @act(orders.tread(said))
     :bend => @act(orders.reshape(said, :bend))

@@ -46,3 +46,14 @@ test "the obvious things to try have answers" {
   expect play("wear hat").contains("put back on")
   expect play(each("take off boot", "remove boot", "untie boot")).contains("sock")
 }
+
+test "phrasings that came up in play" {
+  expect play("twist hanger around umbrella").contains("The twist bears")
+  expect play(each("put on hat", "put the scarf on")).contains("put back on")
+  expect play("look around") == play("look")
+  expect play("tie belt to scarf; bend hanger; take hat with the hook")
+    .contains("the coat hanger out")
+  expect play("x cane; x contraption").contains("not sure what you mean")
+  expect play("make a long hook").starts_with("Say how")
+  expect play("dig; x me").contains("looked better")
+}

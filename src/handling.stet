@@ -7,7 +7,7 @@ pub fn pick_up(edit world: World, part: Part) -> Event {
   thing = world.stock.thing(part)
   match thing.place {
     :carried => fail Refusal.already_carried(part)
-    :passing(passer) if not world.can_see(passer) => fail Refusal.out_of_sight(part)
+    :passing(passer) if not world.can_see(passer) => fail Refusal.out_of_sight(passer)
     :lying(_) | :passing(_) | :swallowed => fail Refusal.out_of_reach(part)
     :sinking(_) | :foothold => world.stock.move(part, :carried)
   }

@@ -174,10 +174,9 @@ pub fn explain(refusal: Refusal, world: World) -> Text {
       "You offer the {part.label} up to the {onto.label}. {why_not(method)}"
     :not_a_contraption(part) => "The {part.label} isn't joined to anything."
     :not_joined(part, other) => "There's no joint between the {part.label} and the {other.label}."
-    :out_of_sight(part) => "The {part.label} is nowhere in sight."
+    :out_of_sight(passer) => "There's no sign of the {passer.name} just now."
     :dug_enough => "The hole now fills as fast as you empty it. Digging has done all it can."
     :no_scoop(part) => "The {part.label} wouldn't lift any mud. It takes something with a bowl."
     :no_fulcrum => "You need something to lever against. A foothold would do."
-    :no_tractor => "There's no tractor near, though you can hear one somewhere up the field."
   }
 }

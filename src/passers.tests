@@ -18,7 +18,7 @@ test "its cargo can be had for just as long as it's there" {
   )
   is_there = 3 <= minute <= 7 or 18 <= minute <= 22
   expect story.contains("the twine is yours") == is_there
-  expect story.contains("nowhere in sight") != is_there
+  expect story.contains("no sign of the ewe") != is_there
 }
 
 test "it hangs on to its cargo" {

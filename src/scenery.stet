@@ -148,6 +148,7 @@ pub fn landmark_in_detail(world: World, landmark: Landmark) -> Text {
     :gate => "A five-barred gate, hung on a post that has outlasted three farmers. It would take your weight, if you could get a line across the {metres(gate_distance)} to it."
     :church => "St Swithin's, very pretty from here. The tower clock says {clock(world.now)}."
     :field => surroundings(world)
+    :me if world.falls > 0 or world.has_muddy_hands => "You have looked better, and recently."
     :me => "From the left knee up, a credit to any font."
   }
 }

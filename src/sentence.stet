@@ -35,6 +35,7 @@ pub table Verb | words: Str {
   shout        | "shout call yell scream cry whistle wave sing pray swear"
   eat          | "eat taste"
   wear         | "wear don"
+  make         | "make build craft invent"
 }
 
 pub table Landmark | words: Str {
@@ -42,7 +43,7 @@ pub table Landmark | words: Str {
   mud              | "mud ground"
   gate             | "gate post"
   church           | "church tower steeple"
-  field            | "field around"
+  field            | "field tussock tussocks grass"
   me               | "me myself self hand hands arm fingers"
 }
 
@@ -57,9 +58,9 @@ pub data Context { it: Part? = none, contraption: Part? = none, tool: Part? = no
 // The line can't be acted on. The reply says why.
 pub data Confusion { reply: Text }
 
-const filler = "the a an my your some this that to at on onto in into inside from of off out up down over round and through together apart under against end tip please for back again free towards"
+const filler = "the a an my your some this that to at on onto in into inside from of off out up down over round around and through together apart under against end tip please for back again free towards"
 const shape_words = "hook loop noose tube"
-const contraption_words = "contraption tool hook loop noose line pole rope lever"
+const contraption_words = "contraption tool line pole rope lever"
 
 fn is_among(word: Str, words: Str) -> Bool { words.words().has(word) }
 
@@ -81,7 +82,9 @@ fn noun_for(word: Str, context: Context) -> Noun {
   meant = if word == "it" or word == "them" {
     context.it
   } else if is_among(word, contraption_words) {
-    context.contraption else context.it
+    context.contraption else context.tool
+  } else if is_among(word, shape_words) {
+    context.tool
   } else {
     fail Confusion { reply: "I don't know the word \"{word}\"." }
   }
@@ -126,7 +129,10 @@ pub fn parse(line: Str, context: Context) -> Sentence {
     else fail Confusion { reply: "I don't know how to \"{first}\". Type HELP for what I do know." }
 
   var sentence = Sentence { verb }
-  if verb is :walk { return sentence }  // It doesn't matter where to.
+
+  // The rest of the line makes no difference.
+  if verb is :walk | :make | :shout { return sentence }
+  if first == "put" and (words.get(1) == "on" or words.last() == "on") { sentence.verb = :wear }
   if words.has("apart") { sentence.verb = :dismantle }
 
   var is_after_with = false, previous: Noun? = none
