@@ -1,3 +1,4 @@
+import random
 import ./playing { play, type_in }
 
 test "undo takes back one action at a time, and its minute" {
@@ -56,4 +57,30 @@ test "phrasings that came up in play" {
   expect play("x cane; x contraption").contains("not sure what you mean")
   expect play("make a long hook").starts_with("Say how")
   expect play("dig; x me").contains("looked better")
+}
+
+const vocabulary: List<Text> = Part.all.map(part => copy part.name)
+  + "it contraption hook with with to into apart on boot mud gate ewe tractor me lever moon".words()
+    .map(word => copy word)
+
+test "any jumble of words gets an answer, and either takes its minute or changes nothing" (
+  seed: u64,
+) {
+  var rng = random.new(seed), game = Game.new()
+  verbs = sentence.Verb.all
+    .filter(verb => verb is not :quit | :give_up | :undo)
+    .map(verb => copy verb.words)
+  for _ in 0..300 {
+    var line = copy verbs[rng.below(verbs.size)].cut(' ').0
+    for _ in 0..rng.below(5) { line.add(" {vocabulary[rng.below(vocabulary.size)]}") }
+    before = game.world
+    expect not game.respond(line).is_blank()
+    if game.is_over { return }
+    expect game.world == before or game.world.now == before.now + 1
+  }
+}
+
+test "any text at all gets an answer" (line: Text) {
+  var game = Game.new()
+  expect not game.respond(line).is_blank()
 }

@@ -63,8 +63,7 @@ pub fn World.shortfall(self) -> Kg {
 
 // A passer that has lost its cargo has no more reason to visit.
 fn World.is_visiting(self, passer: Passer) -> Bool {
-  cargo = passer.cargo else return true
-  @stock.thing(cargo).place == :passing(passer)
+  passer.cargo is none or @stock.things.any(thing => thing.place == :passing(passer))
 }
 
 pub fn World.can_see(self, passer: Passer) -> Bool {

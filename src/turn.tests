@@ -1,0 +1,137 @@
+// Plays whole games at random, and checks the rules in NOTES.md after every turn.
+import random
+import ./events { Refusal }
+import ./joints { Strain }
+import ./narrator
+import ./passers { Passer }
+import ./things { Place, Stock, Thing }
+import ./world { starting_place }
+
+// Choosing among things in hand makes most actions possible. `names` says what each part is called.
+fn random_action(edit rng: random.Rng, world: World, names: [Part]) -> Action {
+  held = names.filter(part => world.stock.thing(part).place is :carried)
+  anything = names[rng.below(names.size)]
+  a = rng.choice(held) else anything
+  b = rng.choice(held) else anything
+  c = rng.choice(held) else anything
+  match rng.below(24) {
+    0 => :wait
+    1 => :pick_up(anything)
+    2 => :drop(a)
+    3 => :tread_in(a)
+    4..=6 => :reshape(a, Reshaping.all[rng.below(Reshaping.all.size)])
+    7..=10 => :join(a, b, Method.all[rng.below(Method.all.size)])
+    11..=12 => :lash(a, b, c)
+    13 => :reverse(a)
+    14 => if rng.below(3) == 0 { :dismantle(a) } else { :untie(a, none) }
+    15..=18 => :fetch(anything, a)
+    19 => :dig(a)
+    20..=21 => :lever(a)
+    22 => :haul(Anchor.all[rng.below(2)], a)
+    else => :struggle
+  }
+}
+
+// Calls `check` with each world and the turn that was played in it.
+fn play_at_random(seed: u64, check: fn(World, Turn)) {
+  var rng = random.new(seed), world = World.new()
+  while world.exit is none {
+    turn = play(world, random_action(edit rng, world, Part.all)) catch Refusal(_) { continue }
+    check(world, turn)
+    world = turn.world
+  }
+}
+
+test "every part is in exactly one place, and only moves as the rules allow" (seed: u64) {
+  play_at_random(seed, (before, turn) => {
+    var found = List<Int>()
+    for thing in turn.world.stock.things {
+      for piece in thing.pieces { found.push(Int(piece.part)) }
+      for link in thing.links {
+        if link.cord is some(cord) { found.push(Int(cord.part)) }
+      }
+
+      if thing.place is :foothold { expect thing.pieces.any(piece => piece.body.footing() > 0) }
+    }
+
+    expect found.sorted() == Part.all.map(part => Int(part))
+    for part in Part.all {
+      was = before.stock.thing(part).place
+      now = turn.world.stock.thing(part).place
+      if was is :swallowed { expect now is :swallowed }
+      if now is :swallowed { expect was is :sinking(_) | :swallowed }
+      if was is :lying(distance) and now != was {
+        // Laid end to end with no overlap, the tool's pieces have to be long enough.
+        :fished(_, tool, _, _) =
+          turn.events[0] else panic("only a tool fetches what's lying out there")
+        expect now is :carried and distance <= 80 + tool.pieces.sum(piece => piece.body.length())
+      }
+    }
+  })
+}
+
+// The tool that an event put to work, and how.
+fn work_in(event: Event) -> (Thing, Strain, Int)? {
+  match event {
+    :fished(_, tool, _, _) | :hauled(_, tool, _, _) => {
+      (tool, :pull, try tool.pieces.find_last_where(piece => piece.body.grip() > 0))
+    }
+    :levered(tool, _, _) =>
+      (tool, :bend, try tool.pieces.find_last_where(piece => piece.body.stiffness() > 0))
+    :failed_to_dig(tool, _) =>
+      (tool, :bend, try tool.pieces.find_last_where(piece => piece.body.scoop() > 0))
+    else => none
+  }
+}
+
+test "a tool that comes apart does so at its weakest loaded joint, and the narrator names it" {
+  var breaks = 0
+  for seed in 0..200 {
+    play_at_random(u64(seed), (_, turn) => {
+      (tool, strain, tip) = work_in(turn.events[0]) else return
+      kept = turn.world.stock.thing(tool.pieces[0].part).pieces.size
+      story = narrator.tell(turn.events[0], turn.world)
+      expect story.contains("You're left holding") == (kept < tool.pieces.size)
+      if kept == tool.pieces.size { return }
+
+      breaks += 1
+      limits = tool.links[..tip].map(link => if strain is :pull {
+        link.joint.max_pull
+      } else {
+        link.joint.max_bend
+      })
+
+      expect limits.find(limits.min() else panic("a loaded joint broke")) == kept - 1
+      near = tool.pieces[kept - 1].part.label
+      expect story.contains("between the {near} and the {tool.pieces[kept].part.label}")
+    })
+  }
+
+  expect breaks >= 30
+}
+
+// Everything about a world except what its parts are called.
+fn nameless(world: World) -> Text {
+  things = world.stock.things.map(thing => "{thing.place} {thing.tool()}")
+  "{things.sorted()} {world.now} {world.shortfall()} {world.has_boot} {world.exit is none}"
+}
+
+test "a game goes the same way when every object has another's name" (seed: u64) {
+  var rng = random.new(seed), names = Part.all.map(part => part)
+  rng.shuffle(edit names)
+  original = Map.of(Part.all, part => (names[Int(part)], part))
+  var renamed = World {
+    stock: Stock.new(part => original[part].body(), part => starting_place(original[part])),
+  }
+
+  var plain = World.new(), twin_rng = copy rng
+  while plain.exit is none {
+    plain = play(plain, random_action(edit rng, plain, Part.all)).world catch Refusal(_) { plain }
+    renamed = play(renamed, random_action(edit twin_rng, renamed, names)).world catch Refusal(_) {
+      renamed
+    }
+
+    expect nameless(plain) == nameless(renamed)
+    expect Passer.all.all(passer => plain.can_see(passer) == renamed.can_see(passer))
+  }
+}
