@@ -58,3 +58,16 @@ test "the farmer comes at half past eleven, whether you give up or not" {
   expect closing("give up")
     .starts_with("You reach St Swithin's at 11:38, in time for the photographs")
 }
+
+test "it can be done without a stain on you" {
+  var game = Game.new()
+  _ = type_in(
+    edit game,
+    "{get_plank}; stand on paper; take sack with umbrella; stand on sack; untie umbrella",
+  )
+  _ = type_in(
+    edit game,
+    "bend hanger; twist it round umbrella; take stick with hanger; untie hanger",
+  )
+  expect type_in(edit game, "lever boot with stick").ends_with("named after you on the spot.")
+}

@@ -80,3 +80,23 @@ test "the tractor is nearer than the gate, while it's there" {
   expect play("{prepare}; hook tractor with umbrella").contains("no sign of the tractor")
   expect play("{prepare}; {waits(18)}; hook tractor with umbrella").contains("The slack runs out")
 }
+
+test "two short levers wedged together do what neither could" {
+  var game = Game.new()
+  _ = type_in(
+    edit game,
+    "{get_stick}; take cane with hanger; untie hanger; tie umbrella to cane with lace",
+  )
+  expect type_in(edit game, "take pipe with umbrella").contains("the pipe is yours")
+  expect type_in(edit game, "dig with tin; stand on tin; lever with pipe")
+    .contains("only good for 27kg")
+  expect type_in(edit game, "wedge stick into pipe; lever with it").contains("comes up")
+    and game.is_over
+}
+
+test "once the mud has lost, any way of trying gets you out" {
+  var game = Game.new()
+  _ = type_in(edit game, "{get_plank}; stand on plank; {dig_out}; stand on tin; stand on paper")
+  expect game.status().contains("one good PULL") and type_in(edit game, "hint").contains("PULL")
+  expect type_in(edit game, each("walk", "lever with scarf")).contains("you step out")
+}

@@ -124,6 +124,7 @@ fn Game.obey(edit self, said: Sentence) -> Text {
     :collapse => @act(orders.reshape(said, :collapse))
     :tie => @act(orders.tie(said))
     :wedge => @act(orders.wedge(said))
+    :put => @act(orders.put(said))
     :twist => @act(orders.join(said, :twist))
     :join => @act(orders.join(said, :whatever_works))
     :reverse => @act(orders.reverse(said))

@@ -56,6 +56,7 @@ test "phrasings that came up in play" {
     .contains("the coat hanger out")
   expect play("x cane; x contraption").contains("not sure what you mean")
   expect play("make a long hook").starts_with("Say how")
+  expect play("wedge umbrella").starts_with("Name both things")
   expect play("dig; x me").contains("looked better")
 }
 

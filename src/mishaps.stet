@@ -36,7 +36,7 @@ pub fn slipped(tool: Thing, at: Size, held: Kg, needed: Kg) -> Text {
 
 pub fn under_bending(world: World, tool: Thing, outcome: Outcome, needed: Kg) -> Text {
   match outcome {
-    :holds => "It holds."
+    :holds => "It creaks, and it holds."
     :yields(at, 0) => "It needs {needed}kg, and the {tool.pieces[at].part.label} just folds."
     :yields(at, held) => "It needs {needed}kg, and at {held}kg the {tool.pieces[at].part.label} bows and will give no more."
     :breaks(at, held) => broke(world, tool, at, held, needed)

@@ -102,12 +102,15 @@ fn hauling(anchor: Anchor, tool: Thing, target: Target, cast: Cast, world: World
 }
 
 fn levering_with(tool: Thing, heave: Heave, needed: Kg, world: World) -> Text {
-  result = if heave.outcome is not :holds {
-    mishaps.under_bending(world, tool, heave.outcome, needed)
-  } else if heave.force < needed {
-    "It holds, but a lever of this length is only good for {heave.force}kg, and it needs {needed}kg."
-  } else {
-    "It creaks, it holds, and the boot comes up like a cork."
+  var result = mishaps.under_bending(world, tool, heave.outcome, needed)
+  if heave.outcome is :holds {
+    result.add(
+      if heave.force < needed {
+        " But a lever of this length is only good for {heave.force}kg, and it needs {needed}kg."
+      } else {
+        " The boot comes up like a cork."
+      }
+    )
   }
 
   "You work {name(tool)} under your heel, across your foothold, and lean. {result}"

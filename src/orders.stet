@@ -98,9 +98,13 @@ pub fn tie(said: Sentence) -> Action {
   join(said, :tie)
 }
 
-// "Put the tin down" and "stick it in the mud" make no joint either.
+pub fn put(said: Sentence) -> Action {
+  if said.objects is [_] { drop(said) } else { wedge(said) }
+}
+
+// "Stick it in the mud" and "wedge it under the boot" make no joint either.
 pub fn wedge(said: Sentence) -> Action {
-  if said.objects is [_] | [_, :landmark(:mud)] and said.instrument is none { return drop(said) }
+  if said.objects is [_, :landmark(:mud)] { return drop(said) }
   if said.objects is [:part(tool), :landmark(:boot)] { return :lever(tool) }
   join(said, :wedge)
 }

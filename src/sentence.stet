@@ -19,7 +19,8 @@ pub table Verb | words: Str {
   extend       | "extend open lengthen stretch"
   collapse     | "collapse close shorten retract fold"
   tie          | "tie knot lash bind"
-  wedge        | "wedge jam insert stick slot shove put"
+  wedge        | "wedge jam insert stick slot shove"
+  put          | "put place"
   twist        | "twist wind wrap"
   join         | "join attach fasten fix connect combine add"
   reverse      | "reverse turn flip swap"
@@ -108,10 +109,10 @@ fn words_of(line: Str) -> List<Text> {
 }
 
 // In "bend the hanger into a hook", the hook isn't a second object.
-fn is_result_of_reshaping(words: [Text], at: Size) -> Bool {
-  is_among(words[at], shape_words)
-    and verb_for(words[0]) is some(:bend | :roll | :tie)
-    and words[..at].any(word => word == "into" or word == "in")
+fn without_resulting_shape(take words: List<Text>, verb: Verb) -> List<Text> {
+  if verb is not :bend | :roll | :tie { return words }
+  into = words.find_where(word => word == "into" or word == "in") else return words
+  words[..into] + words[into..].filter(word => not is_among(word, shape_words))
 }
 
 // "Use the stick to lever the boot" becomes "lever the boot with the stick".
@@ -132,25 +133,17 @@ pub fn parse(line: Str, context: Context) -> Sentence {
 
   // The rest of the line makes no difference.
   if verb is :walk | :make | :shout { return sentence }
-  if first == "put" and (words.get(1) == "on" or words.last() == "on") { sentence.verb = :wear }
+  if verb is :put and (words.get(1) == "on" or words.last() == "on") { sentence.verb = :wear }
   if words.has("apart") { sentence.verb = :dismantle }
 
+  for_instrument = Context { ..context, it: context.tool else context.it }
   var is_after_with = false, previous: Noun? = none
-  for at in 1..words.size {
-    word = words[at]
-    if is_result_of_reshaping(words, at) { continue }
+  for word in without_resulting_shape(words[1..], verb) {
     if word == "with" or word == "using" {
       is_after_with = true
       previous = none
     } else if not is_among(word, filler) {
-      noun = noun_for(
-        word,
-        if is_after_with {
-          Context { ..context, it: context.tool else context.it }
-        } else {
-          context
-        },
-      )
+      noun = noun_for(word, if is_after_with { for_instrument } else { context })
       if previous == noun { continue }  // "Cake tin" names the tin twice.
       previous = noun
       if not is_after_with {
