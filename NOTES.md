@@ -12,3 +12,16 @@
 5. What I drop sinks slowly enough to be snatched back, and only something broad becomes a foothold.
 6. A command that's refused or misunderstood costs me nothing.
 7. The closing paragraph tells the truth about the state I'm in.
+
+## Other rules that a player would notice
+- The game starts at 10:25. Each action takes a minute, even if it fails, except the one that frees you. Looking, hints and UNDO take none. The walk to church takes 5 minutes, or 8 in one boot. At 11:30 the farmer lifts you out, without the boot.
+- The mud holds with 60kg, and your free leg pushes 10kg. Digging takes off up to 15kg, and each foothold adds its worth. A pull, a lever or a line has to make up the rest.
+- A contraption is one chain, and grows only at its ends. Each joint overlaps by up to 10cm. It's turned round by itself if that puts a hook farther out.
+- The working end is the farthest part that suits the job, and joints beyond it aren't loaded. A hook's joints are pulled, and a lever's or a spade's are bent. Of two equally weak joints, the one nearer the hand breaks.
+- Your arm reaches 80cm. A tool that would droop is thrown instead, which needs weight at the tip, and only catches something broad, the gate or the tractor.
+- After a break you keep the handle's side. The rest lands as far off as the joint was, or sinks if that's within your reach or you were levering or digging. A lashing's cord drops in the mud.
+- Only what's beside your boot sinks. A narrow thing is gone for good after 8 minutes, and a broad one is a foothold after 4, or at once if you stand on it. Something of a kilo or more takes half as long. Footholds stay behind when you leave.
+- A lever needs a foothold, and gives 1kg for every 4cm of its length.
+- A line that has to pull more than 25kg takes you out of your boot. If a line to the gate or the tractor breaks, you fall over.
+- The ewe, the feed sack and the spaniel each stay 5 minutes in every 15, until you take what they bring. The tractor stays 5 in every 20.
+- QUIT, or the end of the input, stops the game with no closing paragraph. When the input isn't a terminal, each command is echoed.
