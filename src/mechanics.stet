@@ -67,6 +67,7 @@ pub fn Tool.weakest_joint(self, tip: Size, strain: Strain) -> Size? {
   claim if result is some(weakest) {
     weakest < tip
       and every at in 0..tip { @joints[weakest].limit(strain) <= @joints[at].limit(strain) }
+      and every at in 0..weakest { @joints[weakest].limit(strain) < @joints[at].limit(strain) }
   }
 
   @joints[..tip].find_min_by(joint => joint.limit(strain))
@@ -90,6 +91,23 @@ pub fn Tool.bear(self, tip: Size, strain: Strain, load: Kg) -> Outcome {
 
   // If the parts are up to the job, then any failure is a break.
   claim if result is :yields(_, _) { not @parts_bear(tip, strain, load) }
+
+  // If a part and a joint are both too weak, the weaker gives first, and in a tie the part does.
+  claim if result is :breaks(_, limit) { @parts_bear(tip, strain, limit + 1) }
+  claim if result is :yields(_, limit) {
+    @parts_bear(tip, strain, limit) and @joints_bear(tip, strain, limit)
+  }
+
+  // Of equally weak joints, the one nearest the hand breaks.
+  claim if result is :breaks(broken, limit) { @joints_bear(broken, strain, limit + 1) }
+
+  // The part that's blamed was loaded, and gave way at its own limit.
+  claim if result is :yields(part, limit) {
+    limit < load and match strain {
+      :pull => part == tip and limit == @bodies[tip].grip()
+      :bend => part <= tip and limit == @bodies[part].stiffness()
+    }
+  }
 
   (part, give) = match strain {
     :pull => (tip, @bodies[tip].grip())

@@ -52,6 +52,12 @@ test "a part that yields first spares the joints" {
   expect tool.bear(1, :bend, 20) == :yields(0, 4)
 }
 
+test "when a hook and a joint are both too weak, the weaker gives, and in a tie the hook" {
+  hook = rod(100, grip: 12)
+  expect Tool { bodies: [rod(100), hook], joints: [joint(9)] }.bear(1, :pull, 19) == :breaks(0, 9)
+  expect Tool { bodies: [rod(100), hook], joints: [joint(12)] }.bear(1, :pull, 19) == :yields(1, 12)
+}
+
 type Small = Int where 0 <= it <= 6
 data Link { max_pull: Small, max_bend: Small, stiffness: Small, grip: Small }
 
