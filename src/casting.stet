@@ -23,6 +23,10 @@ fn overhang_limit(stiffness: Kg) -> Cm {
 
 // The spot nearest the hand that can't hold up all that lies between it and the tip.
 fn droop(tool: Tool, tip: Size) -> Spot? {
+  require tip < tool.bodies.size
+  claim (result is none) == stays_level(tool, tip)
+  claim if result is some(spot) { droops_at(tool, tip, spot) }
+
   for at in 0..=tip {
     if tool.length_between(at, tip) > overhang_limit(tool.bodies[at].stiffness()) {
       return :part(at)
@@ -44,12 +48,22 @@ fn throwing_range(tool: Tool, tip: Size) -> Cm {
 // Holds the tool out if it's stiff enough, and otherwise throws it.
 pub fn cast(tool: Tool, target: Target) -> Cast {
   // Nothing is caught beyond the arm and the tool, and what then happens is up to the loaded
-  // joints.
-  claim if result is :caught(_, outcome) {
+  // joints. It's thrown only if it would droop.
+  claim if result is :caught(is_thrown, outcome) {
     tool.hook() is some(tip)
-      and target.distance <= arm_reach + tool.length_between(0, tip)
+      and reaches(tool, tip, target)
       and outcome == tool.bear(tip, :pull, target.load)
+      and is_thrown == not stays_level(tool, tip)
   }
+
+  // A hook that reaches always catches if it stays level, or can be thrown at something broad.
+  claim (result is :caught(_, _))
+    == (tool.hook() is some(tip)
+      and reaches(tool, tip, target)
+      and (stays_level(tool, tip) or (carries(tool, tip, target) and target.is_broad)))
+
+  // The reason that's given for a miss is true.
+  claim if result is :missed(miss) { explains(tool, target, miss) }
 
   tip = tool.hook() else return :missed(:no_hook)
   gap = target.distance - arm_reach - tool.length_between(0, tip)
@@ -63,4 +77,43 @@ pub fn cast(tool: Tool, target: Target) -> Cast {
   }
 
   :caught(slack is not none, tool.bear(tip, :pull, target.load))
+}
+
+// The rules above as the claims read them. These have their own numbers, so that a slip in the
+// code's can't change both.
+
+spec fn reaches(tool: Tool, tip: Size, target: Target) -> Bool {
+  tip < tool.bodies.size and target.distance <= 80 + tool.span(0, tip)
+}
+
+spec fn holds_up(stiffness: Kg, length: Int) -> Bool {
+  length <= if stiffness == 0 { 0 } else { 100 + 25 * stiffness }
+}
+
+spec fn droops_at(tool: Tool, tip: Size, spot: Spot) -> Bool {
+  tip < tool.bodies.size and match spot {
+    :part(at) => at <= tip and not holds_up(tool.bodies[at].stiffness(), tool.span(at, tip))
+    :joint(at) => at < tip and not holds_up(tool.joints[at].max_bend, tool.span(at + 1, tip))
+  }
+}
+
+spec fn stays_level(tool: Tool, tip: Size) -> Bool {
+  tip < tool.bodies.size
+    and every at in 0..=tip { holds_up(tool.bodies[at].stiffness(), tool.span(at, tip)) }
+    and every at in 0..tip { holds_up(tool.joints[at].max_bend, tool.span(at + 1, tip)) }
+}
+
+spec fn carries(tool: Tool, tip: Size, target: Target) -> Bool {
+  tip < tool.bodies.size
+    and target.distance <= 100 + tool.bodies[tip..].sum(body => body.make.grams)
+}
+
+spec fn explains(tool: Tool, target: Target, miss: Miss) -> Bool {
+  tip = tool.hook() else return miss is :no_hook
+  match miss {
+    :no_hook => false
+    :short(gap) => gap > 0 and target.distance == 80 + tool.span(0, tip) + gap
+    :too_light_to_throw(spot, _) => droops_at(tool, tip, spot) and not carries(tool, tip, target)
+    :too_slender_to_throw_at(spot) => droops_at(tool, tip, spot) and not target.is_broad
+  }
 }

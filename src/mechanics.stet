@@ -16,9 +16,12 @@ const max_overlap = 10
 // The length from the near end of body `first` to the far end of body `last`.
 pub fn Tool.length_between(self, first: Size, last: Size) -> Cm {
   require first <= last < @bodies.size
+  claim result == @span(first, last)
 
   var length = @bodies[first].length()
   for at in first..last {
+    invariant length == @span(first, at)
+
     near = @bodies[at].length()
     far = @bodies[at + 1].length()
     length += far - min(max_overlap, min(near, far) / 2)
@@ -27,10 +30,29 @@ pub fn Tool.length_between(self, first: Size, last: Size) -> Cm {
   length
 }
 
+// The bodies laid end to end, less what each joint overlaps: 10cm, or half of its shorter body.
+pub spec fn Tool.span(self, first: Size, last: Size) -> Int {
+  require first <= last < @bodies.size
+
+  range_list(first, last + 1).sum(at => @bodies[at].length())
+    - range_list(first, last).sum(at => overlap(@bodies[at], @bodies[at + 1]))
+}
+
+spec fn overlap(near: Body, far: Body) -> Int { min(10, min(near.length() / 2, far.length() / 2)) }
+
 pub fn Tool.length(self) -> Cm { @length_between(0, @joints.size) }
 
 // The working end is the farthest body that suits the job. Whatever is beyond it just dangles.
-pub fn Tool.hook(self) -> Size? { @bodies.find_last_where(body => body.grip() > 0) }
+pub fn Tool.hook(self) -> Size? {
+  claim (result is none) == every body in @bodies { body.grip() <= 0 }
+  claim if result is some(tip) {
+    tip < @bodies.size
+      and @bodies[tip].grip() > 0
+      and every at in tip + 1..@bodies.size { @bodies[at].grip() <= 0 }
+  }
+
+  @bodies.find_last_where(body => body.grip() > 0)
+}
 
 // How far from the hand the hook is, or 0 if there's none.
 pub fn Tool.reach(self) -> Cm {
