@@ -22,6 +22,7 @@
 - After a break you keep the handle's side. The rest lands as far off as the joint was, or sinks if that's within your reach or you were levering or digging. A lashing's cord drops in the mud.
 - Only what's beside your boot sinks. A narrow thing is gone for good after 8 minutes, and a broad one is a foothold after 4, or at once if you stand on it. Something of a kilo or more takes half as long. Footholds stay behind when you leave.
 - A lever needs a foothold, and gives 1kg for every 4cm of its length.
+- Mud gets on every piece of what lies in it, and on the working end of a lever or a spade, even if the attempt fails. It never comes off. A cord stays clean for as long as it's a lashing.
 - A line that has to pull more than 25kg takes you out of your boot. If a line to the gate or the tractor breaks, you fall over.
 - The ewe, the feed sack and the spaniel each stay 5 minutes in every 15, until you take what they bring. The tractor stays 5 in every 20.
 - QUIT, or the end of the input, stops the game with no closing paragraph. When the input isn't a terminal, each command is echoed.

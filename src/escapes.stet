@@ -54,7 +54,7 @@ pub fn lever(edit world: World, part: Part) -> Event {
 
   heave = levering.heave(thing.tool(), needed)
   if heave.outcome is :holds and heave.force >= needed { world.exit = :levered_out }
-  world.stock.muddy(thing.tip().part)
+  world.stock.muddy(thing.pieces[heave.blade].part)
   break_if_overloaded(edit world, thing, heave.outcome, is_at_boot: true)
   :levered(thing, heave, needed)
 }

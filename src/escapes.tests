@@ -55,6 +55,13 @@ test "a lever breaks at the joint that's weakest in bending" {
   ).contains("at 9kg the bootlace lashing between the stick and the umbrella bursts")
 }
 
+test "the mud goes on the part that went under the heel, and not on what dangles from it" {
+  lever = "stand on newspaper; tie scarf to tin; {each("", "reverse it; ")}lever boot with tin"
+  closing = play("{lever}; untie scarf; give up")
+  expect closing.contains("The cake is passed off as chocolate.")
+  expect not closing.contains("great-aunt")
+}
+
 const long_line =
   "extend umbrella; z; z; take twine with umbrella; tie belt to twine; tie umbrella to belt"
 
