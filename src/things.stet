@@ -39,9 +39,28 @@ pub fn Thing.position(self, part: Part) -> Size? { @pieces.find_where(piece => p
 // The pieces, and then the cords that lash them.
 pub fn Thing.all_pieces(self) -> List<Piece> { @pieces + @links.filter_map(link => link.cord) }
 
-pub fn Thing.has(self, part: Part) -> Bool { @all_pieces().any(piece => piece.part == part) }
+pub fn Thing.has(self, part: Part) -> Bool {
+  claim result == @includes(part)
 
-pub fn Thing.grams(self) -> Int { @all_pieces().sum(piece => piece.body.make.grams) }
+  @all_pieces().any(piece => piece.part == part)
+}
+
+pub fn Thing.grams(self) -> Int {
+  // The lashings count too.
+  claim result
+    == @pieces.sum(piece => piece.body.make.grams)
+      + @links.sum(link => if link.cord is some(cord) { cord.body.make.grams } else { 0 })
+
+  proof weight_of_cords(@links)
+  @all_pieces().sum(piece => piece.body.make.grams)
+}
+
+proof fn weight_of_cords(links: [Link]) {
+  claim links.filter_map(link => link.cord).sum(piece => piece.body.make.grams)
+    == links.sum(link => if link.cord is some(cord) { cord.body.make.grams } else { 0 })
+
+  if links.size > 0 { weight_of_cords(links[..links.size - 1]) }
+}
 
 pub fn Thing.footing(self) -> Kg { @pieces.sum(piece => piece.body.footing()) }
 
@@ -53,13 +72,43 @@ spec fn Thing.count(self, part: Part) -> Int {
   @pieces.count(piece => piece.part == part) + @links.count(link => link.is_lashed_with(part))
 }
 
-spec fn Link.is_lashed_with(self, part: Part) -> Bool { @cord is some(cord) and cord.part == part }
+pub spec fn Thing.includes(self, part: Part) -> Bool { @count(part) > 0 }
+
+pub spec fn Link.is_lashed_with(self, part: Part) -> Bool {
+  @cord is some(cord) and cord.part == part
+}
 
 spec fn total(things: [Thing], part: Part) -> Int { things.sum(thing => thing.count(part)) }
 
 pub type Stock { pub readonly things: List<Thing> }
   // Every part is in exactly one thing, once, and a thing has one place.
   claim every part: Part { total(@things, part) == 1 }
+
+// Where a part is, whether it's loose, a piece or a lashing.
+pub spec fn Stock.place_of(self, part: Part) -> Place { place_among(@things, part) }
+
+spec fn place_among(things: [Thing], part: Part) -> Place {
+  if things.find_where(thing => thing.includes(part)) is some(at) {
+    things[at].place
+  } else {
+    :swallowed
+  }
+}
+
+// A part that's in just one thing is in the one that a search finds.
+proof fn one_home(things: [Thing], part: Part) {
+  require total(things, part) == 1
+  claim any thing in things { thing.includes(part) }
+  claim every i in 0..things.size {
+    every j in 0..things.size {
+      if things[i].includes(part) and things[j].includes(part) { i == j }
+    }
+  }
+
+  claim every thing in things {
+    if thing.includes(part) { place_among(things, part) == thing.place }
+  }
+}
 
 pub fn Stock.new(body_of: fn(Part) -> Body, place_of: fn(Part) -> Place) -> Stock {
   var things = List<Thing>()
@@ -75,29 +124,63 @@ pub fn Stock.new(body_of: fn(Part) -> Body, place_of: fn(Part) -> Place) -> Stoc
 }
 
 fn index_of(things: [Thing], part: Part) -> Size {
-  claim result < things.size
+  claim result < things.size and things[result].includes(part)
 
   things.find_where(thing => thing.has(part)) else panic("every part is somewhere")
 }
 
 // The thing that a part belongs to. The methods below also name a thing by any one of its parts.
-pub fn Stock.thing(self, part: Part) -> Thing { @things[index_of(@things, part)] }
+pub fn Stock.thing(self, part: Part) -> Thing {
+  claim result.includes(part)
+  claim every other: Part {
+    if result.includes(other) { @place_of(other) == result.place }
+  }
+
+  prove every other: Part {
+    every thing in @things {
+      if thing.includes(other) { @place_of(other) == thing.place }
+    }
+  } by {
+    one_home(@things, other)
+  }
+
+  @things[index_of(@things, part)]
+}
 
 pub fn Stock.piece(self, part: Part) -> Piece {
   @thing(part).all_pieces().first_where(piece => piece.part == part) else panic("its thing has it")
 }
 
 pub fn Stock.move(edit self, part: Part, place: Place) {
+  // The whole thing moves, with its lashings, and nothing else does.
+  claim every other: Part {
+    @place_of(other)
+      == if (old self).thing(part).includes(other) { place } else { (old self).place_of(other) }
+  } by {
+    one_home(old @things, other)
+    one_home(@things, other)
+  }
+
   @things[index_of(@things, part)].place = place
 }
 
 // A lashing is wound too tightly to get dirty.
 pub fn Stock.muddy(edit self, part: Part) {
+  claim every other: Part { @place_of(other) == (old self).place_of(other) } by {
+    one_home(old @things, other)
+    one_home(@things, other)
+  }
+
   edit thing = @things[index_of(@things, part)]
   if thing.position(part) is some(at) { thing.pieces[at].is_muddy = true }
 }
 
 pub fn Stock.reshape(edit self, part: Part, shape: Shape) {
+  claim every other: Part { @place_of(other) == (old self).place_of(other) } by {
+    one_home(old @things, other)
+    one_home(@things, other)
+  }
+
   edit thing = @things[index_of(@things, part)]
   at = thing.position(part) else panic("a lashing can't be reshaped")
   thing.pieces[at].body.shape = shape
@@ -105,6 +188,11 @@ pub fn Stock.reshape(edit self, part: Part, shape: Shape) {
 
 // Swaps a contraption's handle and tip.
 pub fn Stock.reverse(edit self, part: Part) {
+  claim every other: Part { @place_of(other) == (old self).place_of(other) } by {
+    one_home(old @things, other)
+    one_home(@things, other)
+  }
+
   edit thing = @things[index_of(@things, part)]
   thing.pieces.reverse()
   thing.links.reverse()
@@ -112,11 +200,60 @@ pub fn Stock.reverse(edit self, part: Part) {
 
 // Fastens the handle of `far` to the tip of `near`. They and the cord have to be separate things.
 pub fn Stock.join(edit self, near: Part, far: Part, joint: Joint, cord: Part?) {
+  // Joining things that are in hand moves nothing.
+  claim if (old self).are_carried(near, far, cord) {
+    every other: Part { @place_of(other) == (old self).place_of(other) }
+  }
+
+  spec before = self
   handle = remove(edit @things, near)
+  prove handle.place == before.place_of(near)
+  prove every other: Part {
+    if handle.includes(other) {
+      total(@things, other) == 0 and before.place_of(other) == handle.place
+    } else {
+      total(@things, other) == 1 and place_among(@things, other) == before.place_of(other)
+    }
+  }
+
   extension = remove(edit @things, far)
+  prove extension.place == before.place_of(far)
+  prove every other: Part {
+    if handle.includes(other) or extension.includes(other) {
+      total(@things, other) == 0
+        and (before.place_of(other) == handle.place or before.place_of(other) == extension.place)
+    } else {
+      total(@things, other) == 1 and place_among(@things, other) == before.place_of(other)
+    }
+  }
+
   var link = Link { joint }
   if cord is some(part) { link.cord = remove(edit @things, part).only_piece() }
-  @things.push(joined(handle, link, extension))
+  prove every other: Part {
+    if link.is_lashed_with(other) { cord == other }
+  }
+
+  whole = joined(handle, link, extension)
+  prove every other: Part {
+    whole.includes(other)
+      == (handle.includes(other) or extension.includes(other) or link.is_lashed_with(other))
+  }
+
+  prove every other: Part {
+    if whole.includes(other) {
+      total(@things, other) == 0
+    } else {
+      place_among(@things, other) == before.place_of(other)
+    }
+  }
+
+  add(edit @things, whole)
+}
+
+pub spec fn Stock.are_carried(self, near: Part, far: Part, cord: Part?) -> Bool {
+  @place_of(near) is :carried
+    and @place_of(far) is :carried
+    and (if cord is some(part) { @place_of(part) is :carried })
 }
 
 fn remove(edit things: List<Thing>, wanted: Part) -> Thing {
@@ -124,7 +261,37 @@ fn remove(edit things: List<Thing>, wanted: Part) -> Thing {
     total(things, part) + result.count(part) == total(old things, part)
   }
 
+  claim result == (old things)[index_of(old things, wanted)]
+  claim result.includes(wanted)
+  claim every part: Part {
+    if result.includes(part) and total(old things, part) == 1 {
+      place_among(old things, part) == result.place
+    }
+  } by {
+    if total(old things, part) == 1 { one_home(old things, part) }
+  }
+
+  claim every part: Part {
+    if not result.includes(part) { place_among(things, part) == place_among(old things, part) }
+  }
+
   things.remove(index_of(things, wanted))
+}
+
+fn add(edit things: List<Thing>, thing: Thing) {
+  claim every part: Part {
+    total(things, part) == total(old things, part) + thing.count(part)
+  }
+
+  claim every part: Part {
+    if not thing.includes(part) {
+      place_among(things, part) == place_among(old things, part)
+    } else if total(old things, part) == 0 {
+      place_among(things, part) == thing.place
+    }
+  }
+
+  things.push(thing)
 }
 
 fn Thing.only_piece(self) -> Piece {
@@ -149,10 +316,76 @@ fn joined(near: Thing, link: Link, far: Thing) -> Thing {
   }
 }
 
+// Whether a part is one of the pieces or lashings that are farther from the hand than a joint.
+pub spec fn Thing.is_beyond(self, joint: Size, part: Part) -> Bool {
+  joint < @links.size
+    and (@pieces[joint + 1..].any(piece => piece.part == part)
+      or @links[joint + 1..].any(link => link.is_lashed_with(part)))
+}
+
+pub spec fn Thing.is_lashed_at(self, joint: Size, part: Part) -> Bool {
+  joint < @links.size and @links[joint].is_lashed_with(part)
+}
+
 // Parts a contraption at one joint. The handle's side stays where it was.
 pub fn Stock.split(edit self, part: Part, at: Size, far_place: Place, cord_place: Place) {
-  Thing { pieces, links, place } = remove(edit @things, part)
-  @things.push(Thing { pieces: pieces[..at + 1], links: links[..at], place })
-  @things.push(Thing { pieces: pieces[at + 1..], links: links[at + 1..], place: far_place })
-  if links[at].cord is some(cord) { @things.push(Thing.single(cord, cord_place)) }
+  // What's beyond the joint goes to one place and its lashing to another, and nothing else moves.
+  claim every other: Part {
+    whole = (old self).thing(part)
+    @place_of(other)
+      == if whole.is_beyond(at, other) {
+        far_place
+      } else if whole.is_lashed_at(at, other) {
+        cord_place
+      } else {
+        (old self).place_of(other)
+      }
+  }
+
+  spec before = self
+  whole = remove(edit @things, part)
+  prove whole == before.thing(part)
+  prove every other: Part {
+    if whole.includes(other) {
+      whole.count(other) == 1
+        and total(@things, other) == 0
+        and before.place_of(other) == whole.place
+    }
+  }
+
+  (near, far) = halves(whole, at, far_place)
+  add(edit @things, near)
+  add(edit @things, far)
+  prove every other: Part {
+    if not whole.is_lashed_at(at, other) {
+      place_among(@things, other)
+        == if whole.is_beyond(at, other) { far_place } else { before.place_of(other) }
+    }
+  }
+
+  prove every other: Part {
+    if whole.is_lashed_at(at, other) {
+      total(@things, other) == 0 and not whole.is_beyond(at, other)
+    }
+  }
+
+  if whole.links[at].cord is some(cord) { add(edit @things, Thing.single(cord, cord_place)) }
+}
+
+fn halves(whole: Thing, at: Size, far_place: Place) -> (Thing, Thing) {
+  require at < whole.links.size
+  claim result.0.place == whole.place and result.1.place == far_place
+  claim every part: Part {
+    result.0.count(part) >= 0
+      and result.1.count(part) >= 0
+      and result.1.includes(part) == whole.is_beyond(at, part)
+      and whole.count(part)
+        == result.0.count(part)
+          + result.1.count(part)
+          + if whole.is_lashed_at(at, part) { 1 } else { 0 }
+  }
+
+  near = Thing { pieces: whole.pieces[..at + 1], links: whole.links[..at], place: whole.place }
+  far = Thing { pieces: whole.pieces[at + 1..], links: whole.links[at + 1..], place: far_place }
+  (near, far)
 }
