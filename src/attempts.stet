@@ -11,7 +11,32 @@ import ./world { World }
 // The pull that it takes to drag something through the mud.
 fn drag(thing: Thing) -> Kg { 1 + thing.grams() * 3 / 1000 }
 
+// Whether a tool is in hand, and has a hook that reaches something that's there to be caught.
+pub spec fn is_within_reach(world: World, wanted: Part, tool_part: Part) -> Bool {
+  tool = world.stock.thing(tool_part).tool()
+  tip = tool.hook() else return false
+  reach = 80 + tool.span(0, tip)
+  world.stock.place_of(tool_part) is :carried and match world.stock.place_of(wanted) {
+    :lying(distance) => distance <= reach
+    :passing(passer) => world.can_see(passer) and passer.distance <= reach
+    else => false
+  }
+}
+
 pub fn fetch(edit world: World, part: Part, tool_part: Part) -> Event {
+  // Of all that's beyond the arm, only what's asked for can come, and only if the tool reaches it.
+  claim every other: Part {
+    was = (old world).stock.place_of(other)
+    if was is :lying(_) | :passing(_) and world.stock.place_of(other) != was {
+      (old world).stock.thing(part).includes(other) and is_within_reach(old world, part, tool_part)
+    }
+  }
+
+  // What's caught by a tool that holds ends up in hand.
+  claim if succeeds and result is :fished(_, _, _, :caught(_, :holds)) {
+    world.stock.place_of(part) is :carried
+  }
+
   tool = world.carried(tool_part)
   wanted = world.stock.thing(part)
   (distance, tug) = match wanted.place {
@@ -33,6 +58,28 @@ pub fn fetch(edit world: World, part: Part, tool_part: Part) -> Event {
 // The handle stays in the hand. The rest falls where the joint was, which is in the mud if the work
 // was at the boot, and a lashing always drops there.
 pub fn break_if_overloaded(edit world: World, tool: Thing, outcome: Outcome, is_at_boot: Bool) {
+  // Unless a joint broke, nothing changes.
+  claim if outcome is not :breaks(_, _) { world == old world }
+
+  // If one did, then only what's beyond it and its own lashing leave the hand.
+  claim if outcome is :breaks(joint, _) {
+    every part: Part {
+      whole = (old world).stock.thing(tool.handle().part)
+      place = world.stock.place_of(part)
+      if whole.is_beyond(joint, part) {
+        place is :sinking(0) or (not is_at_boot and place is :lying(distance) and distance > 80)
+      } else if whole.is_lashed_at(joint, part) {
+        place is :sinking(0)
+      } else {
+        place == (old world).stock.place_of(part)
+      }
+    }
+  }
+
+  claim if (old world).stock.place_of(tool.handle().part) is :carried {
+    world.stock.leaves_distant_parts((old world).stock)
+  }
+
   :breaks(joint, _) = outcome else return
   distance = tool.tool().length_between(0, joint)
   landing: Place = if is_at_boot or distance <= arm_reach { :sinking(0) } else { :lying(distance) }

@@ -15,6 +15,8 @@ const handful: Kg = 2
 const boot_grip: Kg = 25
 
 pub fn dig(edit world: World, tool_part: Part?) -> Event {
+  claim world.stock.leaves_distant_parts((old world).stock)
+
   if world.dug == mud.max_dug { fail Refusal.dug_enough }
   part = tool_part else {
     world.has_muddy_hands = true
@@ -47,6 +49,8 @@ pub fn struggle(edit world: World) -> Event {
 }
 
 pub fn lever(edit world: World, part: Part) -> Event {
+  claim world.stock.leaves_distant_parts((old world).stock)
+
   thing = world.carried(part)
   needed = world.shortfall()
   if needed == 0 { return struggle(edit world) }
@@ -60,6 +64,8 @@ pub fn lever(edit world: World, part: Part) -> Event {
 }
 
 pub fn haul(edit world: World, anchor: Anchor, part: Part) -> Event {
+  claim world.stock.leaves_distant_parts((old world).stock)
+
   thing = world.carried(part)
   if anchor is :tractor and not world.can_see(:tractor) { fail Refusal.out_of_sight(:tractor) }
   distance = match anchor {
@@ -83,6 +89,8 @@ pub fn haul(edit world: World, anchor: Anchor, part: Part) -> Event {
 }
 
 pub fn give_up(edit world: World) -> Event {
+  claim world.stock.leaves_distant_parts((old world).stock)
+
   while world.exit is none { _ = world.pass_minute() }
   :gave_up
 }

@@ -4,6 +4,11 @@ import ./parts { Part }
 import ./world { World }
 
 pub fn pick_up(edit world: World, part: Part) -> Event {
+  // An arm gets whatever is beside the boot and hasn't gone under, and nothing else.
+  claim succeeds == ((old world).stock.place_of(part) is :sinking(_) | :foothold)
+  claim if succeeds { world.stock.place_of(part) is :carried }
+  claim world.stock.leaves_distant_parts((old world).stock)
+
   thing = world.stock.thing(part)
   match thing.place {
     :carried => fail Refusal.already_carried(part)
@@ -16,6 +21,10 @@ pub fn pick_up(edit world: World, part: Part) -> Event {
 }
 
 pub fn drop(edit world: World, part: Part) -> Event {
+  claim succeeds == ((old world).stock.place_of(part) is :carried)
+  claim if succeeds { world.stock.place_of(part) == :sinking(0) }
+  claim world.stock.leaves_distant_parts((old world).stock)
+
   thing = world.carried(part)
   world.stock.move(part, :sinking(0))
   :dropped(thing)
@@ -23,6 +32,15 @@ pub fn drop(edit world: World, part: Part) -> Event {
 
 // Makes a foothold at once of something that would have settled into one.
 pub fn tread_in(edit world: World, part: Part) -> Event {
+  // It has to be to hand, and to have a broad piece.
+  claim if succeeds {
+    (old world).stock.place_of(part) is :carried | :sinking(_)
+      and (old world).stock.thing(part).pieces.any(piece => piece.body.footing() != 0)
+      and world.stock.place_of(part) is :foothold
+  }
+
+  claim world.stock.leaves_distant_parts((old world).stock)
+
   thing = world.stock.thing(part)
   if thing.place is :foothold { fail Refusal.already_underfoot(part) }
   if thing.place is not :carried | :sinking(_) { fail Refusal.out_of_reach(part) }

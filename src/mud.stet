@@ -23,9 +23,23 @@ pub fn sink(depth: Size, grams: Int, footing: Kg) -> Place {
   claim if result is :sinking(deeper) { depth < deeper <= depth + 2 and deeper < 8 }
   claim if result is :swallowed { depth >= 6 }
 
+  // Something of a kilo or more goes twice as fast, and a broad thing beds in when it's 4 down.
+  claim result
+    == if footing > 0 and depth + sinking_rate(grams) >= 4 {
+      :foothold
+    } else if depth + sinking_rate(grams) >= 8 {
+      :swallowed
+    } else {
+      :sinking(depth + sinking_rate(grams))
+    }
+
   deeper = depth + if grams >= heavy_grams { 2 } else { 1 }
   if footing > 0 and deeper >= foothold_depth { return :foothold }
   if deeper >= lost_depth { :swallowed } else { :sinking(deeper) }
+}
+
+spec fn sinking_rate(grams: Int) -> Int {
+  if grams < 1000 { 1 } else { 2 }
 }
 
 // How much more it would take to free the boot than the other leg can give.

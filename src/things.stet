@@ -29,9 +29,17 @@ fn Thing.single(take piece: Piece, place: Place) -> Thing {
 
 pub fn Thing.is_contraption(self) -> Bool { not @links.is_empty() }
 
-pub fn Thing.handle(self) -> Piece { @pieces[0] }
+pub fn Thing.handle(self) -> Piece {
+  claim @includes(result.part)
 
-pub fn Thing.tip(self) -> Piece { @pieces[@links.size] }
+  @pieces[0]
+}
+
+pub fn Thing.tip(self) -> Piece {
+  claim @includes(result.part)
+
+  @pieces[@links.size]
+}
 
 // Returns none for a part that's elsewhere, or is only a lashing here.
 pub fn Thing.position(self, part: Part) -> Size? { @pieces.find_where(piece => piece.part == part) }
@@ -65,6 +73,10 @@ proof fn weight_of_cords(links: [Link]) {
 pub fn Thing.footing(self) -> Kg { @pieces.sum(piece => piece.body.footing()) }
 
 pub fn Thing.tool(self) -> Tool {
+  claim result.bodies.size == @pieces.size
+  claim every at, piece in @pieces { result.bodies[at] == piece.body }
+  claim every at, link in @links { result.joints[at] == link.joint }
+
   Tool { bodies: @pieces.map(piece => piece.body), joints: @links.map(link => link.joint) }
 }
 
@@ -86,6 +98,24 @@ pub type Stock { pub readonly things: List<Thing> }
 
 // Where a part is, whether it's loose, a piece or a lashing.
 pub spec fn Stock.place_of(self, part: Part) -> Place { place_among(@things, part) }
+
+// Whether whatever was out on the tussocks or with a passer is still just where it was.
+pub spec fn Stock.leaves_distant_parts(self, before: Stock) -> Bool {
+  every part: Part {
+    if before.place_of(part) is :lying(_) | :passing(_) { @place_of(part) == before.place_of(part) }
+  }
+}
+
+// Each part of each thing is where that thing is.
+pub proof fn Stock.things_are_in_place(self) {
+  claim every part: Part {
+    every thing in @things {
+      if thing.includes(part) { @place_of(part) == thing.place }
+    }
+  } by {
+    one_home(@things, part)
+  }
+}
 
 spec fn place_among(things: [Thing], part: Part) -> Place {
   if things.find_where(thing => thing.includes(part)) is some(at) {
@@ -158,6 +188,16 @@ pub fn Stock.move(edit self, part: Part, place: Place) {
       == if (old self).thing(part).includes(other) { place } else { (old self).place_of(other) }
   } by {
     one_home(old @things, other)
+    one_home(@things, other)
+  }
+
+  // So whatever moves was in the same place as the part that's named.
+  claim every other: Part {
+    was = (old self).place_of(other)
+    @place_of(other) == was or (was == (old self).place_of(part) and @place_of(other) == place)
+  } by {
+    one_home(old @things, other)
+    one_home(old @things, part)
     one_home(@things, other)
   }
 
@@ -318,12 +358,16 @@ fn joined(near: Thing, link: Link, far: Thing) -> Thing {
 
 // Whether a part is one of the pieces or lashings that are farther from the hand than a joint.
 pub spec fn Thing.is_beyond(self, joint: Size, part: Part) -> Bool {
+  claim if result { @includes(part) }
+
   joint < @links.size
     and (@pieces[joint + 1..].any(piece => piece.part == part)
       or @links[joint + 1..].any(link => link.is_lashed_with(part)))
 }
 
 pub spec fn Thing.is_lashed_at(self, joint: Size, part: Part) -> Bool {
+  claim if result { @includes(part) }
+
   joint < @links.size and @links[joint].is_lashed_with(part)
 }
 

@@ -31,6 +31,19 @@ pub data Turn { world: World, events: List<Event> }
 
 // Fails with a Refusal. It works on a copy of the world, so a refused action changes nothing.
 pub fn play(before: World, action: Action) -> Turn {
+  // There's no taking a step. Whatever is beyond the arm stays there until it's fetched, with a
+  // tool in hand whose hook reaches it.
+  claim if succeeds {
+    every part: Part {
+      was = before.stock.place_of(part)
+      if was is :lying(_) | :passing(_) and result.world.stock.place_of(part) != was {
+        action is :fetch(wanted, tool)
+          and before.stock.thing(wanted).includes(part)
+          and attempts.is_within_reach(before, wanted, tool)
+      }
+    }
+  }
+
   var world = before
   event: Event = match action {
     :wait => :waited

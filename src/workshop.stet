@@ -7,6 +7,8 @@ import ./things { Link, Thing }
 import ./world { World }
 
 pub fn reshape(edit world: World, part: Part, reshaping: Reshaping) -> Event {
+  claim world.stock.leaves_distant_parts((old world).stock)
+
   thing = world.carried(part)
   body = world.stock.piece(part).body
   shape = shape_after(body.make.temper, reshaping) else fail Refusal.keeps_shape(part, reshaping)
@@ -22,6 +24,8 @@ pub fn reshape(edit world: World, part: Part, reshaping: Reshaping) -> Event {
 }
 
 pub fn join(edit world: World, part: Part, onto: Part, method: Method) -> Event {
+  claim world.stock.leaves_distant_parts((old world).stock)
+
   check_ends(world, part, onto)
   joint = joints.fasten(world.stock.piece(part).body, world.stock.piece(onto).body, method)
     else fail Refusal.wont_fasten(part, onto, method)
@@ -29,6 +33,8 @@ pub fn join(edit world: World, part: Part, onto: Part, method: Method) -> Event 
 }
 
 pub fn lash(edit world: World, part: Part, onto: Part, cord: Part) -> Event {
+  claim world.stock.leaves_distant_parts((old world).stock)
+
   if cord == part or cord == onto { return join(edit world, part, onto, :tie) }
   check_ends(world, part, onto)
   binding = world.carried(cord)
@@ -66,6 +72,8 @@ fn point_hook_outward(edit world: World, part: Part) {
 }
 
 pub fn reverse(edit world: World, part: Part) -> Event {
+  claim world.stock.leaves_distant_parts((old world).stock)
+
   _ = contraption_with(world, part)
   world.stock.reverse(part)
   :reversed(world.stock.thing(part))
@@ -79,6 +87,8 @@ fn contraption_with(world: World, part: Part) -> Thing {
 
 // Undoes the joints that a part is in, or just the one that it shares with another part.
 pub fn untie(edit world: World, part: Part, from: Part?) -> Event {
+  claim world.stock.leaves_distant_parts((old world).stock)
+
   thing = contraption_with(world, part)
   if from is some(other) and not any_joint_involves(thing, [part, other]) {
     fail Refusal.not_joined(part, other)
@@ -88,6 +98,8 @@ pub fn untie(edit world: World, part: Part, from: Part?) -> Event {
 }
 
 pub fn dismantle(edit world: World, part: Part) -> Event {
+  claim world.stock.leaves_distant_parts((old world).stock)
+
   take_apart(edit world, contraption_with(world, part), [])
 }
 
@@ -109,13 +121,29 @@ fn any_joint_involves(thing: Thing, involved: [Part]) -> Bool {
 
 // Undoes each joint that all of the given parts are in.
 fn take_apart(edit world: World, thing: Thing, involved: [Part]) -> Event {
+  proved require world.stock.place_of(thing.handle().part) is :carried
+  claim every part: Part {
+    world.stock.place_of(part) == (old world).stock.place_of(part)
+  }
+
   // Working back from the tip leaves the nearer joints' numbers as they were.
   for at in reverse 0..thing.links.size {
+    invariant every part: Part {
+      world.stock.place_of(part) == (old world).stock.place_of(part)
+    }
+
     if joint_involves(thing, at, involved) {
       world.stock.split(thing.handle().part, at, :carried, :carried)
     }
   }
 
-  for piece in thing.pieces { point_hook_outward(edit world, piece.part) }
+  for piece in thing.pieces {
+    invariant every part: Part {
+      world.stock.place_of(part) == (old world).stock.place_of(part)
+    }
+
+    point_hook_outward(edit world, piece.part)
+  }
+
   :separated(world.stock.things.filter(each => thing.has(each.tip().part)))
 }

@@ -48,6 +48,11 @@ pub fn World.new() -> World {
 
 // The thing that a part belongs to, which has to be in the player's hands.
 pub fn World.carried(self, part: Part) -> Thing {
+  claim succeeds == (@stock.place_of(part) is :carried)
+  claim if succeeds {
+    result == @stock.thing(part) and @stock.place_of(result.handle().part) is :carried
+  }
+
   thing = @stock.thing(part)
   if thing.place is not :carried { fail Refusal.not_carried(part) }
   thing
@@ -71,6 +76,8 @@ pub fn World.can_see(self, passer: Passer) -> Bool {
 }
 
 pub fn World.pass_minute(edit self) -> List<Event> {
+  claim @stock.leaves_distant_parts(old @stock)
+
   @now += 1
   var events = @let_things_sink()
   if @now >= rescue_time {
@@ -93,14 +100,19 @@ fn World.movement_of(self, passer: Passer) -> Event? {
 }
 
 fn World.let_things_sink(edit self) -> List<Event> {
-  var events = List<Event>()
-  for thing in copy @stock.things {
-    if thing.place is :sinking(_) | :foothold {
-      for piece in thing.pieces { @stock.muddy(piece.part) }
-    }
+  claim only_mud_moved(old @stock, @stock)
 
+  var events = List<Event>()
+  proof @stock.things_are_in_place()
+  for thing in copy @stock.things {
+    invariant only_mud_moved(old @stock, @stock)
+
+    if thing.place is :sinking(_) | :foothold { @muddy_each_piece(thing) }
     :sinking(depth) = thing.place else continue
     place = mud.sink(depth, thing.grams(), thing.footing())
+    prove (old @stock).place_of(thing.tip().part) is :sinking(_)
+    prove is_in_mud(@stock.place_of(thing.tip().part))
+    prove only_mud_moved(old @stock, @stock)
     @stock.move(thing.tip().part, place)
     match place {
       :foothold => events.push(:bedded_in(thing))
@@ -111,4 +123,27 @@ fn World.let_things_sink(edit self) -> List<Event> {
   }
 
   events
+}
+
+fn World.muddy_each_piece(edit self, thing: Thing) {
+  claim every part: Part { @stock.place_of(part) == (old @stock).place_of(part) }
+
+  for piece in thing.pieces {
+    invariant every part: Part { @stock.place_of(part) == (old @stock).place_of(part) }
+
+    @stock.muddy(piece.part)
+  }
+}
+
+spec fn is_in_mud(place: Place) -> Bool { place is :sinking(_) | :foothold | :swallowed }
+
+// What's in the mud stays in it, and everything else stays just where it is.
+spec fn only_mud_moved(before: Stock, after: Stock) -> Bool {
+  every part: Part {
+    if is_in_mud(before.place_of(part)) {
+      is_in_mud(after.place_of(part))
+    } else {
+      after.place_of(part) == before.place_of(part)
+    }
+  }
 }
