@@ -45,3 +45,15 @@ test "a failed contraption breaks at its weakest loaded joint, which is named" {
   expect type_in(edit game, "look").contains("the belt-umbrella contraption (1.40m)")
   expect type_in(edit game, "loop scarf; take umbrella with scarf").contains("too slender")
 }
+
+test "a burst lashing's cord drops in the mud, and sinks like anything else" {
+  var game = Game.new()
+  story = type_in(
+    edit game,
+    "extend umbrella; tie belt to scarf; tie umbrella to belt with lace; take plank with umbrella",
+  )
+  expect story.contains("lashing between the belt and the umbrella bursts.")
+  expect story.contains("The bootlace drops in the mud.")
+  expect type_in(edit game, "look").contains("The mud is working on the bootlace.")
+  expect type_in(edit game, "take lace; i").contains("muddy bootlace")
+}

@@ -29,8 +29,16 @@ test "treading makes a foothold at once, but only of something broad that's to h
   expect play("stand on plank").contains("Your arm won't reach the plank.")
 }
 
-test "a foothold can be taken up again" {
+test "a lashing's weight counts, so it can tip a contraption over a kilo" {
+  heavy = "tie umbrella to newspaper with belt; tie tape to umbrella with scarf; drop it; z"
+  light = "tie umbrella to newspaper with belt; tie tape to umbrella with lace; drop it; z"
+  expect play(heavy).contains("stops sinking")      // 1,100g
+  expect not play(light).contains("stops sinking")  // 955g
+}
+
+test "a foothold can be taken up again, and it's muddy" {
   expect not play("stand on tin; take tin; look").contains("Underfoot")
+  expect play("stand on tin; take tin; i").contains("muddy cake tin")
 }
 
 test "an action takes a minute, and a refusal takes none" {

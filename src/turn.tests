@@ -2,6 +2,7 @@
 import random
 import ./events { Refusal }
 import ./joints { Strain }
+import ./listening { Listener, whereabouts_of }
 import ./narrator
 import ./passers { Passer }
 import ./things { Place, Stock, Thing }
@@ -108,6 +109,55 @@ test "a tool that comes apart does so at its weakest loaded joint, and the narra
   }
 
   expect breaks >= 30
+}
+
+// The field after a lucky morning's fishing, in which random play gets much further.
+fn with_everything_in_hand() -> World {
+  World { stock: Stock.new(part => part.body(), _ => :carried) }
+}
+
+// Plays a game to a listener, and calls `check` after each turn with the turn's narration.
+fn narrate_at_random(seed: u64, check: fn(Listener, World, Text)) {
+  var rng = random.new(seed)
+  var world = if seed % 2 == 0 { World.new() } else { with_everything_in_hand() }
+  var listener = Listener.new(world)
+  while world.exit is none {
+    turn = play(world, random_action(edit rng, world, Part.all)) catch Refusal(_) { continue }
+    story = turn.events.map(event => narrator.tell(event, turn.world)).join("\n")
+    listener.hear(story, world, turn.world)
+    world = turn.world
+    check(listener, world, story)
+  }
+}
+
+test "each part is where the narrator last said, and is muddy only if it was heard to go in" {
+  // Random play has to reach each of these.
+  var unheard: List<Text> = [
+    "out of the mud, which",
+    "is yours",
+    "own way. It's sinking",
+    "own way. It's lying",
+    "drops in the mud",
+    "stops sinking",
+    "closes over",
+    "You dig in",
+    "under your heel",
+  ]
+
+  for seed in 0..200 {
+    narrate_at_random(u64(seed), (listener, world, story) => {
+      unheard.retain(phrase => not story.contains(phrase))
+      for thing in world.stock.things {
+        for piece in thing.pieces + thing.links.filter_map(link => link.cord) {
+          part = piece.part
+          expect (story, part, whereabouts_of(thing), piece.is_muddy)
+            == (story, part, listener.whereabouts[part], listener.muddied.has(part))
+        }
+      }
+    })
+  }
+
+  expect unheard == []
 }
 
 // Everything about a world except what its parts are called.
