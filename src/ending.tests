@@ -1,5 +1,8 @@
+import ./arriving { mistakes_in }
 import ./game { Game }
+import ./listening { Listener }
 import ./playing { play, type_in, waits }
+import ./world { Exit }
 
 fn closing(commands: Str) -> Text {
   play(commands).lines().last() else panic("every answer has a line")
@@ -70,4 +73,32 @@ test "it can be done without a stain on you" {
     "bend hanger; twist it round umbrella; take stick with hanger; untie hanger",
   )
   expect type_in(edit game, "lever boot with stick").ends_with("named after you on the spot.")
+}
+
+test "a bootlace that's built in is missed, whether it's a piece or a lashing" {
+  built = each("tie lace to belt", "tie spoon to tin with lace")
+  expect closing("{built}; give up").contains("Your right boot, having no lace")
+  expect not closing("{built}; untie lace; give up").contains("no lace")
+}
+
+test "what was trodden in and taken back arrives muddy" {
+  expect closing("stand on tin; take tin; give up").contains("passed off as chocolate")
+}
+
+test "the paragraph is true at every minute, with or without each stain and the boot" {
+  var world = World.new(), heard = Listener.new(World.new())
+  heard.has_boot = each(true, false)
+  heard.has_muddy_hands = each(true, false)
+  world.falls = each(0, 1, 2)
+  world.exit =
+    each(Exit.stepped_out, :levered_out, :hauled_out(:gate), :hauled_out(:tractor), :rescued)
+  world.has_boot = heard.has_boot
+  world.has_muddy_hands = heard.has_muddy_hands
+  heard.has_fallen = world.falls > 0
+  heard.was_ploughed = world.exit == :hauled_out(:tractor)
+  for now in 10 * 60 + 25..=11 * 60 + 30 {
+    world.now = now
+    heard.now = now
+    expect mistakes_in(closing_paragraph(world), heard, world) == []
+  }
 }

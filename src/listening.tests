@@ -13,6 +13,7 @@ pub data Listener {
   has_fallen: Bool = false,
   was_ploughed: Bool = false,
   has_boot: Bool = true,
+  now: Int = 10 * 60 + 25,
 }
 
 pub fn whereabouts_of(thing: Thing) -> Whereabouts {
@@ -50,6 +51,10 @@ pub fn Listener.hear(edit self, narration: Str, before: World, after: World) {
   if story.contains("comes out of its boot") or story.contains("the boot stays") {
     @has_boot = false
   }
+
+  // Every action takes a minute, except the one that frees you.
+  escapes = ["you step out of the mud", "comes up like a cork", "and everything holds"]
+  if not escapes.any(phrase => story.contains(phrase)) { @now += 1 }
 }
 
 // The end of a spade or a lever that goes into the mud is the farthest one that suits the job.

@@ -1,5 +1,7 @@
 // Plays whole games at random, and checks the rules in NOTES.md after every turn.
 import random
+import ./arriving
+import ./ending
 import ./events { Refusal }
 import ./joints { Strain }
 import ./listening { Listener, whereabouts_of }
@@ -26,7 +28,7 @@ fn random_action(edit rng: random.Rng, world: World, names: [Part]) -> Action {
     13 => :reverse(a)
     14 => if rng.below(3) == 0 { :dismantle(a) } else { :untie(a, none) }
     15..=18 => :fetch(anything, a)
-    19 => :dig(a)
+    19 => if rng.below(4) == 0 { :dig(none) } else { :dig(a) }
     20..=21 => :lever(a)
     22 => :haul(Anchor.all[rng.below(2)], a)
     else => :struggle
@@ -158,6 +160,21 @@ test "each part is where the narrator last said, and is muddy only if it was hea
   }
 
   expect unheard == []
+}
+
+test "the closing paragraph agrees with all that was narrated, whenever the game might end" {
+  // Random play has to reach every remark about a belonging. ending.tests tries all the others.
+  var unsaid =
+    arriving.about_your_things(Listener.new(World.new()), World.new()).map(fact => fact.phrase)
+  for seed in 0..200 {
+    narrate_at_random(u64(seed), (listener, world, _) => {
+      paragraph = ending.closing_paragraph(world)
+      unsaid.retain(phrase => not paragraph.contains(phrase))
+      expect (paragraph, arriving.mistakes_in(paragraph, listener, world)) == (paragraph, [])
+    })
+  }
+
+  expect unsaid == []
 }
 
 // Everything about a world except what its parts are called.
