@@ -8,6 +8,7 @@ import ./parts { Part }
 import ./scenery
 import ./sentence { Confusion, Context, Sentence }
 import ./turn { Action }
+import ./understanding
 import ./wording { clock }
 import ./world { World }
 
@@ -96,48 +97,53 @@ fn Game.obey(edit self, said: Sentence) -> Text {
     }
     :inventory => scenery.inventory(@world)
     :help => help
-    :walk if @world.shortfall() == 0 => @act(:struggle)
+    :walk if @world.shortfall() == 0 => @act(said, :struggle)
     :walk => "You set off. Your left boot does not, and after a moment you rejoin it."
-    :wait => @act(:wait)
-    :get => @act(orders.get(said))
-    :use => @act(orders.use(said))
-    :dig => @act(orders.dig(said))
-    :pull => @act(orders.pull(said))
-    :lever => @act(orders.lever(said))
-    :give_up => @act(:give_up)
+    :wait => @act(said, :wait)
+    :get => @act(said, orders.get(said))
+    :use => @act(said, orders.use(said))
+    :dig => @act(said, orders.dig(said))
+    :pull => @act(said, orders.pull(said))
+    :lever => @act(said, orders.lever(said))
+    :give_up => @act(said, :give_up)
     :again => match @history.last() {
-      some(step) => @act(step.action)
+      some(step) => @act(said, step.action)
       none => "You haven't done anything yet."
     }
-    :undo => @undo()
+    :undo => {
+      understanding.confirm_bare(said)
+      @undo()
+    }
     :hint => hints.next_step(@world)
     :shout => "A rook passes on your remarks to another rook."
     :eat => "Not before the christening."
     :wear => "Whatever is still in one piece and tied to nothing, you'll put back on at the gate."
     :make => "Say how: BEND the hanger, say, or TIE the belt TO the umbrella. HELP has more."
-    :drop => @act(orders.drop(said))
-    :tread => @act(orders.tread(said))
-    :bend => @act(orders.reshape(said, :bend))
-    :straighten => @act(orders.reshape(said, :straighten))
-    :roll => @act(orders.reshape(said, :roll))
-    :extend => @act(orders.reshape(said, :extend))
-    :collapse => @act(orders.reshape(said, :collapse))
-    :tie => @act(orders.tie(said))
-    :wedge => @act(orders.wedge(said))
-    :put => @act(orders.put(said))
-    :twist => @act(orders.join(said, :twist))
-    :join => @act(orders.join(said, :whatever_works))
-    :reverse => @act(orders.reverse(said))
-    :untie => @act(orders.untie(said))
-    :dismantle => @act(orders.dismantle(said))
+    :drop => @act(said, orders.drop(said))
+    :tread => @act(said, orders.tread(said))
+    :bend => @act(said, orders.reshape(said, :bend))
+    :straighten => @act(said, orders.reshape(said, :straighten))
+    :roll => @act(said, orders.reshape(said, :roll))
+    :extend => @act(said, orders.reshape(said, :extend))
+    :collapse => @act(said, orders.reshape(said, :collapse))
+    :tie => @act(said, orders.tie(said))
+    :wedge => @act(said, orders.wedge(said))
+    :put => @act(said, orders.put(said))
+    :twist => @act(said, orders.join(said, :twist))
+    :join => @act(said, orders.join(said, :whatever_works))
+    :reverse => @act(said, orders.reverse(said))
+    :untie => @act(said, orders.untie(said))
+    :dismantle => @act(said, orders.dismantle(said))
     :quit => {
+      understanding.confirm_bare(said)
       @is_over = true
       "You are, for all anyone knows, still there."
     }
   }
 }
 
-fn Game.act(edit self, action: Action) -> Text {
+fn Game.act(edit self, said: Sentence, action: Action) -> Text {
+  understanding.confirm(said, action)
   played = turn.play(@world, action)
   @history.push(Step { before: replace(edit @world, played.world), action })
   @is_over = @world.exit is not none

@@ -132,7 +132,18 @@ pub fn parse(line: Str, context: Context) -> Sentence {
   var sentence = Sentence { verb }
 
   // The rest of the line makes no difference.
-  if verb is :walk | :make | :shout { return sentence }
+  if verb is :make | :shout { return sentence }
+
+  // Nor does it matter where you walk to, but "step on the plank" may not be about walking.
+  if verb is :walk {
+    for word in words[1..] {
+      noun = noun_for(word, context) catch Confusion(_) { continue }
+      if noun is :part(_) { sentence.objects.push(noun) }
+    }
+
+    return sentence
+  }
+
   if verb is :put and (words.get(1) == "on" or words.last() == "on") { sentence.verb = :wear }
   if words.has("apart") { sentence.verb = :dismantle }
 

@@ -1,0 +1,79 @@
+import ./game { Game }
+import ./playing { play, type_in }
+
+// Whether a line leaves the game as it was, after some commands have set the scene.
+fn costs_nothing(scene: Str, line: Str) -> Bool {
+  var game = Game.new()
+  _ = type_in(edit game, scene)
+  before = game.status()
+  _ = game.respond(line)
+  game.status() == before and not game.is_over
+}
+
+test "\"dig tin\" doesn't dig with bare hands" {
+  expect play("dig tin").starts_with("I don't see where the cake tin comes into that.")
+  expect play("dig tin; give up").contains("your suit is spotless")
+}
+
+test "a noun that has no share in the action stops it" {
+  line = each(
+    "dig hat with spoon",
+    "dig gate",
+    "lever hat with umbrella",
+    "drop spoon on gate",
+    "drop spoon with tin",
+    "drop tin on ewe",
+    "stand on tin with spoon",
+    "bend hanger with spoon",
+    "take newspaper from dog",
+    "throw umbrella at hat with belt",
+    "hook gate and hat with umbrella",
+    "untie belt with spoon",
+    "untie belt scarf spoon",
+    "rest tin on mud",
+    "repeat spoon",
+    "give up hat",
+    "undo belt",
+    "exit field",
+  )
+  expect costs_nothing("stand on paper; tie belt to scarf; extend umbrella", line)
+}
+
+test "wherever a bystander is named, the command either uses it or costs nothing" {
+  scene = "stand on paper; tie belt to scarf; extend umbrella"
+  for verb in sentence.Verb.all {
+    for rest in ["", "spoon", "belt", "tin", "with tin", "hat with umbrella", "lace to spoon"] {
+      words = "{verb.words.cut(' ').0} {rest}".words().map(word => copy word)
+      for at in 1..=words.size {
+        for bystander in ["tape", "with tape"] {
+          line = (words[..at] + [bystander] + words[at..]).join(" ")
+          expect (line, costs_nothing(scene, line) or play("{scene}; {line}").contains("tape"))
+            == (line, true)
+        }
+      }
+    }
+  }
+}
+
+test "once the mud has lost, \"step on the hat\" doesn't walk you out of the game" {
+  loosened = "extend umbrella; z; z; take twine with umbrella; tie umbrella to twine; take plank with umbrella; stand on plank; dig with tin; g; g; stand on tin; stand on paper"
+  expect costs_nothing(loosened, each("step on the hat", "go and get the hat", "leave it"))
+  expect play("{loosened}; walk to the church").contains("you step out")
+}
+
+test "a noun that only says where, or with what limb, is fine" {
+  line = each(
+    "dig round my boot with the spoon",
+    "dig in the mud with my hands",
+    "pull my foot out of the mud",
+    "drop spoon in the mud",
+    "stand on tin with my free foot",
+    "take newspaper from the mud",
+    "take twine from ewe with umbrella",
+    "bend hanger with my fingers",
+    "lever myself out of the mud with umbrella",
+    "wait for the dog",
+    "wait for the sack",
+  )
+  expect not costs_nothing("stand on paper; extend umbrella; z", line)
+}
