@@ -99,7 +99,12 @@ pub fn tie(said: Sentence) -> Action {
 }
 
 pub fn put(said: Sentence) -> Action {
-  if said.objects is [_] { drop(said) } else { wedge(said) }
+  if said.objects is not [_] { return wedge(said) }
+  if not said.says("down") {
+    fail Confusion { reply: "Put it where? PUT it DOWN would leave it in the mud." }
+  }
+
+  drop(said)
 }
 
 // "Stick it in the mud" and "wedge it under the boot" make no joint either.

@@ -51,7 +51,15 @@ pub table Landmark | words: Str {
 pub type Noun = part(Part) | landmark(Landmark) | passer(Passer)
 
 // `instrument` is the noun after "with", and `objects` are the others, in the order typed.
-pub data Sentence { verb: Verb, objects: List<Noun> = [], instrument: Noun? = none }
+// `small_words` are those such as "back" and "under", which can change what a verb means.
+pub data Sentence {
+  verb: Verb,
+  objects: List<Noun> = [],
+  instrument: Noun? = none,
+  small_words: List<Text> = [],
+}
+
+pub fn Sentence.says(self, word: Str) -> Bool { @small_words.any(said => said == word) }
 
 // What "it", "the contraption" and "with it" mean at the moment.
 pub data Context { it: Part? = none, contraption: Part? = none, tool: Part? = none }
@@ -59,11 +67,12 @@ pub data Context { it: Part? = none, contraption: Part? = none, tool: Part? = no
 // The line can't be acted on. The reply says why.
 pub data Confusion { reply: Text }
 
-const filler = "the a an my your some this that to at on onto in into inside from of off out up down over round around and through together apart under against end tip please for back again free towards"
+const filler = "the a an my your some this that at of end tip please free"
+const small_words = "to on onto in into inside from off out up down over round around and through together apart under against for back again towards"
 const shape_words = "hook loop noose tube"
 const contraption_words = "contraption tool line pole rope lever"
 
-fn is_among(word: Str, words: Str) -> Bool { words.words().has(word) }
+pub fn is_among(word: Str, words: Str) -> Bool { words.words().has(word) }
 
 fn verb_for(word: Str) -> Verb? { Verb.all.first_where(verb => is_among(word, verb.words)) }
 
@@ -90,7 +99,11 @@ fn noun_for(word: Str, context: Context) -> Noun {
     fail Confusion { reply: "I don't know the word \"{word}\"." }
   }
 
-  :part(meant else fail Confusion { reply: "I'm not sure what you mean by \"{word}\"." })
+  :part(meant else fail unclear(word))
+}
+
+fn unclear(word: Str) -> Confusion {
+  Confusion { reply: "I'm not sure what you mean by \"{word}\"." }
 }
 
 fn words_of(line: Str) -> List<Text> {
@@ -145,15 +158,29 @@ pub fn parse(line: Str, context: Context) -> Sentence {
   }
 
   if verb is :put and (words.get(1) == "on" or words.last() == "on") { sentence.verb = :wear }
-  if words.has("apart") { sentence.verb = :dismantle }
+  if verb is :get | :pull | :lever | :untie and words.has("apart") { sentence.verb = :dismantle }
+
+  // In "pull that", it isn't the boot that's meant.
+  if words.last() is some(last) and is_among(last, "this that") and verb is not :undo | :again {
+    fail unclear(last)
+  }
 
   for_instrument = Context { ..context, it: context.tool else context.it }
+  mentions_tip = words.has("tip")
   var is_after_with = false, previous: Noun? = none
   for word in without_resulting_shape(words[1..], verb) {
     if word == "with" or word == "using" {
       is_after_with = true
       previous = none
+    } else if is_among(word, small_words) {
+      sentence.small_words.push_unique(word)
+      previous = none
     } else if not is_among(word, filler) {
+      // "The contraption" stands for its handle, which is the wrong end to tie something to.
+      if mentions_tip and not is_after_with and is_among(word, contraption_words) {
+        fail unclear("tip")
+      }
+
       noun = noun_for(word, if is_after_with { for_instrument } else { context })
       if previous == noun { continue }  // "Cake tin" names the tin twice.
       previous = noun
@@ -167,5 +194,6 @@ pub fn parse(line: Str, context: Context) -> Sentence {
     }
   }
 
+  if is_after_with and sentence.instrument is none { fail Confusion { reply: "With what?" } }
   sentence
 }

@@ -2,7 +2,7 @@
 // again is free, but a wrong guess takes a minute and may spoil something.
 import ./parts { Part }
 import ./passers { Passer }
-import ./sentence { Confusion, Landmark, Noun, Sentence }
+import ./sentence { Confusion, Landmark, Noun, Sentence, is_among }
 import ./turn { Action }
 
 // Fails with a Confusion if the action would pass over something in the sentence.
@@ -21,6 +21,10 @@ pub fn confirm(said: Sentence, action: Action) {
   // Anything can be done with your hands.
   if said.instrument is some(noun) and noun != :landmark(:me) and not has_role(action, noun) {
     fail stray(noun)
+  }
+
+  if said.small_words.first_where(word => not fits(word, said, action)) is some(word) {
+    fail Confusion { reply: "I followed all of that but \"{word}\". Type HELP for ways to put it." }
   }
 }
 
@@ -79,4 +83,31 @@ table goes_with(action: Action, landmark: Landmark) -> Bool {
   :haul(_, _)                       | :mud or :boot or :me or :field => true
   :haul(:gate, _)                   | :gate                          => true
   _                                 | _                              => false
+}
+
+fn fits(word: Str, said: Sentence, action: Action) -> Bool {
+  // "Take the tin off the ground" picks it up, but "get off the tin" doesn't.
+  if word == "off" and action is :pick_up(_) { return said.objects.size > 1 }
+  word == "again" or is_among(word, small_words_for(action))
+}
+
+// A word is left out where it could mean another action, as in "roll it out" or "twist it off".
+table small_words_for(action: Action) -> Str {
+  :wait                            => "for in on round around"
+  :pick_up(_)                      => "up out from for back towards"
+  :fetch(_, _) or :haul(_, _)      => "up out from for back towards to on onto in into off over round around through against"
+  :drop(_)                         => "down in into on onto back"
+  :tread_in(_)                     => "on onto in into down up against back"
+  :reshape(_, :bend)               => "in into up down over round around together"
+  :reshape(_, :roll)               => "in into up back"
+  :reshape(_, :straighten)         => "out up back"
+  :reshape(_, :extend)             => "out up back"
+  :reshape(_, :collapse)           => "up down in back"
+  :join(_, _, _) or :lash(_, _, _) => "to on onto in into inside round around through against under over up down back and together"
+  :reverse(_)                      => "round around over back"
+  :untie(_, _)                     => "from off out and"
+  :dismantle(_)                    => "apart"
+  :dig(_)                          => "in into on out up down from round around under through"
+  :struggle or :lever(_)           => "up out from on against under"
+  :give_up                         => ""
 }

@@ -6,7 +6,7 @@ fn costs_nothing(scene: Str, line: Str) -> Bool {
   var game = Game.new()
   _ = type_in(edit game, scene)
   before = game.status()
-  _ = game.respond(line)
+  _ = type_in(edit game, line)
   game.status() == before and not game.is_over
 }
 
@@ -59,6 +59,60 @@ test "once the mud has lost, \"step on the hat\" doesn't walk you out of the gam
   loosened = "extend umbrella; z; z; take twine with umbrella; tie umbrella to twine; take plank with umbrella; stand on plank; dig with tin; g; g; stand on tin; stand on paper"
   expect costs_nothing(loosened, each("step on the hat", "go and get the hat", "leave it"))
   expect play("{loosened}; walk to the church").contains("you step out")
+}
+
+test "\"put spoon back\" doesn't drop the spoon" {
+  expect play("put spoon back").starts_with("Put it where?")
+  expect play("put spoon back; give up").contains("The baby gets a silver spoon.")
+}
+
+test "a small word that could mean another action stops this one" {
+  line = each(
+    "put spoon",
+    "put spoon up",
+    "put spoon in",
+    "x spoon; put spoon in it",
+    "get on newspaper",
+    "get off newspaper",
+    "stand off tin",
+    "twist hanger off umbrella",
+    "bend spoon back",
+    "fold out umbrella",
+    "tie lace to",
+    "tie lace to lace",
+    "tie lace to the tip of the contraption",
+    "drop belt apart",
+    "dig with",
+    "dig with that",
+    "pull that",
+  )
+  expect costs_nothing("stand on paper; tie belt to scarf; extend umbrella", line)
+}
+
+test "a small word that goes with the action is fine" {
+  line = each(
+    "put spoon down",
+    "put spoon back in the mud",
+    "pick newspaper up off the ground",
+    "take newspaper back",
+    "fish for hat with umbrella",
+    "take twine off ewe with umbrella",
+    "tread tin down into the mud",
+    "bend the end of the hanger over",
+    "straighten out hanger",
+    "fold up umbrella",
+    "tie lace and spoon together",
+    "tie lace on to the end of the contraption",
+    "turn contraption round",
+    "pull contraption apart",
+    "dig boot out with spoon",
+    "pull boot free",
+    "pull again",
+    "wait around",
+    "repeat that",
+    "undo that",
+  )
+  expect not costs_nothing("stand on paper; tie belt to scarf; extend umbrella; wait", line)
 }
 
 test "a noun that only says where, or with what limb, is fine" {
