@@ -81,9 +81,15 @@ fn Game.remember(edit self, said: Sentence) {
     if @world.stock.thing(part).place is :carried { @tool = part }
   }
 
-  if said.verb is :get | :pull | :dig | :lever and said.instrument is some(:part(part)) {
+  if said.verb is :get | :pull | :push | :dig | :lever and said.instrument is some(:part(part)) {
     @tool = part
   }
+}
+
+// What was last dug with, or none for bare hands.
+fn Game.latest_spade(self) -> Part? {
+  :dig(tool) = (try @history.last_where(step => step.action is :dig(_))).action else return none
+  tool
 }
 
 fn Game.obey(edit self, said: Sentence) -> Text {
@@ -102,7 +108,9 @@ fn Game.obey(edit self, said: Sentence) -> Text {
     :wait => @act(said, :wait)
     :get => @act(said, orders.get(said))
     :use => @act(said, orders.use(said))
-    :dig => @act(said, orders.dig(said))
+    :throw => @act(said, orders.throw(said))
+    :dig => @act(said, orders.dig(said, @latest_spade()))
+    :push => @act(said, orders.push(said))
     :pull => @act(said, orders.pull(said))
     :lever => @act(said, orders.lever(said))
     :give_up => @act(said, :give_up)

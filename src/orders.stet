@@ -37,6 +37,16 @@ fn anchor_among(nouns: [Noun]) -> Anchor? {
   if nouns.has(:passer(:tractor)) { :tractor } else { none }
 }
 
+// Putting something to the boot only means levering if it's good for nothing else there.
+fn implied_lever(tool: Part) -> Action {
+  body = tool.body()
+  if body.stiffness() == 0 or body.footing() > 0 or body.scoop() > 0 {
+    fail Confusion { reply: "Say which: STAND ON it, DIG WITH it or LEVER WITH it." }
+  }
+
+  :lever(tool)
+}
+
 pub fn get(said: Sentence) -> Action {
   if anchor_among(said.objects) is some(anchor) {
     question = "It's far beyond your arm. Try HOOK {anchor.name.upper_ascii()} WITH something."
@@ -45,10 +55,18 @@ pub fn get(said: Sentence) -> Action {
   }
 
   if said.objects is [:landmark(:boot | :me), ..] {
-    return if tool_if_any(said) is some(tool) { :lever(tool) } else { :struggle }
+    return if tool_if_any(said) is some(tool) { implied_lever(tool) } else { :struggle }
   }
 
-  if said.objects is [:landmark(:mud)] { return dig(said) }
+  // "Take some mud" digs, but "get out of the mud" doesn't.
+  if said.objects is [:landmark(:mud)] {
+    if said.verb is not :get or said.says("out") or said.says("from") {
+      fail Confusion { reply: "Say which: PULL at your boot, or DIG." }
+    }
+
+    return :dig(tool_if_any(said))
+  }
+
   part = match said.objects {
     [:passer(passer)] if passer.cargo is some(cargo) => cargo
     else => only_object(said, "Take what?")
@@ -62,7 +80,16 @@ pub fn use(said: Sentence) -> Action {
   [tool, target] = said.objects
     else fail Confusion { reply: "Name a tool and then a target, as in USE UMBRELLA ON HAT." }
 
-  get(Sentence { verb: :get, objects: [target], instrument: tool })
+  get(Sentence { ..said, verb: :get, objects: [target], instrument: tool })
+}
+
+// "Throw the spoon in the mud" is no way to dig.
+pub fn throw(said: Sentence) -> Action {
+  if said.objects is [_, :landmark(:mud | :boot | :me)] {
+    fail Confusion { reply: "Throw it at something out in the field, or else DROP it." }
+  }
+
+  use(said)
 }
 
 pub fn drop(said: Sentence) -> Action { :drop(only_object(said, "Drop what?")) }
@@ -110,7 +137,10 @@ pub fn put(said: Sentence) -> Action {
 // "Stick it in the mud" and "wedge it under the boot" make no joint either.
 pub fn wedge(said: Sentence) -> Action {
   if said.objects is [_, :landmark(:mud)] { return drop(said) }
-  if said.objects is [:part(tool), :landmark(:boot)] { return :lever(tool) }
+  if said.objects is [:part(tool), :landmark(:boot)] and said.says("under") {
+    return implied_lever(tool)
+  }
+
   join(said, :wedge)
 }
 
@@ -130,11 +160,27 @@ pub fn untie(said: Sentence) -> Action {
 
 pub fn dismantle(said: Sentence) -> Action { :dismantle(only_object(said, "Dismantle what?")) }
 
-pub fn dig(said: Sentence) -> Action { :dig(tool_if_any(said)) }
+// "Dig again" keeps to the spade that was last used.
+pub fn dig(said: Sentence, latest_spade: Part?) -> Action {
+  :dig(
+    if said.says("again") and said.instrument is none { latest_spade } else { tool_if_any(said) }
+  )
+}
 
 // With nothing named, it's the boot that's pulled.
 pub fn pull(said: Sentence) -> Action {
   get(if said.objects.is_empty() { Sentence { ..said, objects: [:landmark(:boot)] } } else { said })
+}
+
+// Pushing is a way to heave at the boot, but never to get hold of something.
+pub fn push(said: Sentence) -> Action {
+  if said.objects is not [] | [:landmark(:boot | :me), ..] {
+    fail Confusion {
+      reply: "You can PUSH with your free leg, STAND ON a thing, or WEDGE it INTO another.",
+    }
+  }
+
+  pull(said)
 }
 
 pub fn lever(said: Sentence) -> Action { :lever(part_named(said.instrument, "Lever with what?")) }

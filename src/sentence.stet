@@ -10,7 +10,8 @@ pub table Verb | words: Str {
   walk         | "walk go step run jump climb leave north south east west n s e w"
   wait         | "wait z rest"
   get          | "take get grab pick hook catch snag fetch fish reach lasso"
-  use          | "use throw cast swing"
+  use          | "use"
+  throw        | "throw cast swing"
   drop         | "drop lay discard"
   tread        | "stand tread stamp trample"
   bend         | "bend loop curl"
@@ -27,7 +28,8 @@ pub table Verb | words: Str {
   untie        | "untie unfasten detach remove unwedge untwist unwind separate"
   dismantle    | "dismantle disassemble"
   dig          | "dig scoop shovel"
-  pull         | "pull haul heave tug drag struggle push free lift"
+  pull         | "pull haul heave tug drag struggle free lift"
+  push         | "push"
   lever        | "lever prise pry prize"
   give_up      | "surrender"
   again        | "again g repeat"

@@ -131,3 +131,33 @@ test "a noun that only says where, or with what limb, is fine" {
   )
   expect not costs_nothing("stand on paper; extend umbrella; z", line)
 }
+
+test "putting something under your foot only levers if that's all it's good for" {
+  expect play("stand on paper; put tin under foot").starts_with("Say which: STAND ON it")
+  expect play("stand on paper; put tin under foot; give up").contains("The cake is perfect.")
+  thing = each("tin", "spoon", "scarf")
+  line = each("put {thing} under foot", "wedge {thing} under boot", "use {thing} on boot")
+  expect costs_nothing("stand on paper", line)
+  expect play("stand on paper; put umbrella under boot").contains("under your heel")
+  expect costs_nothing("stand on paper", "put umbrella on boot")
+}
+
+test "a verb isn't taken for its opposite, or for a way to dig" {
+  line = each(
+    "push newspaper",
+    "push hat with umbrella",
+    "pull out of the mud",
+    "get out of the mud",
+    "throw spoon in the mud",
+    "throw umbrella at my foot",
+  )
+  expect costs_nothing("stand on paper; extend umbrella", line)
+  expect play("push").contains("You heave")
+  expect play("use spoon on mud").contains("with the spoon")
+}
+
+test "\"dig again\" keeps to the same spade" {
+  expect play("dig with spoon; wait; dig again").contains("with the spoon")
+  expect play("dig with spoon; dig again with tin").contains("with the cake tin")
+  expect play(each("dig again", "dig with spoon; dig; dig again")).contains("with your hands")
+}
