@@ -89,6 +89,7 @@ pub fn haul(edit world: World, anchor: Anchor, part: Part) -> Event {
 }
 
 pub fn give_up(edit world: World) -> Event {
+  claim world.exit is not none
   claim world.stock.leaves_distant_parts((old world).stock)
 
   while world.exit is none { _ = world.pass_minute() }

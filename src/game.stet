@@ -58,12 +58,23 @@ pub fn Game.status(self) -> Text {
 }
 
 pub fn Game.respond(edit self, line: Str) -> Text {
+  // A line that's misunderstood or refused costs nothing.
+  claim if sentence.parse failed _ or Game.obey failed _ { @stands_as(old self) }
+
+  // No action is played unless it was found to account for the sentence.
+  claim before turn.play(_, action) { understanding.confirm(_, action) returned _ }
+
   @obey(sentence.parse(line, @context())) catch problem {
     match problem {
       Confusion(confusion) => confusion.reply
       Refusal(refusal) => narrator.explain(refusal, @world)
     }
   }
+}
+
+// All is the same, except perhaps what "it" means.
+spec fn Game.stands_as(self, before: Game) -> Bool {
+  @world == before.world and @history == before.history and @is_over == before.is_over
 }
 
 // "The contraption" is the newest one in hand. Its handle stands for it, since that's the end to
@@ -93,6 +104,11 @@ fn Game.latest_spade(self) -> Part? {
 }
 
 fn Game.obey(edit self, said: Sentence) -> Text {
+  claim if fails { @stands_as(old self) }
+
+  // It costs nothing to look, or to ask.
+  claim if said.verb is :look | :inventory | :help | :hint { @stands_as(old self) }
+
   @remember(said)
   match said.verb {
     :look => match said.objects.first() {

@@ -31,6 +31,9 @@ pub data Turn { world: World, events: List<Event> }
 
 // Fails with a Refusal. It works on a copy of the world, so a refused action changes nothing.
 pub fn play(before: World, action: Action) -> Turn {
+  // An action takes one minute, unless it ends the game.
+  claim if succeeds and result.world.exit is none { result.world.now == before.now + 1 }
+
   // There's no taking a step. Whatever is beyond the arm stays there until it's fetched, with a
   // tool in hand whose hook reaches it.
   claim if succeeds {

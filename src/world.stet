@@ -76,6 +76,7 @@ pub fn World.can_see(self, passer: Passer) -> Bool {
 }
 
 pub fn World.pass_minute(edit self) -> List<Event> {
+  claim @now == old @now + 1
   claim @stock.leaves_distant_parts(old @stock)
 
   @now += 1
