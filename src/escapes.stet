@@ -49,6 +49,13 @@ pub fn struggle(edit world: World) -> Event {
 }
 
 pub fn lever(edit world: World, part: Part) -> Event {
+  // It frees you only with a foothold, and a lever that's long enough and bears the load.
+  claim if world.exit != (old world).exit and (old world).shortfall() > 0 {
+    needed = (old world).shortfall()
+    heave = levering.heave((old world).stock.thing(part).tool(), needed)
+    not (old world).footholds().is_empty() and heave.load == needed and heave.outcome is :holds
+  }
+
   claim world.stock.leaves_distant_parts((old world).stock)
 
   thing = world.carried(part)
@@ -64,6 +71,16 @@ pub fn lever(edit world: World, part: Part) -> Event {
 }
 
 pub fn haul(edit world: World, anchor: Anchor, part: Part) -> Event {
+  // It frees you only with a line in hand that reaches, and that bears all of the mud's lead.
+  claim if world.exit != (old world).exit {
+    line = (old world).stock.thing(part).tool()
+    (old world).stock.place_of(part) is :carried
+      and line.hook() is some(tip)
+      and 80 + line.span(0, tip) >= (if anchor is :gate { 460 } else { 250 })
+      and line.bear(tip, :pull, (old world).shortfall()) is :holds
+      and (anchor is :gate or (old world).can_see(:tractor))
+  }
+
   claim world.stock.leaves_distant_parts((old world).stock)
 
   thing = world.carried(part)
