@@ -195,10 +195,6 @@ pub fn Stock.move(edit self, part: Part, place: Place) {
   claim every other: Part {
     was = (old self).place_of(other)
     @place_of(other) == was or (was == (old self).place_of(part) and @place_of(other) == place)
-  } by {
-    one_home(old @things, other)
-    one_home(old @things, part)
-    one_home(@things, other)
   }
 
   @things[index_of(@things, part)].place = place
@@ -206,20 +202,14 @@ pub fn Stock.move(edit self, part: Part, place: Place) {
 
 // A lashing is wound too tightly to get dirty.
 pub fn Stock.muddy(edit self, part: Part) {
-  claim every other: Part { @place_of(other) == (old self).place_of(other) } by {
-    one_home(old @things, other)
-    one_home(@things, other)
-  }
+  claim every other: Part { @place_of(other) == (old self).place_of(other) }
 
   edit thing = @things[index_of(@things, part)]
   if thing.position(part) is some(at) { thing.pieces[at].is_muddy = true }
 }
 
 pub fn Stock.reshape(edit self, part: Part, shape: Shape) {
-  claim every other: Part { @place_of(other) == (old self).place_of(other) } by {
-    one_home(old @things, other)
-    one_home(@things, other)
-  }
+  claim every other: Part { @place_of(other) == (old self).place_of(other) }
 
   edit thing = @things[index_of(@things, part)]
   at = thing.position(part) else panic("a lashing can't be reshaped")
@@ -228,10 +218,7 @@ pub fn Stock.reshape(edit self, part: Part, shape: Shape) {
 
 // Swaps a contraption's handle and tip.
 pub fn Stock.reverse(edit self, part: Part) {
-  claim every other: Part { @place_of(other) == (old self).place_of(other) } by {
-    one_home(old @things, other)
-    one_home(@things, other)
-  }
+  claim every other: Part { @place_of(other) == (old self).place_of(other) }
 
   edit thing = @things[index_of(@things, part)]
   thing.pieces.reverse()
@@ -307,8 +294,6 @@ fn remove(edit things: List<Thing>, wanted: Part) -> Thing {
     if result.includes(part) and total(old things, part) == 1 {
       place_among(old things, part) == result.place
     }
-  } by {
-    if total(old things, part) == 1 { one_home(old things, part) }
   }
 
   claim every part: Part {

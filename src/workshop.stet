@@ -137,13 +137,7 @@ fn take_apart(edit world: World, thing: Thing, involved: [Part]) -> Event {
     }
   }
 
-  for piece in thing.pieces {
-    invariant every part: Part {
-      world.stock.place_of(part) == (old world).stock.place_of(part)
-    }
-
-    point_hook_outward(edit world, piece.part)
-  }
+  for piece in thing.pieces { point_hook_outward(edit world, piece.part) }
 
   :separated(world.stock.things.filter(each => thing.has(each.tip().part)))
 }

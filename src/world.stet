@@ -113,7 +113,6 @@ fn World.let_things_sink(edit self) -> List<Event> {
     place = mud.sink(depth, thing.grams(), thing.footing())
     prove (old @stock).place_of(thing.tip().part) is :sinking(_)
     prove is_in_mud(@stock.place_of(thing.tip().part))
-    prove only_mud_moved(old @stock, @stock)
     @stock.move(thing.tip().part, place)
     match place {
       :foothold => events.push(:bedded_in(thing))
@@ -129,11 +128,7 @@ fn World.let_things_sink(edit self) -> List<Event> {
 fn World.muddy_each_piece(edit self, thing: Thing) {
   claim every part: Part { @stock.place_of(part) == (old @stock).place_of(part) }
 
-  for piece in thing.pieces {
-    invariant every part: Part { @stock.place_of(part) == (old @stock).place_of(part) }
-
-    @stock.muddy(piece.part)
-  }
+  for piece in thing.pieces { @stock.muddy(piece.part) }
 }
 
 spec fn is_in_mud(place: Place) -> Bool { place is :sinking(_) | :foothold | :swallowed }
