@@ -1,5 +1,6 @@
 import ./game { Game }
 import ./playing { play, type_in }
+import ./turn
 
 const get_cane =
   "extend umbrella; bend hanger; twist hanger round umbrella; take cane with contraption"
@@ -56,4 +57,14 @@ test "a burst lashing's cord drops in the mud, and sinks like anything else" {
   expect story.contains("The bootlace drops in the mud.")
   expect type_in(edit game, "look").contains("The mud is working on the bootlace.")
   expect type_in(edit game, "take lace; i").contains("muddy bootlace")
+}
+
+test "a slip is blamed on the hook, and not on what dangles beyond it" {
+  expect play("extend tape; tie lace to tape; reverse it; take cane with tape")
+    .contains("at 1kg the tape measure loses its grip")
+}
+
+test "a contraption is as hard to drag as all of its pieces and lashings" {
+  world = turn.play(World.new(), :lash(:tin, :umbrella, :belt)).world
+  expect drag(world.stock.thing(:tin)) == 7  // 2,100g, of which the belt is 200g.
 }

@@ -27,6 +27,18 @@ test "a spade on a weak joint breaks there, and its end starts to sink" {
   expect story.contains("It's sinking beside your boot.")
 }
 
+test "what breaks off a spade or a lever sinks at your boot, however far along the joint was" {
+  spade = "extend umbrella; twist hanger round umbrella; tie spoon to hanger with lace; reverse it"
+  expect play("stand on paper; {spade}; {each("dig", "lever")} with spoon").contains(
+    "You're left holding the umbrella, and the hanger-spoon contraption goes its own way. It's sinking"
+  )
+}
+
+test "a lever that bows is blamed on its floppiest part, and not on its blade" {
+  expect play("stand on paper; tie tin to hanger with belt; reverse it; lever with tin")
+    .contains("at 3kg the coat hanger bows")
+}
+
 test "with enough underfoot you can simply pull, and not before" {
   var game = Game.new()
   _ = type_in(edit game, "{get_plank}; stand on plank; {dig_out}; stand on tin")

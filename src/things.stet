@@ -232,6 +232,7 @@ pub fn Stock.join(edit self, near: Part, far: Part, joint: Joint, cord: Part?) {
     every other: Part { @place_of(other) == (old self).place_of(other) }
   }
 
+  // The steps follow each part: it's either in what has been removed, or still where it was.
   spec before = self
   handle = remove(edit @things, near)
   prove handle.place == before.place_of(near)
