@@ -61,8 +61,10 @@ pub fn Game.respond(edit self, line: Str) -> Text {
   // A line that's misunderstood or refused costs nothing.
   claim if sentence.parse failed _ or Game.obey failed _ { @stands_as(old self) }
 
-  // No action is played unless it was found to account for the sentence.
-  claim before turn.play(_, action) { understanding.confirm(_, action) returned _ }
+  // No action is played unless it was found to account for the sentence that was read.
+  claim before turn.play(_, action) {
+    last sentence.parse returned said and understanding.confirm(said, action) returned _
+  }
 
   @obey(sentence.parse(line, @context())) catch problem {
     match problem {
