@@ -20,22 +20,45 @@ It ends:
     [10:29, and the mud is winning by 50kg]
 
 ## What's proved
-- Every part is always in exactly one place, however things are moved, joined, lashed and split.
-- A loaded tool holds exactly when its loaded parts and joints are all up to the load. If it breaks,
-  it's at a loaded joint that was overloaded, and no other loaded joint is weaker. If its parts are
-  up to the load, any failure is such a break.
-- A hook never catches something farther off than your arm plus the tool's length up to that hook.
-- The rule for sinking makes a foothold only of something broad, never swallows anything broad, and
-  sinks the rest a little each minute.
+- **Places.** Every part is always in exactly one place. A thing that's moved takes its lashings
+  along, and nothing else. When a contraption is parted at a broken joint, the pieces beyond it fall
+  out of arm's reach or into the mud, that joint's lashing falls into the mud, and nothing else moves.
+- **Breaks.** A loaded tool holds exactly when its loaded parts and joints are all up to the load.
+  Otherwise the weakest of them gives, at its own limit. A part gives before an equally weak joint,
+  and a joint before an equally weak one that's farther out.
+- **Catching.** A tool catches exactly when its hook reaches, and it either stays level or can be
+  thrown that far at something broad. The kind of miss that's reported is true, as is the spot where
+  it droops or the gap by which it's short.
+- **No stepping.** In any turn, what's on a tussock or with a passer stays there, unless you fetch it
+  with a tool in hand that reaches it. Your arm alone gets just what's sinking or underfoot.
+- **Getting out.** A line frees you only if it reaches and bears the load. While the mud is winning,
+  a lever frees you only if there's a foothold, and it's long enough and bears the load.
+- **Sinking.** The rule for one minute gives exactly the speeds in NOTES.md, makes a foothold only of
+  something broad, and never swallows anything broad. Only something broad can be trodden in. A
+  contraption's weight includes its lashings.
+- **Cost.** A line that's refused, or reported as not understood, leaves the field, the clock and
+  the undo history as they were. An action that doesn't end the game takes one minute.
+
+The proofs say nothing of a call that panics. They take as given each shape's length, stiffness and
+grip, each joint's limits, the mud's lead, and whether a passer is in sight.
+
+## What's checked on every command
+No action is played until it has passed a check against the sentence that was read, and that much is
+proved. The check refuses a noun or a small word that has no share in the action. Its lists of what
+goes with each action are only tested.
 
 ## What's only tested
-- That the game applies those rules to the right things: working out a tool's length, its working
-  end and its load, splitting it at the joint that broke, and naming that joint.
+- The values that the proofs take as given, the pull that a catch needs, and that each minute applies
+  the rule for sinking to the right things.
+- That the game parts a tool at the joint that broke, and that the narrator names that joint, or the
+  part that slipped or bowed.
+- That each part is where the narration says, and which parts are muddy. A listener follows random
+  games by their prose, and has to agree with the game after every turn.
+- That the closing paragraph is true. Each remark and the verdict are compared with what that
+  listener heard.
 - That success goes by properties. Random games are played twice, once with all the objects' names
   shuffled, and have to go the same way.
-- That a refused or misunderstood command costs nothing.
-- Joint strengths, drooping and throwing, the passers' timetable, the parser, each way out and the
-  closing paragraph.
+- That the parser reads a line as it was meant, and that each way out can succeed.
 
 ## Where things are in src/
 | Modules | Job |
@@ -43,6 +66,6 @@ It ends:
 | body, joints, mechanics, casting, levering, mud | The physics, which never sees an object's name |
 | parts, passers, things, world | What there is, and where |
 | turn, handling, workshop, attempts, escapes | Actions, which report events or are refused |
-| sentence, orders | From a typed line to an action |
+| sentence, orders, understanding | From a typed line to an action |
 | narrator, mishaps, scenery, ending, hints, wording | From events and the world to prose |
 | game, main | A session, and its input and output |
