@@ -55,10 +55,17 @@ test "wherever a bystander is named, the command either uses it or costs nothing
   }
 }
 
+// After this, one PULL would end the game.
+const loosened = "extend umbrella; z; z; take twine with umbrella; tie umbrella to twine; take plank with umbrella; stand on plank; dig with tin; g; g; stand on tin; stand on paper"
+
 test "once the mud has lost, \"step on the hat\" doesn't walk you out of the game" {
-  loosened = "extend umbrella; z; z; take twine with umbrella; tie umbrella to twine; take plank with umbrella; stand on plank; dig with tin; g; g; stand on tin; stand on paper"
   expect costs_nothing(loosened, each("step on the hat", "go and get the hat", "leave it"))
   expect play("{loosened}; walk to the church").contains("you step out")
+}
+
+test "nor does a step on to something misspelt or unnamed, or after a passer" {
+  line = each("step on teh sakc", "step on that", "leave this", "go back", "run after the dog")
+  expect costs_nothing(loosened, line)
 }
 
 test "\"put spoon back\" doesn't drop the spoon" {
