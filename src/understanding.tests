@@ -68,6 +68,22 @@ test "nor does a step on to something misspelt or unnamed, or after a passer" {
   expect costs_nothing(loosened, line)
 }
 
+test "a line with a word that the game doesn't know never costs anything" {
+  var scene = Game.new()
+  _ = type_in(edit scene, each("stand on paper; extend umbrella", loosened))
+  for verb in sentence.Verb.all {
+    for rest in ["", "on", "to the church", "spoon", "with spoon", "hat with umbrella"] {
+      words = "{verb.words.cut(' ').0} {rest}".words().map(word => copy word)
+      for at in 0..=words.size {
+        line = (words[..at] + ["plugh"] + words[at..]).join(" ")
+        var game = copy scene
+        _ = game.respond(line)
+        expect (line, game.status(), game.is_over) == (line, scene.status(), false)
+      }
+    }
+  }
+}
+
 test "\"put spoon back\" doesn't drop the spoon" {
   expect play("put spoon back").starts_with("Put it where?")
   expect play("put spoon back; give up").contains("The baby gets a silver spoon.")
