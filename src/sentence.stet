@@ -78,7 +78,7 @@ pub fn is_among(word: Str, words: Str) -> Bool { words.words().has(word) }
 
 fn verb_for(word: Str) -> Verb? { Verb.all.first_where(verb => is_among(word, verb.words)) }
 
-fn noun_for(word: Str, context: Context) -> Noun {
+fn noun_called(word: Str) -> Noun? {
   for part in Part.all {
     if is_among(word, part.words) { return :part(part) }
   }
@@ -91,6 +91,11 @@ fn noun_for(word: Str, context: Context) -> Noun {
     if is_among(word, passer.words) { return :passer(passer) }
   }
 
+  none
+}
+
+fn noun_for(word: Str, context: Context) -> Noun {
+  if noun_called(word) is some(noun) { return noun }
   meant = if word == "it" or word == "them" {
     context.it
   } else if is_among(word, contraption_words) {
@@ -138,6 +143,23 @@ fn with_real_verb_first(take words: List<Text>) -> List<Text> {
   words[to + 1..] + ["with"] + words[1..to]
 }
 
+// While you're stuck, you may try to walk anywhere. But "step on the plank" may not be about
+// walking, so all that isn't a place is kept, to be checked before a walk can end the game.
+fn walking(words: [Text]) -> Sentence {
+  var sentence = Sentence { verb: :walk }
+  for word in words {
+    match noun_called(word) {
+      some(:landmark(_)) => {}
+      some(noun) => sentence.objects.push(noun)
+      none => if is_among(word, "this that") or not is_among(word, filler) {
+        sentence.small_words.push_unique(word)
+      }
+    }
+  }
+
+  sentence
+}
+
 pub fn parse(line: Str, context: Context) -> Sentence {
   words = with_real_verb_first(words_of(line))
   first = words.first() else fail Confusion { reply: "The mud waits. Type HELP for some ideas." }
@@ -149,15 +171,7 @@ pub fn parse(line: Str, context: Context) -> Sentence {
   // The rest of the line makes no difference.
   if verb is :make | :shout { return sentence }
 
-  // Nor does it matter where you walk to, but "step on the plank" may not be about walking.
-  if verb is :walk {
-    for word in words[1..] {
-      noun = noun_for(word, context) catch Confusion(_) { continue }
-      if noun is :part(_) { sentence.objects.push(noun) }
-    }
-
-    return sentence
-  }
+  if verb is :walk { return walking(words[1..]) }
 
   if verb is :put and (words.get(1) == "on" or words.last() == "on") { sentence.verb = :wear }
   if verb is :get | :pull | :lever | :untie and words.has("apart") { sentence.verb = :dismantle }

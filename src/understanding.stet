@@ -85,7 +85,12 @@ table goes_with(action: Action, landmark: Landmark) -> Bool {
   _                                 | _                              => false
 }
 
+const ways_to_walk =
+  "to towards out from away over through across home north south east west n s e w"
+
 fn fits(word: Str, said: Sentence, action: Action) -> Bool {
+  if said.verb is :walk { return is_among(word, ways_to_walk) }
+
   // "Take the tin off the ground" picks it up, but "get off the tin" doesn't.
   if word == "off" and action is :pick_up(_) { return said.objects.size > 1 }
   word == "again" or is_among(word, small_words_for(action))

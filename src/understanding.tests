@@ -60,7 +60,8 @@ const loosened = "extend umbrella; z; z; take twine with umbrella; tie umbrella 
 
 test "once the mud has lost, \"step on the hat\" doesn't walk you out of the game" {
   expect costs_nothing(loosened, each("step on the hat", "go and get the hat", "leave it"))
-  expect play("{loosened}; walk to the church").contains("you step out")
+  walk = each("walk to the church", "go north", "step out of the mud", "climb over the gate")
+  expect play("{loosened}; {walk}").contains("you step out")
 }
 
 test "nor does a step on to something misspelt or unnamed, or after a passer" {
