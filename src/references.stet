@@ -1,0 +1,1 @@
+// Works out which part a word such as "hook" or "contraption" stands for.

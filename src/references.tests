@@ -1,0 +1,19 @@
+import ./playing { play }
+
+test "\"the hook\" and \"the rope\" aren't just whatever was last named" {
+  expect play("bend hanger; x tin; drop hook").starts_with("You let the coat hanger fall")
+  expect play("x tin; drop rope") == "I'm not sure what you mean by \"rope\"."
+  expect play("tie belt to scarf; tie spoon to umbrella with lace; drop rope")
+    .starts_with("You let the scarf-belt contraption fall")
+}
+
+test "\"the tube\" is whichever sheet was rolled" {
+  get_sack = "extend umbrella; tie it to belt; z; z; z; z; z; z; take sack with umbrella"
+  expect play("{get_sack}; roll sack; drop tube").starts_with("You let the feed sack fall")
+}
+
+test "a shape that's yet to be made isn't a second object" {
+  scene = each("extend umbrella", "loop scarf", "bend spoon")
+  expect play("{scene}; tie a loop in the belt").contains("running loop in the end of the belt")
+  expect play("{scene}; bend a hook in the hanger").starts_with("You work the coat hanger into")
+}
