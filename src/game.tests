@@ -1,5 +1,6 @@
 import random
 import ./playing { play, type_in }
+import ./things { Stock, Thing }
 
 test "undo takes back one action at a time, and its minute" {
   var game = Game.new()
@@ -84,4 +85,80 @@ test "any jumble of words gets an answer, and either takes its minute or changes
 test "any text at all gets an answer" (line: Text) {
   var game = Game.new()
   expect not game.respond(line).is_blank()
+}
+
+const tinkering: List<Text> = [
+  "x A",
+  "bend A",
+  "bend A",
+  "roll A",
+  "extend A",
+  "tie A to B",
+  "tie A to B with C",
+  "join A to B",
+  "reverse A",
+  "untie A",
+  "drop A",
+  "stand on A",
+  "take A",
+  "take A with B",
+]
+
+// Types commands at random, and calls `check` with the game after each. Half of the games begin
+// with everything in hand.
+fn tinker(seed: u64, check: fn(Game)) {
+  var rng = random.new(seed), game = Game.new()
+  if seed % 2 == 1 {
+    game.world.stock = Stock.new(part => part.body(), _ => :carried)
+  }
+
+  for _ in 0..60 {
+    var line = copy tinkering[rng.below(tinkering.size)]
+    for blank in ["A", "B", "C"] {
+      line = line.replace(blank, Part.all[rng.below(Part.all.size)].name)
+    }
+
+    _ = game.respond(line)
+    game.history.clear()
+    check(game)
+  }
+}
+
+// What a line would take out of the player's hands.
+fn let_go_by(game: Game, line: Str) -> Thing? {
+  var after = copy game
+  _ = after.respond(line)
+  game.world.stock.things.first_where(thing => {
+    thing.place is :carried and after.world.stock.thing(thing.handle().part).place is not :carried
+  })
+}
+
+// What anyone would accept under each word, by the objects' names.
+fn could_be_called(thing: Thing, word: Str) -> Bool {
+  if word == "contraption" { return thing.pieces.size > 1 }
+  thing.pieces.any(piece => {
+    is_rolled = piece.body.shape is :rolled
+    match word {
+      "hook" => piece.body.shape is :hooked or piece.part is :umbrella | :hanger | :tape
+      "loop" | "noose" => piece.body.shape is :looped
+      "tube" => is_rolled
+      "line" | "rope" => piece.part is :scarf | :belt | :bootlace | :twine
+      else =>
+        is_rolled or piece.part is :umbrella | :hanger | :tape | :cane | :pipe | :plank | :stick
+    }
+  })
+}
+
+test "a word for a kind of thing only ever stands for something of that kind" {
+  word = each("hook", "loop", "noose", "tube", "line", "rope", "pole", "lever", "contraption")
+  var understood = 0
+  for seed in 0..20 {
+    tinker(u64(seed), game => {
+      thing = let_go_by(game, "drop {word}") else return
+      expect (wording.name(thing), could_be_called(thing, word)) == (wording.name(thing), true)
+      understood += 1
+    })
+  }
+
+  expect understood >= 30
 }
