@@ -66,6 +66,6 @@ goes with each action are only tested.
 | body, joints, mechanics, casting, levering, mud | The physics, which never sees an object's name |
 | parts, passers, things, world | What there is, and where |
 | turn, handling, workshop, attempts, escapes | Actions, which report events or are refused |
-| sentence, orders, understanding | From a typed line to an action |
+| sentence, references, orders, understanding | From a typed line to an action |
 | narrator, mishaps, scenery, ending, hints, wording | From events and the world to prose |
 | game, main | A session, and its input and output |

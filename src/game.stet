@@ -5,6 +5,7 @@ import ./hints
 import ./narrator
 import ./orders
 import ./parts { Part }
+import ./references
 import ./scenery
 import ./sentence { Confusion, Context, Sentence }
 import ./turn { Action }
@@ -79,12 +80,8 @@ spec fn Game.stands_as(self, before: Game) -> Bool {
   @world == before.world and @history == before.history and @is_over == before.is_over
 }
 
-// "The contraption" is the newest one in hand. Its handle stands for it, since that's the end to
-// add to.
 fn Game.context(self) -> Context {
-  newest =
-    @world.stock.things.last_where(thing => thing.place is :carried and thing.is_contraption())
-  Context { it: @it, tool: @tool, contraption: newest.map(thing => thing.handle().part) }
+  Context { it: @it, tool: @tool, kinds: references.meanings(@world.stock, @tool) }
 }
 
 // The latest tool is the last thing that was used as one, or else named while it was in hand.

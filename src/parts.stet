@@ -9,7 +9,7 @@ pub table Part | label: Str     | words: Str {
   bootlace     | "bootlace"     | "bootlace lace laces shoelace"
   hanger       | "coat hanger"  | "hanger coat coathanger wire"
   tape         | "tape measure" | "tape measure"
-  newspaper    | "newspaper"    | "newspaper paper tube"
+  newspaper    | "newspaper"    | "newspaper paper"
   spoon        | "spoon"        | "spoon silver present gift"
   tin          | "cake tin"     | "tin cake"
   hat          | "hat"          | "hat"

@@ -17,3 +17,9 @@ test "a shape that's yet to be made isn't a second object" {
   expect play("{scene}; tie a loop in the belt").contains("running loop in the end of the belt")
   expect play("{scene}; bend a hook in the hanger").starts_with("You work the coat hanger into")
 }
+
+test "of two hooks, it's the one that was last named, or else you're asked" {
+  expect play("bend hanger; bend spoon; drop hook").starts_with("You let the spoon fall")
+  expect play("bend hanger; bend spoon; x tin; drop hook").starts_with("I'm not sure")
+  expect play("extend umbrella; take hat with the hook").contains("the hat is yours")
+}

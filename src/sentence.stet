@@ -50,6 +50,17 @@ pub table Landmark | words: Str {
   me               | "me myself self hand hands arm fingers"
 }
 
+// A word that stands for whichever thing is of that kind. One that `is_whole` may be a contraption.
+pub table Kind | words: Str    | is_whole: Bool {
+  contraption  | "contraption" | true
+  tool         | "tool"        | true
+  line         | "line rope"   | true
+  pole         | "pole lever"  | true
+  hook         | "hook"        | false
+  loop         | "loop noose"  | false
+  tube         | "tube"        | false
+}
+
 pub type Noun = part(Part) | landmark(Landmark) | passer(Passer)
 
 // `instrument` is the noun after "with", and `objects` are the others, in the order typed.
@@ -63,20 +74,20 @@ pub data Sentence {
 
 pub fn Sentence.says(self, word: Str) -> Bool { @small_words.any(said => said == word) }
 
-// What "it", "the contraption" and "with it" mean at the moment.
-pub data Context { it: Part? = none, contraption: Part? = none, tool: Part? = none }
+// What "it", "with it" and the word for each kind mean at the moment.
+pub data Context { it: Part? = none, tool: Part? = none, kinds: Map<Kind, Part> = Map() }
 
 // The line can't be acted on. The reply says why.
 pub data Confusion { reply: Text }
 
 const filler = "the a an my your some this that at of end tip please free"
 const small_words = "to on onto in into inside from off out up down over round around and through together apart under against for back again towards"
-const shape_words = "hook loop noose tube"
-const contraption_words = "contraption tool line pole rope lever"
 
 pub fn is_among(word: Str, words: Str) -> Bool { words.words().has(word) }
 
 fn verb_for(word: Str) -> Verb? { Verb.all.first_where(verb => is_among(word, verb.words)) }
+
+fn kind_for(word: Str) -> Kind? { Kind.all.first_where(kind => is_among(word, kind.words)) }
 
 fn noun_called(word: Str) -> Noun? {
   for part in Part.all {
@@ -98,10 +109,8 @@ fn noun_for(word: Str, context: Context) -> Noun {
   if noun_called(word) is some(noun) { return noun }
   meant = if word == "it" or word == "them" {
     context.it
-  } else if is_among(word, contraption_words) {
-    context.contraption else context.tool
-  } else if is_among(word, shape_words) {
-    context.tool
+  } else if kind_for(word) is some(kind) {
+    context.kinds.get(kind)
   } else {
     fail Confusion { reply: "I don't know the word \"{word}\"." }
   }
@@ -128,11 +137,23 @@ fn words_of(line: Str) -> List<Text> {
     .map(word => copy word)
 }
 
-// In "bend the hanger into a hook", the hook isn't a second object.
-fn without_resulting_shape(take words: List<Text>, verb: Verb) -> List<Text> {
-  if verb is not :bend | :roll | :tie { return words }
-  into = words.find_where(word => word == "into" or word == "in") else return words
-  words[..into] + words[into..].filter(word => not is_among(word, shape_words))
+table can_make(verb: Verb, kind: Kind) -> Bool {
+  :bend | :hook or :loop or :tube => true
+  :roll | :tube                   => true
+  :tie  | :loop                   => true
+  _     | _                       => false
+}
+
+// In "bend the hanger into a hook" and "tie a loop in the belt", the shape isn't a second object.
+fn without_resulting_shape(words: [Text], verb: Verb) -> List<Text> {
+  into = words.find_where(word => word == "into" or word == "in")
+  var kept = List<Text>()
+  for at, word in words {
+    is_result = words.get(at - 1) == "a" or (into is some(place) and at >= place - 1)
+    if not (is_result and kind_for(word) is some(kind) and can_make(verb, kind)) { kept.push(word) }
+  }
+
+  kept
 }
 
 // "Use the stick to lever the boot" becomes "lever the boot with the stick".
@@ -193,7 +214,7 @@ pub fn parse(line: Str, context: Context) -> Sentence {
       previous = none
     } else if not is_among(word, filler) {
       // "The contraption" stands for its handle, which is the wrong end to tie something to.
-      if mentions_tip and not is_after_with and is_among(word, contraption_words) {
+      if mentions_tip and not is_after_with and kind_for(word)?.is_whole == true {
         fail unclear("tip")
       }
 

@@ -17,7 +17,7 @@ test "the noun after \"with\" is the instrument" {
 }
 
 test "\"it\" and \"the contraption\" come from the context" {
-  context = Context { it: :hat, contraption: :belt }
+  context = Context { it: :hat, kinds: Map.of_pairs([(Kind.contraption, Part.belt)]) }
   expect parse("x it contraption", context).objects == [:part(:hat), :part(:belt)]
   expect read("x it") fails Confusion { reply: "I'm not sure what you mean by \"it\"." }
 }
@@ -36,6 +36,11 @@ test "every word means what its table says, and so no two rows share one" {
     for word in "{part.label} {part.words}".words() {
       expect read("x {word}").objects == [:part(part)]
     }
+  }
+
+  for kind in Kind.all {
+    context = Context { kinds: Map.of_pairs([(kind, Part.hat)]) }
+    for word in kind.words.words() { expect parse("x {word}", context).objects == [:part(:hat)] }
   }
 
   for passer in Passer.all {
