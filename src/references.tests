@@ -23,3 +23,8 @@ test "of two hooks, it's the one that was last named, or else you're asked" {
   expect play("bend hanger; bend spoon; x tin; drop hook").starts_with("I'm not sure")
   expect play("extend umbrella; take hat with the hook").contains("the hat is yours")
 }
+
+test "\"it\" doesn't reach back past something that was named since" {
+  expect play("x spoon; dig with tin; drop it").starts_with("You let the cake tin fall")
+  expect play("extend umbrella; x hat; x gate; hook it with umbrella").contains("short of the gate")
+}
