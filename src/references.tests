@@ -1,4 +1,6 @@
+import ./passers { Passer }
 import ./playing { play }
+import ./sentence { Landmark }
 
 test "\"the hook\" and \"the rope\" aren't just whatever was last named" {
   expect play("bend hanger; x tin; drop hook").starts_with("You let the coat hanger fall")
@@ -27,4 +29,15 @@ test "of two hooks, it's the one that was last named, or else you're asked" {
 test "\"it\" doesn't reach back past something that was named since" {
   expect play("x spoon; dig with tin; drop it").starts_with("You let the cake tin fall")
   expect play("extend umbrella; x hat; x gate; hook it with umbrella").contains("short of the gate")
+}
+
+test "after a line that names just one thing or one tool, \"it\" is that thing" {
+  parts = Part.all.map(part => copy part.name)
+  others =
+    Landmark.all.map(landmark => copy landmark.name) + Passer.all.map(passer => copy passer.name)
+  opening = each("x", "take", "wait for", "dig with", "lever with")
+  for name in if opening.ends_with("with") { parts } else { parts + others } {
+    scene = "x spoon; {opening} {name}"
+    expect (scene, play("{scene}; x it")) == (scene, play("{scene}; x {name}"))
+  }
 }
