@@ -7,7 +7,7 @@ import ./orders
 import ./parts { Part }
 import ./references
 import ./scenery
-import ./sentence { Confusion, Context, Sentence }
+import ./sentence { Confusion, Context, Noun, Sentence }
 import ./turn { Action }
 import ./understanding
 import ./wording { clock }
@@ -35,7 +35,7 @@ data Step { before: World, action: Action }
 pub type Game {
   world: World,
   history: List<Step> = [],
-  it: Part? = none,
+  it: Noun? = none,
   tool: Part? = none,
   pub readonly is_over: Bool = false,
 }
@@ -84,11 +84,13 @@ fn Game.context(self) -> Context {
   Context { it: @it, tool: @tool, kinds: references.meanings(@world.stock, @tool) }
 }
 
-// The latest tool is the last thing that was used as one, or else named while it was in hand.
+// "It" is the first object, or else the tool. The latest tool is the last thing that was used as
+// one, or else named while it was in hand.
 fn Game.remember(edit self, said: Sentence) {
-  if said.objects.first() is some(:part(part)) {
-    @it = part
-    if @world.stock.thing(part).place is :carried { @tool = part }
+  if said.instrument is some(:part(_)) { @it = said.instrument }
+  if said.objects.first() is some(noun) {
+    @it = noun
+    if noun is :part(part) and @world.stock.thing(part).place is :carried { @tool = part }
   }
 
   if said.verb is :get | :pull | :push | :dig | :lever and said.instrument is some(:part(part)) {

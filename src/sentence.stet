@@ -75,7 +75,7 @@ pub data Sentence {
 pub fn Sentence.says(self, word: Str) -> Bool { @small_words.any(said => said == word) }
 
 // What "it", "with it" and the word for each kind mean at the moment.
-pub data Context { it: Part? = none, tool: Part? = none, kinds: Map<Kind, Part> = Map() }
+pub data Context { it: Noun? = none, tool: Part? = none, kinds: Map<Kind, Part> = Map() }
 
 // The line can't be acted on. The reply says why.
 pub data Confusion { reply: Text }
@@ -107,15 +107,9 @@ fn noun_called(word: Str) -> Noun? {
 
 fn noun_for(word: Str, context: Context) -> Noun {
   if noun_called(word) is some(noun) { return noun }
-  meant = if word == "it" or word == "them" {
-    context.it
-  } else if kind_for(word) is some(kind) {
-    context.kinds.get(kind)
-  } else {
-    fail Confusion { reply: "I don't know the word \"{word}\"." }
-  }
-
-  :part(meant else fail unclear(word))
+  if word == "it" or word == "them" { return context.it else fail unclear(word) }
+  kind = kind_for(word) else fail Confusion { reply: "I don't know the word \"{word}\"." }
+  :part(context.kinds.get(kind) else fail unclear(word))
 }
 
 fn unclear(word: Str) -> Confusion {
@@ -202,7 +196,11 @@ pub fn parse(line: Str, context: Context) -> Sentence {
     fail unclear(last)
   }
 
-  for_instrument = Context { ..context, it: context.tool else context.it }
+  for_instrument = Context {
+    ..context,
+    it: context.tool.map(tool => Noun.part(tool)) else context.it,
+  }
+
   mentions_tip = words.has("tip")
   var is_after_with = false, previous: Noun? = none
   for word in without_resulting_shape(words[1..], verb) {

@@ -17,7 +17,7 @@ test "the noun after \"with\" is the instrument" {
 }
 
 test "\"it\" and \"the contraption\" come from the context" {
-  context = Context { it: :hat, kinds: Map.of_pairs([(Kind.contraption, Part.belt)]) }
+  context = Context { it: Noun.part(:hat), kinds: Map.of_pairs([(Kind.contraption, Part.belt)]) }
   expect parse("x it contraption", context).objects == [:part(:hat), :part(:belt)]
   expect read("x it") fails Confusion { reply: "I'm not sure what you mean by \"it\"." }
 }
