@@ -166,6 +166,12 @@ test "putting something under your foot only levers if that's all it's good for"
   expect costs_nothing("stand on paper", "put umbrella on boot")
 }
 
+test "that goes by the whole thing as it is now, and not by the named part as it was made" {
+  with_cake = "stand on paper; tie tin to umbrella with lace; reverse it"
+  expect costs_nothing(with_cake, "put umbrella under boot")
+  expect play("stand on tin; roll paper; put paper under boot").contains("under your heel")
+}
+
 test "a verb isn't taken for its opposite, or for a way to dig" {
   line = each(
     "push newspaper",
