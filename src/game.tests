@@ -162,3 +162,25 @@ test "a word for a kind of thing only ever stands for something of that kind" {
 
   expect understood >= 30
 }
+
+test "without the word LEVER, a thing levers exactly if it's stiff, and not broad or a scoop" {
+  phrase = each("put A under boot", "use A on boot", "pull boot with A", "push with A")
+  var levers = 0
+  for seed in 0..12 {
+    tinker(u64(seed), game => {
+      if game.world.footholds().is_empty() or game.world.shortfall() == 0 { return }
+      for thing in game.world.stock.things {
+        if thing.place is not :carried { continue }
+        is_just_a_lever = not scenery.entry(thing).contains("limp")
+          and thing.pieces.all(piece => piece.body.footing() == 0 and piece.body.scoop() == 0)
+
+        var after = copy game
+        answer = after.respond(phrase.replace("A", thing.tip().part.name))
+        expect (answer, answer.contains("under your heel")) == (answer, is_just_a_lever)
+        if is_just_a_lever and thing.is_contraption() { levers += 1 }
+      }
+    })
+  }
+
+  expect levers >= 10
+}
