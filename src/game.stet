@@ -64,7 +64,7 @@ pub fn Game.respond(edit self, line: Str) -> Text {
 
   // No action is played unless it was found to account for the sentence that was read.
   claim before turn.play(_, action) {
-    last sentence.parse returned said and understanding.confirm(said, action) returned _
+    last sentence.parse returned said and understanding.confirm(said, action, _) returned _
   }
 
   @obey(sentence.parse(line, @context())) catch problem {
@@ -168,7 +168,7 @@ fn Game.obey(edit self, said: Sentence) -> Text {
 }
 
 fn Game.act(edit self, said: Sentence, action: Action) -> Text {
-  understanding.confirm(said, action)
+  understanding.confirm(said, action, @world.stock)
   played = turn.play(@world, action)
   @history.push(Step { before: replace(edit @world, played.world), action })
   @is_over = @world.exit is not none

@@ -37,16 +37,6 @@ fn anchor_among(nouns: [Noun]) -> Anchor? {
   if nouns.has(:passer(:tractor)) { :tractor } else { none }
 }
 
-// Putting something to the boot only means levering if it's good for nothing else there.
-fn implied_lever(tool: Part) -> Action {
-  body = tool.body()
-  if body.stiffness() == 0 or body.footing() > 0 or body.scoop() > 0 {
-    fail Confusion { reply: "Say which: STAND ON it, DIG WITH it or LEVER WITH it." }
-  }
-
-  :lever(tool)
-}
-
 pub fn get(said: Sentence) -> Action {
   if anchor_among(said.objects) is some(anchor) {
     question = "It's far beyond your arm. Try HOOK {anchor.name.upper_ascii()} WITH something."
@@ -55,7 +45,7 @@ pub fn get(said: Sentence) -> Action {
   }
 
   if said.objects is [:landmark(:boot | :me), ..] {
-    return if tool_if_any(said) is some(tool) { implied_lever(tool) } else { :struggle }
+    return if tool_if_any(said) is some(tool) { :lever(tool) } else { :struggle }
   }
 
   // "Take some mud" digs, but "get out of the mud" doesn't.
@@ -137,9 +127,7 @@ pub fn put(said: Sentence) -> Action {
 // "Stick it in the mud" and "wedge it under the boot" make no joint either.
 pub fn wedge(said: Sentence) -> Action {
   if said.objects is [_, :landmark(:mud)] { return drop(said) }
-  if said.objects is [:part(tool), :landmark(:boot)] and said.says("under") {
-    return implied_lever(tool)
-  }
+  if said.objects is [:part(tool), :landmark(:boot)] and said.says("under") { return :lever(tool) }
 
   join(said, :wedge)
 }

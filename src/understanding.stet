@@ -1,12 +1,14 @@
 // The last check before an action is played: that it accounts for all that the player said. Asking
 // again is free, but a wrong guess takes a minute and may spoil something.
+import ./levering
 import ./parts { Part }
 import ./passers { Passer }
 import ./sentence { Confusion, Landmark, Noun, Sentence, is_among }
+import ./things { Stock, Thing }
 import ./turn { Action }
 
 // Fails with a Confusion if the action would pass over something in the sentence.
-pub fn confirm(said: Sentence, action: Action) {
+pub fn confirm(said: Sentence, action: Action, stock: Stock) {
   // Every part that's named has a share in the action. Waiting for what a passer brings counts.
   claim if succeeds {
     every part: Part {
@@ -26,6 +28,17 @@ pub fn confirm(said: Sentence, action: Action) {
   if said.small_words.first_where(word => not fits(word, said, action)) is some(word) {
     fail Confusion { reply: "I followed all of that but \"{word}\". Type HELP for ways to put it." }
   }
+
+  // Putting something to the boot only means levering if it's good for nothing else there.
+  is_guess = said.verb is not :lever | :again
+  if is_guess and action is :lever(tool) and not is_just_a_lever(stock.thing(tool)) {
+    fail Confusion { reply: "Say which: STAND ON it, DIG WITH it or LEVER WITH it." }
+  }
+}
+
+fn is_just_a_lever(thing: Thing) -> Bool {
+  tool = thing.tool()
+  tool.stiffness() > 0 and thing.footing() == 0 and levering.scoop(tool) is none
 }
 
 // The same for a command such as UNDO, which takes no noun.
