@@ -68,3 +68,9 @@ test "a contraption is as hard to drag as all of its pieces and lashings" {
   world = turn.play(World.new(), :lash(:tin, :umbrella, :belt)).world
   expect drag(world.stock.thing(:tin)) == 7  // 2,100g, of which the belt is 200g.
 }
+
+test "a hook that breaks off a long line stays by what it caught, and doesn't fly on past it" {
+  line = "tie belt to twine; tie scarf to belt; tie lace to scarf; tie umbrella to lace"
+  expect play("extend umbrella; z; z; take twine with umbrella; {line}; take plank with umbrella")
+    .contains("the umbrella goes its own way. It's lying 3.30m away.")
+}
