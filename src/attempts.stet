@@ -1,5 +1,5 @@
 // Putting a tool to work on the world, and living with the result.
-import ./body { Kg }
+import ./body { Cm, Kg }
 import ./casting { Target, arm_reach }
 import ./events { Event, Refusal }
 import ./handling
@@ -23,6 +23,15 @@ pub spec fn is_within_reach(world: World, wanted: Part, tool_part: Part) -> Bool
   }
 }
 
+// Whether all that was in hand is now no more than a distance away.
+pub spec fn leaves_nothing_beyond(before: World, after: World, distance: Cm) -> Bool {
+  every part: Part {
+    if before.stock.place_of(part) is :carried and after.stock.place_of(part) is :lying(away) {
+      away <= distance
+    }
+  }
+}
+
 pub fn fetch(edit world: World, part: Part, tool_part: Part) -> Event {
   // Of all that's beyond the arm, only what's asked for can come, and only if the tool reaches it.
   claim every other: Part {
@@ -30,6 +39,11 @@ pub fn fetch(edit world: World, part: Part, tool_part: Part) -> Event {
     if was is :lying(_) | :passing(_) and world.stock.place_of(other) != was {
       (old world).stock.thing(part).includes(other) and is_within_reach(old world, part, tool_part)
     }
+  }
+
+  // Nothing that leaves the hand ends up farther off than what was being fetched.
+  claim if succeeds and result is :fished(_, _, target, _) {
+    leaves_nothing_beyond(old world, world, target.distance)
   }
 
   // What's caught by a tool that holds ends up in hand.

@@ -81,6 +81,9 @@ pub fn haul(edit world: World, anchor: Anchor, part: Part) -> Event {
       and (anchor is :gate or (old world).can_see(:tractor))
   }
 
+  // No piece of a line that breaks ends up farther off than what it was hooked to.
+  claim attempts.leaves_nothing_beyond(old world, world, if anchor is :gate { 460 } else { 250 })
+
   claim world.stock.leaves_distant_parts((old world).stock)
 
   thing = world.carried(part)
