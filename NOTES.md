@@ -19,7 +19,7 @@
 - A contraption is one chain, and grows only at its ends. Each joint overlaps by up to 10cm. It's turned round by itself if that puts a hook farther out.
 - The working end is the farthest part that suits the job, and joints beyond it aren't loaded. A hook's joints are pulled, and a lever's or a spade's are bent. Of two equally weak joints, the one nearer the hand breaks. If a part and a joint would give at the same load, the part slips or bows and the joint stays whole.
 - Your arm reaches 80cm. A tool that would droop is thrown instead, which needs weight at the tip, not counting lashings, and only catches something broad, the gate or the tractor.
-- After a break you keep the handle's side. The rest lands as far off as the joint was, or sinks if that's within your reach or you were levering or digging. A lashing's cord drops in the mud.
+- After a break you keep the handle's side. The rest lands as far off as the joint was, but no farther than what it had caught, or sinks if that's within your reach or you were levering or digging. A lashing's cord drops in the mud.
 - Only what's beside your boot sinks. A narrow thing is gone for good after 8 minutes, and a broad one is a foothold after 4, or at once if you stand on it. Something of a kilo or more takes half as long. Footholds stay behind when you leave.
 - A lever needs a foothold, and gives 1kg for every 4cm of its length.
 - Mud gets on every piece of what lies in it, and on the working end of a lever or a spade, even if the attempt fails. It never comes off. A cord stays clean for as long as it's a lashing.

@@ -23,6 +23,7 @@ It ends:
 - **Places.** Every part is always in exactly one place. A thing that's moved takes its lashings
   along, and nothing else. When a contraption is parted at a broken joint, the pieces beyond it fall
   out of arm's reach or into the mud, that joint's lashing falls into the mud, and nothing else moves.
+  Nothing lands farther off than what the tool was after.
 - **Breaks.** A loaded tool holds exactly when its loaded parts and joints are all up to the load.
   Otherwise the weakest of them gives, at its own limit. A part gives before an equally weak joint,
   and a joint before an equally weak one that's farther out.

@@ -63,15 +63,15 @@ pub fn fetch(edit world: World, part: Part, tool_part: Part) -> Event {
   cast = casting.cast(tool.tool(), target)
   if cast is :caught(_, outcome) {
     if outcome is :holds { world.stock.move(part, :carried) }
-    break_if_overloaded(edit world, tool, outcome, is_at_boot: false)
+    break_if_overloaded(edit world, tool, outcome, distance)
   }
 
   :fished(wanted, tool, target, cast)
 }
 
-// The handle stays in the hand. The rest falls where the joint was, which is in the mud if the work
-// was at the boot, and a lashing always drops there.
-pub fn break_if_overloaded(edit world: World, tool: Thing, outcome: Outcome, is_at_boot: Bool) {
+// The handle stays in the hand, and a lashing drops in the mud. The rest falls where the joint was.
+// However much slack there was, that's no farther off than the work, which is 0 at the boot.
+pub fn break_if_overloaded(edit world: World, tool: Thing, outcome: Outcome, work_distance: Cm) {
   // Unless a joint broke, nothing changes.
   claim if outcome is not :breaks(_, _) { world == old world }
 
@@ -81,7 +81,7 @@ pub fn break_if_overloaded(edit world: World, tool: Thing, outcome: Outcome, is_
       whole = (old world).stock.thing(tool.handle().part)
       place = world.stock.place_of(part)
       if whole.is_beyond(joint, part) {
-        place is :sinking(0) or (not is_at_boot and place is :lying(distance) and distance > 80)
+        place is :sinking(0) or (place is :lying(distance) and 80 < distance <= work_distance)
       } else if whole.is_lashed_at(joint, part) {
         place is :sinking(0)
       } else {
@@ -95,7 +95,7 @@ pub fn break_if_overloaded(edit world: World, tool: Thing, outcome: Outcome, is_
   }
 
   :breaks(joint, _) = outcome else return
-  distance = tool.tool().length_between(0, joint)
-  landing: Place = if is_at_boot or distance <= arm_reach { :sinking(0) } else { :lying(distance) }
+  distance = min(tool.tool().length_between(0, joint), work_distance)
+  landing: Place = if distance <= arm_reach { :sinking(0) } else { :lying(distance) }
   world.stock.split(tool.handle().part, joint, landing, :sinking(0))
 }

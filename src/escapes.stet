@@ -32,7 +32,7 @@ pub fn dig(edit world: World, tool_part: Part?) -> Event {
     return :dug(thing.pieces[tip].part, loosen(edit world, tool.bodies[tip].scoop()))
   }
 
-  break_if_overloaded(edit world, thing, outcome, is_at_boot: true)
+  break_if_overloaded(edit world, thing, outcome, work_distance: 0)
   :failed_to_dig(thing, outcome)
 }
 
@@ -66,7 +66,7 @@ pub fn lever(edit world: World, part: Part) -> Event {
   heave = levering.heave(thing.tool(), needed)
   if heave.outcome is :holds and heave.force >= needed { world.exit = :levered_out }
   world.stock.muddy(thing.pieces[heave.blade].part)
-  break_if_overloaded(edit world, thing, heave.outcome, is_at_boot: true)
+  break_if_overloaded(edit world, thing, heave.outcome, work_distance: 0)
   :levered(thing, heave, needed)
 }
 
@@ -102,7 +102,7 @@ pub fn haul(edit world: World, anchor: Anchor, part: Part) -> Event {
     }
 
     if outcome is :breaks(_, _) { world.falls += 1 }
-    break_if_overloaded(edit world, thing, outcome, is_at_boot: false)
+    break_if_overloaded(edit world, thing, outcome, distance)
   }
 
   :hauled(anchor, thing, target, cast)
