@@ -113,6 +113,13 @@ test "a small word that could mean another action stops this one" {
   expect costs_nothing("stand on paper; tie belt to scarf; extend umbrella", line)
 }
 
+test "putting two things down, or bending both, doesn't join them" {
+  expect costs_nothing(
+    "roll paper",
+    each("put umbrella and newspaper down", "bend hanger and spoon"),
+  )
+}
+
 test "a small word that goes with the action is fine" {
   line = each(
     "put spoon down",
