@@ -120,6 +120,17 @@ test "putting two things down, or bending both, doesn't join them" {
   )
 }
 
+test "two things that are only listed are joined only by a verb that means to fasten" {
+  pair = each("hanger and spoon", "hanger, spoon", "umbrella and paper", "belt and scarf")
+  for verb in sentence.Verb.all {
+    if verb is :tie | :wedge | :twist | :join { continue }
+    for ending in ["", "down", "up", "back", "with lace"] {
+      line = "{verb.words.cut(' ').0} {pair} {ending}"
+      expect (line, play("roll paper; {line}; i").contains("contraption")) == (line, false)
+    }
+  }
+}
+
 test "a small word that goes with the action is fine" {
   line = each(
     "put spoon down",
@@ -133,6 +144,7 @@ test "a small word that goes with the action is fine" {
     "straighten out hanger",
     "fold up umbrella",
     "tie lace and spoon together",
+    "bend hanger and spoon together",
     "tie lace on to the end of the contraption",
     "turn contraption round",
     "pull contraption apart",
