@@ -29,11 +29,25 @@ pub fn confirm(said: Sentence, action: Action, stock: Stock) {
     fail Confusion { reply: "I followed all of that but \"{word}\". Type HELP for ways to put it." }
   }
 
+  if action is :join(_, _, _) | :lash(_, _, _) and not asks_for_a_joint(said) {
+    fail Confusion { reply: "One thing at a time. To fasten them, say TOGETHER." }
+  }
+
   // Putting something to the boot only means levering if it's good for nothing else there.
   is_guess = said.verb is not :lever | :again
   if is_guess and action is :lever(tool) and not is_just_a_lever(stock.thing(tool)) {
     fail Confusion { reply: "Say which: STAND ON it, DIG WITH it or LEVER WITH it." }
   }
+}
+
+const linking_words = "to on onto in into inside round around through against under over"
+
+// A verb such as "put" or "bend" has a meaning of its own, which a list of two things doesn't
+// change.
+fn asks_for_a_joint(said: Sentence) -> Bool {
+  if said.verb is :tie | :wedge | :twist | :join { return true }
+  if said.objects.size < 2 or said.says("together") { return true }
+  not said.says("and") and said.small_words.any(word => is_among(word, linking_words))
 }
 
 fn is_just_a_lever(thing: Thing) -> Bool {
