@@ -39,6 +39,11 @@ test "a noun that has no share in the action stops it" {
   expect costs_nothing("stand on paper; tie belt to scarf; extend umbrella", line)
 }
 
+test "a passer that has gone home doesn't stand for what it once brought" {
+  scene = "extend umbrella; z; z; take twine with umbrella; tie tin to twine; stand on tin"
+  expect costs_nothing(scene, each("catch ewe", "hook ewe with umbrella", "take twine from ewe"))
+}
+
 test "wherever a bystander is named, the command either uses it or costs nothing" {
   scene = "stand on paper; tie belt to scarf; extend umbrella"
   for verb in sentence.Verb.all {
