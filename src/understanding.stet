@@ -18,6 +18,13 @@ pub fn confirm(said: Sentence, action: Action, stock: Stock) {
     }
   }
 
+  // Nothing is taken from a passer that doesn't have it.
+  claim if succeeds and action is :pick_up(part) | :fetch(part, _) {
+    every passer: Passer {
+      if said.objects.has(:passer(passer)) { stock.place_of(part) == :passing(passer) }
+    }
+  }
+
   if said.objects.first_where(noun => not has_role(action, noun)) is some(noun) { fail stray(noun) }
 
   // Anything can be done with your hands.
