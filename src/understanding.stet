@@ -25,10 +25,14 @@ pub fn confirm(said: Sentence, action: Action, stock: Stock) {
     }
   }
 
-  if said.objects.first_where(noun => not has_role(action, noun)) is some(noun) { fail stray(noun) }
+  if said.objects.first_where(noun => not has_role(action, noun, stock)) is some(noun) {
+    fail stray(noun)
+  }
 
   // Anything can be done with your hands.
-  if said.instrument is some(noun) and noun != :landmark(:me) and not has_role(action, noun) {
+  if said.instrument is some(noun)
+      and noun != :landmark(:me)
+      and not has_role(action, noun, stock) {
     fail stray(noun)
   }
 
@@ -80,13 +84,13 @@ fn stray(noun: Noun) -> Confusion {
   Confusion { reply: "I don't see where {what} comes into that. Type HELP for ways to put it." }
 }
 
-fn has_role(action: Action, noun: Noun) -> Bool {
+fn has_role(action: Action, noun: Noun, stock: Stock) -> Bool {
   match noun {
     :part(part) => handles(action, part) or (action is :wait and is_cargo(part))
     :landmark(landmark) => goes_with(action, landmark)
     :passer(passer) => match action {
       :wait => true
-      :pick_up(part) | :fetch(part, _) => passer.cargo == part
+      :pick_up(part) | :fetch(part, _) => stock.thing(part).place == :passing(passer)
       :haul(:tractor, _) => passer is :tractor
       else => false
     }
