@@ -210,6 +210,10 @@ test "a verb isn't taken for its opposite, or for a way to dig" {
   expect play("use spoon on mud").contains("with the spoon")
 }
 
+test "\"again with my hands\" doesn't dig with the cake" {
+  expect costs_nothing("dig with tin", "again with my hands")
+}
+
 test "\"dig again\" keeps to the same spade" {
   expect play("dig with spoon; wait; dig again").contains("with the spoon")
   expect play("dig with spoon; dig again with tin").contains("with the cake tin")
