@@ -214,6 +214,21 @@ test "\"again with my hands\" doesn't dig with the cake" {
   expect costs_nothing("dig with tin", "again with my hands")
 }
 
+test "AGAIN with a tool does what the whole command would with that tool, or costs nothing" {
+  (order, first_tool) = each(
+    ("dig", "tin"),
+    ("take cane", "umbrella"),
+    ("lever boot", "umbrella"),
+    ("tie spoon", "belt"),
+  )
+  scene = "stand on paper; {order} with {first_tool}"
+  for tool in ["hands", "foot", "tin", "umbrella", "cane", "spoon", "belt"] {
+    line = "again with {tool}"
+    is_as_asked = play("{scene}; {line}") == play("{scene}; {order} with {tool}")
+    expect (line, is_as_asked or costs_nothing(scene, line)) == (line, true)
+  }
+}
+
 test "\"dig again\" keeps to the same spade" {
   expect play("dig with spoon; wait; dig again").contains("with the spoon")
   expect play("dig with spoon; dig again with tin").contains("with the cake tin")
