@@ -132,7 +132,7 @@ fn Game.obey(edit self, said: Sentence) -> Text {
     :lever => @act(said, orders.lever(said))
     :give_up => @act(said, :give_up)
     :again => match @history.last() {
-      some(step) => @act(said, step.action)
+      some(step) => @act(said, orders.again(said, step.action))
       none => "You haven't done anything yet."
     }
     :undo => {

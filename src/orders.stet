@@ -172,3 +172,11 @@ pub fn push(said: Sentence) -> Action {
 }
 
 pub fn lever(said: Sentence) -> Action { :lever(part_named(said.instrument, "Lever with what?")) }
+
+pub fn again(said: Sentence, latest: Action) -> Action {
+  if said.instrument is not none {
+    fail Confusion { reply: "AGAIN does just the same. To choose a tool, give the whole command." }
+  }
+
+  latest
+}
