@@ -41,3 +41,9 @@ test "after a line that names just one thing or one tool, \"it\" is that thing" 
     expect (scene, play("{scene}; x it")) == (scene, play("{scene}; x {name}"))
   }
 }
+
+test "a thing answers to the name that the narrator gives it" {
+  expect play("tie belt to umbrella; take hat with the belt-umbrella contraption")
+    .contains("the hat is yours")
+  expect play("extend umbrella; drop extended umbrella").starts_with("You let the umbrella fall")
+}
