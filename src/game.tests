@@ -184,3 +184,20 @@ test "without the word LEVER, a thing levers exactly if it's stiff, and not broa
 
   expect levers >= 10
 }
+
+test "whatever is in hand can be dropped by its name in the inventory" {
+  var unseen: List<Text> = ["muddy", "hooked", "looped", "straightened", "rolled", "extended", "-"]
+  for seed in 0..12 {
+    tinker(u64(seed), game => {
+      for thing in game.world.stock.things {
+        if thing.place is not :carried { continue }
+        listing = scenery.entry(thing)
+        line = "drop the {listing.cut(':').0.trim()}"
+        unseen.retain(word => not line.contains(word))
+        expect (line, let_go_by(game, line) == thing) == (line, true)
+      }
+    })
+  }
+
+  expect unseen == []
+}
