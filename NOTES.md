@@ -28,5 +28,6 @@
 - A command that names something with no share in its action, such as DIG TIN or UNDO BELT, or has a small word that could mean another action, such as PUT SPOON BACK, is questioned and costs nothing.
 - IT means the first thing named in the latest command that named any, and WITH IT the latest tool.
 - CONTRAPTION, TOOL, LINE and POLE mean the newest such contraption in hand, or else the latest tool if it's of that kind. HOOK, LOOP and TUBE mean the only one there is, or the one that you last named. Otherwise you're asked.
+- A contraption answers to its printed name. That name, or CONTRAPTION, stands for its handle, so that's where something is tied on or untied.
 - Putting, wedging or using something at your boot means levering only if all of it is stiff, and no piece is broad or a scoop. Otherwise you're asked which you mean. DIG AGAIN keeps to the spade that you last used.
 - QUIT, or the end of the input, stops the game with no closing paragraph. When the input isn't a terminal, each command is echoed.

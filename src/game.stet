@@ -81,7 +81,12 @@ spec fn Game.stands_as(self, before: Game) -> Bool {
 }
 
 fn Game.context(self) -> Context {
-  Context { it: @it, tool: @tool, kinds: references.meanings(@world.stock, @tool) }
+  Context {
+    it: @it,
+    tool: @tool,
+    kinds: references.meanings(@world.stock, @tool),
+    contraptions: references.contraptions(@world.stock),
+  }
 }
 
 // "It" is the first object, or else the tool. The latest tool is the last thing that was used as

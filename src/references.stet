@@ -3,6 +3,7 @@ import ./body { Body, Cm }
 import ./parts { Part }
 import ./sentence { Kind }
 import ./things { Stock, Thing }
+import ./wording
 
 const shortest_pole: Cm = 50
 
@@ -10,6 +11,14 @@ const shortest_pole: Cm = 50
 // that was last used or named.
 pub fn meanings(stock: Stock, latest: Part?) -> Map<Kind, Part> {
   Map.of_pairs(Kind.all.filter_map(kind => (kind, try meaning(kind, stock, latest))))
+}
+
+// Each contraption's name, and the handle that stands for it.
+pub fn contraptions(stock: Stock) -> Map<Text, Part> {
+  Map.of(
+    stock.things.filter(thing => thing.is_contraption()),
+    thing => (wording.hyphenated(thing), thing.handle().part),
+  )
 }
 
 fn meaning(kind: Kind, stock: Stock, latest: Part?) -> Part? {

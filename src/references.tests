@@ -47,3 +47,10 @@ test "a thing answers to the name that the narrator gives it" {
     .contains("the hat is yours")
   expect play("extend umbrella; drop extended umbrella").starts_with("You let the umbrella fall")
 }
+
+test "a contraption's name means that one, and stands for its handle" {
+  two = "tie belt to umbrella; tie scarf to spoon"
+  expect play("{two}; tie lace to belt-umbrella{each("", " contraption")}")
+    .contains("bootlace-belt-umbrella contraption")
+  expect play("{two}; tie lace to the tip of the belt-umbrella").starts_with("I'm not sure")
+}

@@ -74,13 +74,19 @@ pub data Sentence {
 
 pub fn Sentence.says(self, word: Str) -> Bool { @small_words.any(said => said == word) }
 
-// What "it", "with it" and the word for each kind mean at the moment.
-pub data Context { it: Noun? = none, tool: Part? = none, kinds: Map<Kind, Part> = Map() }
+// What "it", "with it", the word for each kind and names such as "belt-umbrella" mean at the
+// moment.
+pub data Context {
+  it: Noun? = none,
+  tool: Part? = none,
+  kinds: Map<Kind, Part> = Map(),
+  contraptions: Map<Text, Part> = Map(),
+}
 
 // The line can't be acted on. The reply says why.
 pub data Confusion { reply: Text }
 
-const filler = "the a an my your some this that at of end tip please free"
+const filler = "the a an my your some this that at of end tip please free muddy hooked looped straightened rolled extended"
 const small_words = "to on onto in into inside from off out up down over round around and through together apart under against for back again towards"
 
 pub fn is_among(word: Str, words: Str) -> Bool { words.words().has(word) }
@@ -107,6 +113,7 @@ fn noun_called(word: Str) -> Noun? {
 
 fn noun_for(word: Str, context: Context) -> Noun {
   if noun_called(word) is some(noun) { return noun }
+  if context.contraptions.get(word) is some(handle) { return :part(handle) }
   if word == "it" or word == "them" { return context.it else fail unclear(word) }
   kind = kind_for(word) else fail Confusion { reply: "I don't know the word \"{word}\"." }
   :part(context.kinds.get(kind) else fail unclear(word))
@@ -116,19 +123,36 @@ fn unclear(word: Str) -> Confusion {
   Confusion { reply: "I'm not sure what you mean by \"{word}\"." }
 }
 
-fn words_of(line: Str) -> List<Text> {
+fn words_of(line: Str, context: Context) -> List<Text> {
   var plain = ""
   for letter in line.lower_ascii().replace("'s", "").chars {
-    is_gap = letter.is_unsafe_to_print() or letter is '.' | ',' | '!' | '?' | ';' | '"' | '-'
+    is_gap = letter.is_unsafe_to_print() or letter is '.' | ',' | '!' | '?' | ';' | '"'
     plain.push_char(if is_gap { ' ' } else { letter })
   }
 
-  plain
+  with_names_whole(plain, context)
     .replace("boot lace", "bootlace")
     .replace("give up", "surrender")
     .replace("take off", "remove")
     .words()
     .map(word => copy word)
+}
+
+// A hyphen is a gap, except in "belt-umbrella contraption", which becomes one word.
+fn with_names_whole(line: Str, context: Context) -> Text {
+  var words = List<Text>(), follows_name = false
+  for word in line.words() {
+    is_name = context.contraptions.has(word)
+    if is_name {
+      words.push(word)
+    } else if not (follows_name and word == "contraption") {
+      words.push(word.replace("-", " "))
+    }
+
+    follows_name = is_name
+  }
+
+  words.join(" ")
 }
 
 table can_make(verb: Verb, kind: Kind) -> Bool {
@@ -176,7 +200,7 @@ fn walking(words: [Text]) -> Sentence {
 }
 
 pub fn parse(line: Str, context: Context) -> Sentence {
-  words = with_real_verb_first(words_of(line))
+  words = with_real_verb_first(words_of(line, context))
   first = words.first() else fail Confusion { reply: "The mud waits. Type HELP for some ideas." }
   verb = verb_for(first)
     else fail Confusion { reply: "I don't know how to \"{first}\". Type HELP for what I do know." }
@@ -212,9 +236,8 @@ pub fn parse(line: Str, context: Context) -> Sentence {
       previous = none
     } else if not is_among(word, filler) {
       // "The contraption" stands for its handle, which is the wrong end to tie something to.
-      if mentions_tip and not is_after_with and kind_for(word)?.is_whole == true {
-        fail unclear("tip")
-      }
+      is_whole = kind_for(word)?.is_whole == true or context.contraptions.has(word)
+      if mentions_tip and not is_after_with and is_whole { fail unclear("tip") }
 
       noun = noun_for(word, if is_after_with { for_instrument } else { context })
       if previous == noun { continue }  // "Cake tin" names the tin twice.

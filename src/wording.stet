@@ -24,7 +24,12 @@ pub fn capitalized(text: Str) -> Text {
 // "The hat", or "the belt-umbrella contraption".
 pub fn name(thing: Thing) -> Text {
   if not thing.is_contraption() { return "the {thing.tip().part.label}" }
-  "the {thing.pieces.map(piece => copy piece.part.name).join("-")} contraption"
+  "the {hyphenated(thing)} contraption"
+}
+
+// "Belt-umbrella".
+pub fn hyphenated(thing: Thing) -> Text {
+  thing.pieces.map(piece => copy piece.part.name).join("-")
 }
 
 // "Knot", or "belt lashing".
