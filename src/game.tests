@@ -42,6 +42,10 @@ test "following the hints gets you out" {
   expect game.is_over and game.world.has_boot
 }
 
+test "the hints move on once the umbrella is lost" {
+  expect play("drop umbrella; z; z; z; z; z; z; z; hint").contains("The ewe")
+}
+
 test "the obvious things to try have answers" {
   expect play("shout").contains("rook")
   expect play("eat cake").contains("christening")
