@@ -205,3 +205,26 @@ test "whatever is in hand can be dropped by its name in the inventory" {
 
   expect unseen == []
 }
+
+test "typing a hint's commands leaves you holding every object that they name" {
+  var followed = 0
+  for seed in 0..40 {
+    tinker(u64(seed), game => {
+      hint = hints.next_step(game.world)
+      named = Part.all.filter(part => hint.contains(part.name.upper_ascii()))
+      if named.is_empty() { return }
+
+      // Its commands are the runs of words in capitals.
+      var after = copy game
+      for run in hint.words().list().split_where(word => word != word.upper_ascii()) {
+        _ = after.respond(run.join(" "))
+      }
+
+      expect (hint, named.all(part => after.world.stock.thing(part).place is :carried))
+        == (hint, true)
+      followed += 1
+    })
+  }
+
+  expect followed >= 30
+}
