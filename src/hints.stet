@@ -1,6 +1,6 @@
 // Suggests a next step. Hints name particular things, but they're only one way through.
 import ./parts { Part }
-import ./world { World }
+import ./world { World, starting_place }
 
 fn is_with_a_passer(world: World, part: Part) -> Bool {
   world.stock.thing(part).place is :passing(_)
@@ -8,13 +8,21 @@ fn is_with_a_passer(world: World, part: Part) -> Bool {
 
 fn is_lying(world: World, part: Part) -> Bool { world.stock.thing(part).place is :lying(_) }
 
+// Whether a part is still loose, in its first shape and where it began.
+fn is_untried(world: World, part: Part) -> Bool {
+  thing = world.stock.thing(part)
+  thing.place == starting_place(part)
+    and not thing.is_contraption()
+    and thing.tip().body.shape is :as_made
+}
+
 pub fn next_step(world: World) -> Str {
   if world.shortfall() == 0 { return "You've done the hard part. PULL." }
   if world.stock.things.all(thing => thing.place is not :carried or thing.tool().grip() == 0) {
     return "Nothing that you're holding would catch hold. You can BEND soft metal into a hook, or LOOP a cord."
   }
 
-  if is_lying(world, :hat) and world.stock.piece(:umbrella).body.shape is :as_made {
+  if is_untried(world, :hat) and is_untried(world, :umbrella) {
     return "Start small. EXTEND UMBRELLA, and then TAKE HAT WITH UMBRELLA."
   }
 
