@@ -32,8 +32,9 @@ It ends:
   it droops or the gap by which it's short.
 - **No stepping.** In any turn, what's on a tussock or with a passer stays there, unless you fetch it
   with a tool in hand that reaches it. Your arm alone gets just what's sinking or underfoot.
-- **Getting out.** A line frees you only if it reaches and bears the load. While the mud is winning,
-  a lever frees you only if there's a foothold, and it's long enough and bears the load.
+- **Getting out.** While the mud is winning, only a line, a lever or the farmer gets you out. A line
+  has to reach and bear the load. A lever needs a foothold, and has to be long enough and bear the
+  load.
 - **Sinking.** The rule for one minute gives exactly the speeds in NOTES.md, makes a foothold only of
   something broad, and never swallows anything broad. Only something broad can be trodden in. A
   contraption's weight includes its lashings.

@@ -44,6 +44,8 @@ fn loosen(edit world: World, amount: Kg) -> Kg {
 }
 
 pub fn struggle(edit world: World) -> Event {
+  claim if (old world).shortfall() > 0 { world == old world }
+
   if world.shortfall() == 0 { world.exit = :stepped_out }
   :struggled(world.shortfall())
 }
@@ -110,8 +112,14 @@ pub fn haul(edit world: World, anchor: Anchor, part: Part) -> Event {
 
 pub fn give_up(edit world: World) -> Event {
   claim world.exit is not none
+  claim if (old world).exit is none { world.exit == :rescued }
   claim world.stock.leaves_distant_parts((old world).stock)
 
-  while world.exit is none { _ = world.pass_minute() }
+  while world.exit is none {
+    invariant world.exit == (old world).exit or world.exit == :rescued
+
+    _ = world.pass_minute()
+  }
+
   :gave_up
 }

@@ -112,8 +112,17 @@ fn Game.latest_spade(self) -> Part? {
 fn Game.obey(edit self, said: Sentence) -> Text {
   claim if fails { @stands_as(old self) }
 
-  // It costs nothing to look, or to ask.
-  claim if said.verb is :look | :inventory | :help | :hint { @stands_as(old self) }
+  // It costs nothing to look, to ask, or to be told that something can't be done.
+  claim if said.verb is :look | :inventory | :help | :hint | :shout | :eat | :wear | :make {
+    @stands_as(old self)
+  }
+
+  claim if said.verb is :walk and (old @world).shortfall() > 0 { @stands_as(old self) }
+
+  // Apart from UNDO, whatever changes the game without ending it takes one minute.
+  claim if said.verb is not :undo and not @is_over {
+    @stands_as(old self) or @world.now == (old @world).now + 1
+  }
 
   @remember(said)
   match said.verb {
@@ -173,6 +182,8 @@ fn Game.obey(edit self, said: Sentence) -> Text {
 }
 
 fn Game.act(edit self, said: Sentence, action: Action) -> Text {
+  claim if succeeds and not @is_over { @world.now == (old @world).now + 1 }
+
   understanding.confirm(said, action, @world.stock)
   played = turn.play(@world, action)
   @history.push(Step { before: replace(edit @world, played.world), action })

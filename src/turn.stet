@@ -34,6 +34,11 @@ pub fn play(before: World, action: Action) -> Turn {
   // An action takes one minute, unless it ends the game.
   claim if succeeds and result.world.exit is none { result.world.now == before.now + 1 }
 
+  // While the mud is winning, only a lever, a line or the farmer gets you out.
+  claim if succeeds and before.exit is none and before.shortfall() > 0 {
+    action is :lever(_) | :haul(_, _) or result.world.exit is none | some(:rescued)
+  }
+
   // There's no taking a step. Whatever is beyond the arm stays there until it's fetched, with a
   // tool in hand whose hook reaches it.
   claim if succeeds {

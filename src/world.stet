@@ -77,6 +77,7 @@ pub fn World.can_see(self, passer: Passer) -> Bool {
 
 pub fn World.pass_minute(edit self) -> List<Event> {
   claim @now == old @now + 1
+  claim @exit == old @exit or @exit == :rescued
   claim @stock.leaves_distant_parts(old @stock)
 
   @now += 1
