@@ -3,6 +3,10 @@
 ## Open questions
 - **Does every failure break something?** SPEC.md says that a failed contraption breaks at its weakest loaded joint. Here it does whenever a joint is given more than it can bear. A tool that falls short, droops, bows or loses its grip before then stays whole, and the narrator names the part or joint at fault. A single object has no joint, so it never breaks.
 - **Can you lose?** SPEC.md promises an arrival, so every finished game ends in one. If you're still stuck when the christening is over, the farmer lifts you out.
+- **Should a lashing get muddy?** Here it doesn't. Lash the cake to the newspaper with the scarf, tread them in, take them out and untie them, and the scarf is clean, so the great-aunt says nothing. It could be muddied like the pieces.
+- **Should a lashing's weight help a throw?** Here it counts for sinking and dragging, but not for throwing. It could count for all three.
+- **Should the closing paragraph notice more mud?** It does on the hat, scarf, cake and spoon, if they're tied to nothing. A muddy belt leaves your suit "spotless", and a cake that's still tied to something is marked down the same, clean or not.
+- **What should AGAIN repeat after a refused command?** Here it's the last action that was played, so DIG, a cast at an absent ewe and then AGAIN digs. It could retry the refused command.
 
 ## Rules that must always hold
 1. Every part is always in exactly one place. Nothing I tie, break or drop is doubled or forgotten.
@@ -25,7 +29,8 @@
 - Mud gets on every piece of what lies in it, and on the working end of a lever or a spade, even if the attempt fails. It never comes off. A cord stays clean for as long as it's a lashing.
 - A line that has to pull more than 25kg takes you out of your boot. If a line to the gate or the tractor breaks, you fall over.
 - The ewe, the feed sack and the spaniel each stay 5 minutes in every 15, until you take what they bring. The tractor stays 5 in every 20.
-- A command that names something with no share in its action, such as DIG TIN or UNDO BELT, or has a small word that could mean another action, such as PUT SPOON BACK, is questioned and costs nothing.
+- A command that names something with no share in its action, such as DIG TIN or UNDO BELT, or has a small word that could mean another action, such as PUT SPOON BACK, is questioned and costs nothing. So are AGAIN with a tool, and a list such as BEND HANGER AND SPOON, unless the verb or TOGETHER asks for a joint.
+- Once the mud has lost, walking gets you out as PULL does, unless the command names more than a place or a direction. There's no UNDO once you're out.
 - IT means the first thing named in the latest command that named any, and WITH IT the latest tool.
 - CONTRAPTION, TOOL, LINE and POLE mean the newest such contraption in hand, or else the latest tool if it's of that kind. HOOK, LOOP and TUBE mean the only one there is, or the one that you last named. Otherwise you're asked.
 - A contraption answers to its printed name. That name, or CONTRAPTION, stands for its handle, so that's where something is tied on or untied.

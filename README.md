@@ -46,8 +46,9 @@ grip, each joint's limits, the mud's lead, and whether a passer is in sight.
 
 ## What's checked on every command
 No action is played until it has passed a check against the sentence that was read, and that much is
-proved. The check refuses a noun or a small word that has no share in the action. Its lists of what
-goes with each action are only tested.
+proved. So is that the check refuses an object that has no share in the action, and a passer that
+doesn't have what you're taking. The rest of it is only tested: the other nouns and small words that
+go with each action, and when it asks before making a joint or levering.
 
 ## What's only tested
 - The values that the proofs take as given, the pull that a catch needs, and that each minute applies
@@ -60,7 +61,8 @@ goes with each action are only tested.
   listener heard.
 - That success goes by properties. Random games are played twice, once with all the objects' names
   shuffled, and have to go the same way.
-- That the parser reads a line as it was meant, and that each way out can succeed.
+- That the parser reads a line as it was meant, including what "it" or "the hook" stands for.
+- That each way out can succeed, that UNDO takes back a turn, and that the hints can be followed.
 
 ## Where things are in src/
 | Modules | Job |
