@@ -89,13 +89,16 @@ fn Game.context(self) -> Context {
   }
 }
 
-// "It" is the first object, or else the tool. The latest tool is the last thing that was used as
-// one, or else named while it was in hand.
+// "It" is the first object, though a tool comes before a landmark or a passer. The latest tool is
+// the last thing that was used as one, or else named while it was in hand.
 fn Game.remember(edit self, said: Sentence) {
-  if said.instrument is some(:part(_)) { @it = said.instrument }
-  if said.objects.first() is some(noun) {
-    @it = noun
-    if noun is :part(part) and @world.stock.thing(part).place is :carried { @tool = part }
+  if said.objects.first() is some(:part(part)) {
+    @it = Noun.part(part)
+    if @world.stock.thing(part).place is :carried { @tool = part }
+  } else if said.instrument is some(:part(_)) {
+    @it = said.instrument
+  } else {
+    @it = said.objects.first() else @it
   }
 
   if said.verb is :get | :pull | :push | :dig | :lever and said.instrument is some(:part(part)) {

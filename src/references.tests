@@ -31,6 +31,11 @@ test "\"it\" doesn't reach back past something that was named since" {
   expect play("extend umbrella; x hat; x gate; hook it with umbrella").contains("short of the gate")
 }
 
+test "after a tool has been tried on the gate or the mud, \"it\" is the tool" {
+  expect play("hook gate with umbrella; extend it with belt").contains("belt-umbrella contraption")
+  expect play("dig in the mud with tin; stand on it").starts_with("You tread the cake tin in")
+}
+
 test "after a line that names just one thing or one tool, \"it\" is that thing" {
   parts = Part.all.map(part => copy part.name)
   others =
