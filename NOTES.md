@@ -1,8 +1,6 @@
 # Notes
 
 ## Open questions
-- **Does every failure break something?** SPEC.md says that a failed contraption breaks at its weakest loaded joint. Here it does whenever a joint is given more than it can bear. A tool that falls short, droops, bows or loses its grip before then stays whole, and the narrator names the part or joint at fault. A single object has no joint, so it never breaks.
-- **Can you lose?** SPEC.md promises an arrival, so every finished game ends in one. If you're still stuck when the christening is over, the farmer lifts you out.
 - **Should a lashing get muddy?** Here it doesn't. Lash the cake to the newspaper with the scarf, tread them in, take them out and untie them, and the scarf is clean, so the great-aunt says nothing. It could be muddied like the pieces.
 - **Should a lashing's weight help a throw?** Here it counts for sinking and dragging, but not for throwing. It could count for all three.
 - **Should the closing paragraph notice more mud?** It does on the hat, scarf, cake and spoon, if they're tied to nothing. A muddy belt leaves your suit "spotless", and a cake that's still tied to something is marked down the same, clean or not.
@@ -18,10 +16,11 @@
 7. The closing paragraph tells the truth about the state I'm in.
 
 ## Other rules that a player would notice
-- The game starts at 10:25. Each action takes a minute, even if it fails, except the one that frees you. Looking, hints and UNDO take none. The walk to church takes 5 minutes, or 8 in one boot. At 11:30 the farmer lifts you out, without the boot.
+- The game starts at 10:25. Each action takes a minute, even if it fails, except the one that frees you. Looking, hints and UNDO take none. The walk to church takes 5 minutes, or 8 in one boot. At 11:30 the farmer lifts you out, without the boot, so every finished game ends in an arrival.
 - The mud holds with 60kg, and your free leg pushes 10kg. Digging takes off up to 15kg, and each foothold adds its worth. A pull, a lever or a line has to make up the rest.
 - A contraption is one chain, and grows only at its ends. Each joint overlaps by up to 10cm. It's turned round by itself if that puts a hook farther out.
 - The working end is the farthest part that suits the job, and joints beyond it aren't loaded. A hook's joints are pulled, and a lever's or a spade's are bent. Of two equally weak joints, the one nearer the hand breaks. If a part and a joint would give at the same load, the part slips or bows and the joint stays whole.
+- A tool that falls short, droops, bows or slips stays whole. A single object has no joint, so it never breaks.
 - Your arm reaches 80cm. A tool that would droop is thrown instead, which needs weight at the tip, not counting lashings, and only catches something broad, the gate or the tractor.
 - After a break you keep the handle's side. The rest lands as far off as the joint was, but no farther than what it had caught, or sinks if that's within your reach or you were levering or digging. A lashing's cord drops in the mud.
 - Only what's beside your boot sinks. A narrow thing is gone for good after 8 minutes, and a broad one is a foothold after 4, or at once if you stand on it. Something of a kilo or more takes half as long. Footholds stay behind when you leave.
