@@ -85,6 +85,18 @@ test "what was trodden in and taken back arrives muddy" {
   expect closing("stand on tin; take tin; give up").contains("passed off as chocolate")
 }
 
+test "a muddy belt leaves you mud round the waist" {
+  expect closing("drop belt; take belt; give up")
+    .contains("up the aisle. You are mud round the waist. Your hat is still in the field.")
+}
+
+test "mud on the cake is noticed when it's in a contraption" {
+  muddy_cake = "dig with tin; dig with tin; dig with tin; twist hanger round tin"
+  expect closing("{get_plank}; {muddy_cake}; tie belt to twine; hook gate with it").contains(
+    "The cake has to be untied before it can be cut. There is mud on the cake, too. The baby gets"
+  )
+}
+
 test "the paragraph is true at every minute, with or without each stain and the boot" {
   var world = World.new(), heard = Listener.new(World.new())
   heard.has_boot = each(true, false)
