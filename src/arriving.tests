@@ -1,6 +1,7 @@
 // What a true closing paragraph says, worked out from what a listener has heard.
 import ./listening { Listener, called }
 import ./parts { Part }
+import ./wording { listed }
 import ./world { World }
 
 // A phrase that belongs in the paragraph exactly if `is_true`, and what it counts against you.
@@ -11,7 +12,6 @@ fn fact(phrase: Str, is_true: Bool, shame: Int = 0) -> Fact { Fact { phrase, is_
 fn about_you(heard: Listener) -> List<Fact> {
   time = heard.now + if heard.has_boot { 5 } else { 8 }
   past_ten = time - 600
-  is_spotless = not (heard.has_muddy_hands or heard.has_fallen or heard.was_ploughed)
   [
     fact("St Swithin's at {time / 60}:{(time % 60).zero_pad(2)},", true),
     fact("shown to your pew", past_ten <= 50),
@@ -20,10 +20,6 @@ fn about_you(heard: Listener) -> List<Fact> {
     fact("for the photographs", past_ten >= 90, 5),
     fact("both boots", heard.has_boot),
     fact("one boot", not heard.has_boot, 2),
-    fact("to the elbows", heard.has_muddy_hands, 1),
-    fact("down the back", heard.has_fallen, 1),
-    fact("with a furrow", heard.was_ploughed, 2),
-    fact("spotless", is_spotless),
   ]
 }
 
@@ -34,6 +30,29 @@ fn state(heard: Listener, world: World, part: Part) -> State {
   if heard.whereabouts[part] is not :held { return :lost }
   if world.stock.thing(part).pieces.size > 1 { return :tied }
   if heard.muddied.has(part) { :dirty } else { :clean }
+}
+
+// The stains are listed in one sentence, in this order.
+fn about_your_suit(heard: Listener, world: World) -> List<Fact> {
+  stains = [
+    fact("to the elbows", heard.has_muddy_hands, 1),
+    fact("round the waist", state(heard, world, :belt) is :dirty, 1),
+    fact("all down the back", heard.has_fallen, 1),
+    fact("all up the front, with a furrow", heard.was_ploughed, 2),
+  ]
+
+  shown = stains.filter(stain => stain.is_true).map(stain => stain.phrase)
+  [fact("spotless", shown.is_empty()), fact("You are mud {listed(shown)}.", not shown.is_empty())]
+    + stains
+}
+
+// The mud on something that's tied up comes straight after the remark on its being tied.
+fn mud_too(heard: Listener, world: World, part: Part, remark: Str, noun: Str) -> List<Fact> {
+  is_true = state(heard, world, part) is :tied and heard.muddied.has(part)
+  [
+    fact("mud on the {noun}", is_true, 1),
+    fact("{remark}. There is mud on the {noun}, too.", is_true),
+  ]
 }
 
 pub fn about_your_things(heard: Listener, world: World) -> List<Fact> {
@@ -61,11 +80,15 @@ pub fn about_your_things(heard: Listener, world: World) -> List<Fact> {
     fact("awaits an archaeologist", spoon is :lost, 2),
     fact("hook-shaped", spoon is not :lost and world.stock.piece(:spoon).body.shape is :hooked, 1),
   ]
+    + mud_too(heard, world, :hat, "a component", "hat")
+    + mud_too(heard, world, :scarf, "is tied to", "scarf")
+    + mud_too(heard, world, :tin, "can be cut", "cake")
+    + mud_too(heard, world, :spoon, "attached to it", "spoon")
 }
 
 // All that the paragraph might say of you and your things, and the verdict that follows from it.
 pub fn facts(heard: Listener, world: World) -> List<Fact> {
-  known = about_you(heard) + about_your_things(heard, world)
+  known = about_you(heard) + about_your_suit(heard, world) + about_your_things(heard, world)
   shame = known.filter(each_fact => each_fact.is_true).sum(each_fact => each_fact.shame)
   known + [
     fact("named after you", shame == 0),

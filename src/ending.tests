@@ -1,7 +1,9 @@
 import ./arriving { mistakes_in }
 import ./game { Game }
+import ./joints { Joint }
 import ./listening { Listener }
 import ./playing { play, type_in, waits }
+import ./things { Stock }
 import ./world { Exit }
 
 fn closing(commands: Str) -> Text {
@@ -108,7 +110,39 @@ test "the paragraph is true at every minute, with or without each stain and the 
   world.has_muddy_hands = heard.has_muddy_hands
   heard.has_fallen = world.falls > 0
   heard.was_ploughed = world.exit == :hauled_out(:tractor)
+  if each(true, false) {
+    world.stock.muddy(:belt)
+    heard.muddied.add(:belt)
+  }
+
   for now in 10 * 60 + 25..=11 * 60 + 30 {
+    world.now = now
+    heard.now = now
+    expect mistakes_in(closing_paragraph(world), heard, world) == []
+  }
+}
+
+test "mud on a belonging is told truly, whether it's loose, a piece, a lashing or left behind" {
+  var world = World { stock: Stock.new(part => part.body(), _ => :carried) }
+  part = each(Part.all)
+  world.stock.muddy(part)
+
+  [near, far, ..] = Part.all.filter(other => other != part) else panic("there are many parts")
+  joint = Joint { fastening: :lashing, max_pull: 1, max_bend: 1 }
+  match each("loose", "piece", "lashing") {
+    "piece" => world.stock.join(near, part, joint, none)
+    "lashing" => world.stock.join(near, far, joint, part)
+    else => {}
+  }
+
+  if each(true, false) { world.stock.move(part, :swallowed) }
+  var heard = Listener.new(world)
+  heard.muddied.add(part)
+
+  // The boot and the time move the total, so that a point too few or too many changes a verdict.
+  world.has_boot = each(true, false)
+  heard.has_boot = world.has_boot
+  for now in [10 * 60 + 25, 11 * 60, 11 * 60 + 30] {
     world.now = now
     heard.now = now
     expect mistakes_in(closing_paragraph(world), heard, world) == []
