@@ -3,7 +3,6 @@
 ## Open questions
 - **Should a lashing get muddy?** Here it doesn't. Lash the cake to the newspaper with the scarf, tread them in, take them out and untie them, and the scarf is clean, so the great-aunt says nothing. It could be muddied like the pieces.
 - **Should a lashing's weight help a throw?** Here it counts for sinking and dragging, but not for throwing. It could count for all three.
-- **Should the closing paragraph notice more mud?** It does on the hat, scarf, cake and spoon, if they're tied to nothing. A muddy belt leaves your suit "spotless", and a cake that's still tied to something is marked down the same, clean or not.
 - **What should AGAIN repeat after a refused command?** Here it's the last action that was played, so DIG, a cast at an absent ewe and then AGAIN digs. It could retry the refused command.
 
 ## Rules that must always hold
@@ -13,7 +12,7 @@
 4. I can't take a step: I only get what my arm or my tool really reaches.
 5. What I drop sinks slowly enough to be snatched back, and only something broad becomes a foothold.
 6. A command that's refused or misunderstood costs me nothing.
-7. The closing paragraph tells the truth about the state I'm in.
+7. The closing paragraph tells the truth about the state I'm in, mud included.
 
 ## Other rules that a player would notice
 - The game starts at 10:25. Each action takes a minute, even if it fails, except the one that frees you. Looking, hints and UNDO take none. The walk to church takes 5 minutes, or 8 in one boot. At 11:30 the farmer lifts you out, without the boot, so every finished game ends in an arrival.
@@ -26,6 +25,7 @@
 - Only what's beside your boot sinks. A narrow thing is gone for good after 8 minutes, and a broad one is a foothold after 4, or at once if you stand on it. Something of a kilo or more takes half as long. Footholds stay behind when you leave.
 - A lever needs a foothold, and gives 1kg for every 4cm of its length.
 - Mud gets on every piece of what lies in it, and on the working end of a lever or a spade, even if the attempt fails. It never comes off. A cord stays clean for as long as it's a lashing.
+- The closing paragraph notices mud on the hat, scarf, cake and spoon if you bring them, even as pieces or lashings. A muddy belt that you bring tied to nothing leaves you "mud round the waist". Each counts 1 against you.
 - A line that has to pull more than 25kg takes you out of your boot. If a line to the gate or the tractor breaks, you fall over.
 - The ewe, the feed sack and the spaniel each stay 5 minutes in every 15, until you take what they bring. The tractor stays 5 in every 20.
 - A command that names something with no share in its action, such as DIG TIN or UNDO BELT, or has a small word that could mean another action, such as PUT SPOON BACK, is questioned and costs nothing. So are AGAIN with a tool, and a list such as BEND HANGER AND SPOON, unless the verb or TOGETHER asks for a joint.

@@ -50,6 +50,11 @@ fn dirt(world: World) -> Remark {
     shame += 1
   }
 
+  if fate_of(world, :belt) is :muddy {
+    stains.push("round the waist")
+    shame += 1
+  }
+
   if world.falls > 0 {
     stains.push("all down the back")
     shame += 1
@@ -91,11 +96,22 @@ table comment(part: Part, fate: Fate) -> (Str, Size)? {
   _         | _                         => none
 }
 
+// What's said of the mud on a part that's built in, whose comment only says that it's tied up.
+table mud_comment(part: Part) -> Str? {
+  :hat   => "There is mud on the hat, too."
+  :scarf => "There is mud on the scarf, too."
+  :tin   => "There is mud on the cake, too."
+  :spoon => "There is mud on the spoon, too."
+  else   => none
+}
+
 fn belongings(world: World) -> List<Remark> {
   var remarks = List<Remark>()
   for part in noticed {
-    if comment(part, fate_of(world, part)) is some((text, shame)) {
-      remarks.push(Remark { text, shame })
+    fate = fate_of(world, part)
+    if comment(part, fate) is some((text, shame)) { remarks.push(Remark { text, shame }) }
+    if fate is :built_in and world.stock.piece(part).is_muddy and mud_comment(part) is some(text) {
+      remarks.push(Remark { text, shame: 1 })
     }
   }
 
