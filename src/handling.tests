@@ -41,6 +41,12 @@ test "a foothold can be taken up again, and it's muddy" {
   expect play("stand on tin; take tin; i").contains("muddy cake tin")
 }
 
+test "a lashing that has lain in the mud comes out muddy" {
+  scene = "tie tin to newspaper with scarf; stand on tin; take tin; dismantle tin"
+  expect play("{scene}; i").lines().has("  muddy scarf: 1.40m, limp, no grip")
+  expect play("{scene}; give up").contains("The great-aunt sees what is on her scarf.")
+}
+
 test "an action takes a minute, and a refusal takes none" {
   var game = Game.new()
   _ = type_in(
