@@ -103,12 +103,8 @@ fn Listener.hear_of_moves(edit self, story: Str, thing: Thing) {
 const units = ascii_set("cm")
 
 fn Listener.move(edit self, thing: Thing, whereabouts: Whereabouts) {
-  for piece in thing.pieces {
+  for piece in thing.pieces + thing.links.filter_map(link => link.cord) {
     @whereabouts[piece.part] = whereabouts
     if whereabouts is :sinking | :underfoot { @muddied.add(piece.part) }
-  }
-
-  for link in thing.links {
-    if link.cord is some(cord) { @whereabouts[cord.part] = whereabouts }
   }
 }
