@@ -1,7 +1,6 @@
 # Notes
 
 ## Open questions
-- **Should a lashing get muddy?** Here it doesn't. Lash the cake to the newspaper with the scarf, tread them in, take them out and untie them, and the scarf is clean, so the great-aunt says nothing. It could be muddied like the pieces.
 - **Should a lashing's weight help a throw?** Here it counts for sinking and dragging, but not for throwing. It could count for all three.
 - **What should AGAIN repeat after a refused command?** Here it's the last action that was played, so DIG, a cast at an absent ewe and then AGAIN digs. It could retry the refused command.
 
@@ -24,7 +23,7 @@
 - After a break you keep the handle's side. The rest lands as far off as the joint was, but no farther than what it had caught, or sinks if that's within your reach or you were levering or digging. A lashing's cord drops in the mud.
 - Only what's beside your boot sinks. A narrow thing is gone for good after 8 minutes, and a broad one is a foothold after 4, or at once if you stand on it. Something of a kilo or more takes half as long. Footholds stay behind when you leave.
 - A lever needs a foothold, and gives 1kg for every 4cm of its length.
-- Mud gets on every piece of what lies in it, and on the working end of a lever or a spade, even if the attempt fails. It never comes off. A cord stays clean for as long as it's a lashing.
+- Mud gets on every piece and lashing of what lies in it, and on just the working piece of a lever or a spade, even if the attempt fails. It never comes off.
 - The closing paragraph notices mud on the hat, scarf, cake and spoon if you bring them, even as pieces or lashings. A muddy belt that you bring tied to nothing leaves you "mud round the waist". Each counts 1 against you.
 - A line that has to pull more than 25kg takes you out of your boot. If a line to the gate or the tractor breaks, you fall over.
 - The ewe, the feed sack and the spaniel each stay 5 minutes in every 15, until you take what they bring. The tractor stays 5 in every 20.

@@ -74,6 +74,13 @@ test "the mud goes on the part that went under the heel, and not on what dangles
   expect not closing.contains("great-aunt")
 }
 
+test "digging or levering doesn't muddy the lashing that holds the working end on" {
+  work =
+    "stand on paper; tie spoon to umbrella with scarf; reverse it; {each("dig", "lever")} with it"
+  inventory = play("{work}; dismantle spoon; i")
+  expect inventory.contains("muddy spoon") and inventory.contains("\n  scarf:")
+}
+
 const long_line =
   "extend umbrella; z; z; take twine with umbrella; tie belt to twine; tie umbrella to belt"
 

@@ -200,12 +200,16 @@ pub fn Stock.move(edit self, part: Part, place: Place) {
   @things[index_of(@things, part)].place = place
 }
 
-// A lashing is wound too tightly to get dirty.
+// Muddies just that part, whether it's a piece or a lashing.
 pub fn Stock.muddy(edit self, part: Part) {
   claim every other: Part { @place_of(other) == (old self).place_of(other) }
 
   edit thing = @things[index_of(@things, part)]
-  if thing.position(part) is some(at) { thing.pieces[at].is_muddy = true }
+  if thing.position(part) is some(at) {
+    thing.pieces[at].is_muddy = true
+  } else if thing.links.find_where(link => link.cord?.part == part) is some(at) {
+    if edit thing.links[at].cord is some(cord) { cord.is_muddy = true }
+  }
 }
 
 pub fn Stock.reshape(edit self, part: Part, shape: Shape) {

@@ -129,7 +129,7 @@ fn World.let_things_sink(edit self) -> List<Event> {
 fn World.muddy_each_piece(edit self, thing: Thing) {
   claim every part: Part { @stock.place_of(part) == (old @stock).place_of(part) }
 
-  for piece in thing.pieces { @stock.muddy(piece.part) }
+  for piece in thing.all_pieces() { @stock.muddy(piece.part) }
 }
 
 spec fn is_in_mud(place: Place) -> Bool { place is :sinking(_) | :foothold | :swallowed }
