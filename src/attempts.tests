@@ -33,6 +33,13 @@ test "something slender needs a pole, and the narrator says where a line droops"
   expect play(get_cane).contains("the cane is yours")
 }
 
+test "the lashing that holds a hook on helps to carry a throw" {
+  expect play("bend hanger; tie hanger to belt with scarf; take hat with it")
+    .starts_with("You whirl the belt-hanger contraption round and let fly, and it catches the hat.")
+  expect play("bend hanger; tie hanger to belt with bootlace; take hat with it")
+    .contains("too light to carry, and flops down after 1.45m, short of the hat.")
+}
+
 test "a failed contraption breaks at its weakest loaded joint, which is named" {
   var game = Game.new()
   story = type_in(
