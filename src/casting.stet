@@ -103,9 +103,18 @@ spec fn stays_level(tool: Tool, tip: Size) -> Bool {
     and every at in 0..tip { holds_up(tool.joints[at].max_bend, tool.span(at + 1, tip)) }
 }
 
+// The hook, the joint that holds it on, and all that's beyond it.
+spec fn thrown_grams(tool: Tool, tip: Size) -> Int {
+  require tip < tool.bodies.size
+
+  tool.bodies[tip].make.grams
+    + (if tip > 0 { tool.joints[tip - 1].grams } else { 0 })
+    + tool.bodies[tip + 1..].sum(body => body.make.grams)
+    + tool.joints[tip..].sum(joint => joint.grams)
+}
+
 spec fn carries(tool: Tool, tip: Size, target: Target) -> Bool {
-  tip < tool.bodies.size
-    and target.distance <= 100 + tool.bodies[tip..].sum(body => body.make.grams)
+  tip < tool.bodies.size and target.distance <= 100 + thrown_grams(tool, tip)
 }
 
 spec fn explains(tool: Tool, target: Target, miss: Miss) -> Bool {
@@ -113,7 +122,9 @@ spec fn explains(tool: Tool, target: Target, miss: Miss) -> Bool {
   match miss {
     :no_hook => false
     :short(gap) => gap > 0 and target.distance == 80 + tool.span(0, tip) + gap
-    :too_light_to_throw(spot, _) => droops_at(tool, tip, spot) and not carries(tool, tip, target)
+    :too_light_to_throw(spot, range) => droops_at(tool, tip, spot)
+      and not carries(tool, tip, target)
+      and range == 100 + thrown_grams(tool, tip)
     :too_slender_to_throw_at(spot) => droops_at(tool, tip, spot) and not target.is_broad
   }
 }

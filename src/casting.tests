@@ -1,5 +1,10 @@
+import random
 import ./body { Body, Make }
 import ./joints { Joint }
+import ./parts { Part }
+import ./things { Stock, Thing }
+import ./workshop
+import ./world { World }
 
 // Two parts of a metre each, which reach 270cm with the arm. The second has the hook.
 fn tool(handle_stiffness: Kg, max_bend: Kg, tip_stiffness: Kg, tip_grams: Int = 0) -> Tool {
@@ -38,4 +43,39 @@ test "a line can be thrown as far as its tip's weight carries it, at something b
 
 test "what's caught loads the joints" {
   expect cast(tool(9, 9, 9), target(200, load: 6)) == :caught(false, :breaks(0, 5))
+}
+
+// Weighs the pieces from the hook outward, and each cord that's wound on one of them.
+fn far_end_grams(thing: Thing, hook: Size) -> Int {
+  far_end = thing.pieces[hook..].map(piece => piece.part)
+  var grams = far_end.sum(part => part.body().make.grams)
+  for at, link in thing.links {
+    is_on_far_end = far_end.has(thing.pieces[at].part) or far_end.has(thing.pieces[at + 1].part)
+    if is_on_far_end and link.cord is some(cord) { grams += cord.part.body().make.grams }
+  }
+
+  grams
+}
+
+test "whatever is built, a throw is carried by its far end and the lashings on that" (seed: u64) {
+  var rng = random.new(seed), parts = Part.all.map(part => part)
+  rng.shuffle(edit parts)
+  var world = World { stock: Stock.new(part => part.body(), _ => :carried) }
+  rods = parts.filter(part => not part.body().is_cord())
+
+  // Each cord either lashes a rod on, or is knotted on as a piece.
+  for at, cord in parts.filter(part => part.body().is_cord()) {
+    end = world.stock.thing(rods[0]).tip().part
+    _ = if rng.below(4) == 0 {
+      workshop.join(edit world, cord, end, :tie)
+    } else {
+      workshop.lash(edit world, rods[at + 1], end, cord)
+    }
+
+    if rng.below(2) == 0 { world.stock.reverse(end) }
+    thing = world.stock.thing(end)
+    for hook in 0..thing.pieces.size {
+      expect throwing_range(thing.tool(), hook) == 100 + far_end_grams(thing, hook)
+    }
+  }
 }

@@ -6,7 +6,8 @@ pub type Fastening = knot | lashing | wedge | twist
 // A hook or a line is pulled along its length. A lever or a spade is bent across it.
 pub type Strain = pull | bend
 
-pub data Joint { fastening: Fastening, max_pull: Kg, max_bend: Kg }
+// Only a lashing weighs anything, since no other joint uses up a cord.
+pub data Joint { fastening: Fastening, max_pull: Kg, max_bend: Kg, grams: Int = 0 }
 
 pub fn Joint.limit(self, strain: Strain) -> Kg {
   match strain {
