@@ -1,7 +1,6 @@
 # Notes
 
 ## Open questions
-- **Should a lashing's weight help a throw?** Here it counts for sinking and dragging, but not for throwing. It could count for all three.
 - **What should AGAIN repeat after a refused command?** Here it's the last action that was played, so DIG, a cast at an absent ewe and then AGAIN digs. It could retry the refused command.
 
 ## Rules that must always hold
@@ -19,7 +18,7 @@
 - A contraption is one chain, and grows only at its ends. Each joint overlaps by up to 10cm. It's turned round by itself if that puts a hook farther out.
 - The working end is the farthest part that suits the job, and joints beyond it aren't loaded. A hook's joints are pulled, and a lever's or a spade's are bent. Of two equally weak joints, the one nearer the hand breaks. If a part and a joint would give at the same load, the part slips or bows and the joint stays whole.
 - A tool that falls short, droops, bows or slips stays whole. A single object has no joint, so it never breaks.
-- Your arm reaches 80cm. A tool that would droop is thrown instead, which needs weight at the tip, not counting lashings, and only catches something broad, the gate or the tractor.
+- Your arm reaches 80cm. A tool that would droop is thrown instead, which needs weight at the tip, and only catches something broad, the gate or the tractor. That weight is the hook, every piece beyond it, and every lashing on one of those, including the one that holds the hook on.
 - After a break you keep the handle's side. The rest lands as far off as the joint was, but no farther than what it had caught, or sinks if that's within your reach or you were levering or digging. A lashing's cord drops in the mud.
 - Only what's beside your boot sinks. A narrow thing is gone for good after 8 minutes, and a broad one is a foothold after 4, or at once if you stand on it. Something of a kilo or more takes half as long. Footholds stay behind when you leave.
 - A lever needs a foothold, and gives 1kg for every 4cm of its length.

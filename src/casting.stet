@@ -40,9 +40,10 @@ fn droop(tool: Tool, tip: Size) -> Spot? {
   none
 }
 
-// It's the weight at the far end that carries a line.
+// It's the weight at the far end that carries a line, from the joint that holds the hook outward.
 fn throwing_range(tool: Tool, tip: Size) -> Cm {
-  100 + tool.bodies[tip..].sum(body => body.make.grams)
+  lashings = tool.joints[max(tip - 1, 0)..].sum(joint => joint.grams)
+  100 + tool.bodies[tip..].sum(body => body.make.grams) + lashings
 }
 
 // Holds the tool out if it's stiff enough, and otherwise throws it.

@@ -32,7 +32,12 @@ fn knot(a: Body, b: Body) -> Joint? {
 pub fn lashing(a: Body, b: Body, cord: Body) -> Joint? {
   if not cord.is_cord() { return none }
   weakest = min(cord.make.strength, min(a.make.strength, b.make.strength))
-  Joint { fastening: :lashing, max_pull: weakest, max_bend: weakest * 2 / 3 }
+  Joint {
+    fastening: :lashing,
+    max_pull: weakest,
+    max_bend: weakest * 2 / 3,
+    grams: cord.make.grams,
+  }
 }
 
 // Pushes the end of either object into the other. That resists bending, but pulls out easily.
