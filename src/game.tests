@@ -23,6 +23,15 @@ test "\"again\" repeats the last action" {
   expect play("again") == "You haven't done anything yet."
 }
 
+test "\"again\" doesn't go back past a refusal" {
+  var game = Game.new()
+  expect type_in(edit game, "dig with tin; take twine with umbrella; look; again")
+    == "There's no sign of the ewe just now."
+  expect game.status() == "[10:26, and the mud is winning by 45kg]"
+  expect type_in(edit game, "wait; again").starts_with("You stand in a field.")
+  expect play("stand on spoon; undo; again") == play("stand on spoon")
+}
+
 test "following the hints gets you out" {
   var game = Game.new()
   steps = [
