@@ -237,3 +237,66 @@ test "typing a hint's commands leaves you holding every object that they name" {
 
   expect followed >= 30
 }
+
+// Each of these is understood, and is then either played or refused.
+const actions: List<Text> = [
+  "wait",
+  "dig with tin",
+  "dig with belt",
+  "drop spoon",
+  "take spoon",
+  "stand on paper",
+  "extend umbrella",
+  "take twine with umbrella",
+  "tie belt to scarf",
+  "tie tin to umbrella with lace",
+  "untie belt",
+  "lever with umbrella",
+  "hook tractor with umbrella",
+]
+
+// These are misunderstood or questioned, or never take time.
+const asides: List<Text> = [
+  "frob", "drop", "dig tin", "put spoon back", "again with tin", "look", "hint", "go north", "eat",
+]
+
+test "AGAIN is the same as retyping the latest action that was refused, or played and not undone" (
+  seed: u64,
+) {
+  var rng = random.new(seed), game = Game.new(), played = List<Text>(), refused: Text? = none
+  for _ in 0..30 {
+    before = game.world.now
+    latest = refused else played.last()
+    var action: Text? = none
+    match rng.below(6) {
+      0 => _ = game.respond(asides[rng.below(asides.size)])
+      1 => {
+        _ = game.respond("undo")
+        if played.pop() is not none { refused = none }
+      }
+      2 | 3 => {
+        var retyped = copy game
+        expected = if latest is some(line) {
+          retyped.respond(line)
+        } else {
+          "You haven't done anything yet."
+        }
+
+        expect (latest, game.respond("again")) == (latest, expected)
+        expect game.world == retyped.world
+        if refused is not none { expect game.world.now == before }
+        action = latest
+      }
+      else => {
+        line = actions[rng.below(actions.size)]
+        _ = game.respond(line)
+        action = line
+      }
+    }
+
+    if action is some(line) {
+      refused = if game.world.now == before { line } else { none }
+      if refused is none { played.push(line) }
+    }
+  }
+}
