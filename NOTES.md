@@ -1,7 +1,7 @@
 # Notes
 
 ## Open questions
-- **What should AGAIN repeat after a refused command?** Here it's the last action that was played, so DIG, a cast at an absent ewe and then AGAIN digs. It could retry the refused command.
+None.
 
 ## Rules that must always hold
 1. Every part is always in exactly one place. Nothing I tie, break or drop is doubled or forgotten.
@@ -9,7 +9,7 @@
 3. What works depends on properties and never on names, so an equally suitable object works too.
 4. I can't take a step: I only get what my arm or my tool really reaches.
 5. What I drop sinks slowly enough to be snatched back, and only something broad becomes a foothold.
-6. A command that's refused or misunderstood costs me nothing.
+6. A command that's refused or misunderstood costs me nothing, and nor does repeating a refused one.
 7. The closing paragraph tells the truth about the state I'm in, mud included.
 
 ## Other rules that a player would notice
@@ -27,6 +27,7 @@
 - A line that has to pull more than 25kg takes you out of your boot. If a line to the gate or the tractor breaks, you fall over.
 - The ewe, the feed sack and the spaniel each stay 5 minutes in every 15, until you take what they bring. The tractor stays 5 in every 20.
 - A command that names something with no share in its action, such as DIG TIN or UNDO BELT, or has a small word that could mean another action, such as PUT SPOON BACK, is questioned and costs nothing. So are AGAIN with a tool, and a list such as BEND HANGER AND SPOON, unless the verb or TOGETHER asks for a joint.
+- AGAIN retries the latest refused action, if there has been one since an action was last played or undone. Otherwise it repeats the latest that was played and not undone. It passes over lines that were misunderstood or questioned, and commands that never take time, such as LOOK or a walk.
 - Once the mud has lost, walking gets you out as PULL does, unless the command names more than a place or a direction. There's no UNDO once you're out.
 - IT means the first thing named in the latest command that named any, though a tool comes before a place or a passer. WITH IT means the latest tool.
 - CONTRAPTION, TOOL, LINE and POLE mean the newest such contraption in hand, or else the latest tool if it's of that kind. HOOK, LOOP and TUBE mean the only one there is, or the one that you last named. Otherwise you're asked.

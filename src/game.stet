@@ -35,9 +35,17 @@ data Step { before: World, action: Action }
 pub type Game {
   world: World,
   history: List<Step> = [],
+  refused: Action? = none,  // The latest action that was refused, until one is played or undone.
   it: Noun? = none,
   tool: Part? = none,
   pub readonly is_over: Bool = false,
+}
+  // It would be refused again, since the world hasn't changed.
+  claim if @refused is some(action) { is_refused(@world, action) }
+
+fn is_refused(world: World, action: Action) -> Bool {
+  _ = turn.play(world, action) catch _ { return true }
+  false
 }
 
 pub fn Game.new() -> Game { Game { world: World.new() } }
@@ -75,7 +83,7 @@ pub fn Game.respond(edit self, line: Str) -> Text {
   }
 }
 
-// All is the same, except perhaps what "it" means.
+// All is the same, except perhaps what "it" and AGAIN mean.
 spec fn Game.stands_as(self, before: Game) -> Bool {
   @world == before.world and @history == before.history and @is_over == before.is_over
 }
@@ -122,6 +130,9 @@ fn Game.obey(edit self, said: Sentence) -> Text {
 
   claim if said.verb is :walk and (old @world).shortfall() > 0 { @stands_as(old self) }
 
+  // Nor does it cost anything to repeat what was refused.
+  claim if said.verb is :again and old @refused is not none { @stands_as(old self) }
+
   // Apart from UNDO, whatever changes the game without ending it takes one minute.
   claim if said.verb is not :undo and not @is_over {
     @stands_as(old self) or @world.now == (old @world).now + 1
@@ -148,8 +159,8 @@ fn Game.obey(edit self, said: Sentence) -> Text {
     :pull => @act(said, orders.pull(said))
     :lever => @act(said, orders.lever(said))
     :give_up => @act(said, :give_up)
-    :again => match @history.last() {
-      some(step) => @act(said, orders.again(said, step.action))
+    :again => match @refused else @history.last()?.action {
+      some(latest) => @act(said, orders.again(said, latest))
       none => "You haven't done anything yet."
     }
     :undo => {
@@ -188,7 +199,12 @@ fn Game.act(edit self, said: Sentence, action: Action) -> Text {
   claim if succeeds and not @is_over { @world.now == (old @world).now + 1 }
 
   understanding.confirm(said, action, @world.stock)
-  played = turn.play(@world, action)
+  played = turn.play(@world, action) catch refusal {
+    @refused = action
+    fail refusal
+  }
+
+  @refused = none
   @history.push(Step { before: replace(edit @world, played.world), action })
   @is_over = @world.exit is not none
   var paragraphs = played.events.map(event => narrator.tell(event, @world))
@@ -199,5 +215,6 @@ fn Game.act(edit self, said: Sentence, action: Action) -> Text {
 fn Game.undo(edit self) -> Text {
   step = @history.pop() else return "There's nothing to undo, short of the footpath."
   @world = step.before
+  @refused = none
   "On second thoughts, it's still {clock(@world.now)} and you never did that."
 }
