@@ -74,6 +74,10 @@ test "nor does a step on to something misspelt or unnamed, or after a passer" {
   expect costs_nothing(loosened, line)
 }
 
+test "once the mud has lost, \"go to the christening\" gets you out" {
+  expect play("{loosened}; go to the christening").contains("you step out of the mud")
+}
+
 test "a line with a word that the game doesn't know never costs anything" {
   var scene = Game.new()
   _ = type_in(edit scene, each("stand on paper; extend umbrella", loosened))
