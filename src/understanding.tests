@@ -78,6 +78,32 @@ test "once the mud has lost, \"go to the christening\" gets you out" {
   expect play("{loosened}; go to the christening").contains("you step out of the mud")
 }
 
+// The answers to a line and to a look at "it", and the state of the game after the line.
+fn effect_of(scene: Game, line: Str) -> (Text, Text, Text, Bool) {
+  var game = copy scene
+  answer = game.respond(line)
+  (answer, game.respond("x it"), game.status(), game.is_over)
+}
+
+test "however you set off for the christening, it's the same as setting off for the church" {
+  var scene = Game.new()
+  _ = type_in(edit scene, each("x tin", loosened))
+  for verb in sentence.Verb.walk.words.words() {
+    for rest in [
+      "X",
+      "to X",
+      "to the X",
+      "towards my X",
+      "over the gate to the X",
+      "to the X cake",
+    ] {
+      line = "{verb} {rest}"
+      expect (line, effect_of(scene, line.replace("X", "christening")))
+        == (line, effect_of(scene, line.replace("X", "church")))
+    }
+  }
+}
+
 test "a line with a word that the game doesn't know never costs anything" {
   var scene = Game.new()
   _ = type_in(edit scene, each("stand on paper; extend umbrella", loosened))
