@@ -124,7 +124,7 @@ table goes_with(action: Action, landmark: Landmark) -> Bool {
 }
 
 const ways_to_walk =
-  "to towards out from away over through across home north south east west n s e w"
+  "to towards out from away over through across home christening north south east west n s e w"
 
 fn fits(word: Str, said: Sentence, action: Action) -> Bool {
   if said.verb is :walk { return is_among(word, ways_to_walk) }
