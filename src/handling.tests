@@ -29,6 +29,11 @@ test "treading makes a foothold at once, but only of something broad that's to h
   expect play("stand on plank").contains("Your arm won't reach the plank.")
 }
 
+test "stepping on something makes a foothold of it" {
+  expect play("step on tin").starts_with("You tread the cake tin in")
+  expect play("step onto the newspaper").starts_with("You tread the newspaper in")
+}
+
 test "a lashing's weight counts, so it can tip a contraption over a kilo" {
   heavy = "tie umbrella to newspaper with belt; tie tape to umbrella with scarf; drop it; z"
   light = "tie umbrella to newspaper with belt; tie tape to umbrella with lace; drop it; z"
