@@ -1,4 +1,5 @@
 import ./game { Game }
+import ./parts { Part }
 import ./playing { play, type_in }
 
 // Whether a line leaves the game as it was, after some commands have set the scene.
@@ -102,6 +103,28 @@ test "however you set off for the christening, it's the same as setting off for 
         == (line, effect_of(scene, line.replace("X", "church")))
     }
   }
+}
+
+test "stepping on an object is the same as standing on it, whatever it's called" {
+  var scene = Game.new()
+  _ = type_in(edit scene, each("tie paper to belt; x tin", "{loosened}; x hat"))
+  names = Part.all.map(part => copy part.label) + [
+    "it", "that", "contraption", "belt-newspaper", "muddy tin", "tin with my foot", "tin and hat",
+  ]
+  for way in ["on", "onto", "on the", "up onto my"] {
+    for name in names + ["tni", "teh tin"] {
+      rest = "{way} {name}"
+      expect (rest, effect_of(scene, "step {rest}")) == (rest, effect_of(scene, "stand {rest}"))
+    }
+  }
+}
+
+test "a step on to a misspelt object costs nothing" {
+  expect costs_nothing(each("look", loosened), each("step on tni", "step onto teh tin"))
+}
+
+test "a step on to a place is still a walk" {
+  expect play(each("step onto the grass", "step out on to the field")).starts_with("You set off.")
 }
 
 test "a line with a word that the game doesn't know never costs anything" {
