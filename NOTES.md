@@ -28,6 +28,7 @@ None.
 - The ewe, the feed sack and the spaniel each stay 5 minutes in every 15, until you take what they bring. The tractor stays 5 in every 20.
 - A command that names something with no share in its action, such as DIG TIN or UNDO BELT, or has a small word that could mean another action, such as PUT SPOON BACK, is questioned and costs nothing. So are AGAIN with a tool, and a list such as BEND HANGER AND SPOON, unless the verb or TOGETHER asks for a joint.
 - AGAIN retries the latest refused action, if there has been one since an action was last played or undone. Otherwise it repeats the latest that was played and not undone. It passes over lines that were misunderstood or questioned, and commands that never take time, such as LOOK or a walk.
+- STEP ON and STEP ONTO mean STAND ON, whether or not the mud is winning. A step on to a place, such as the grass, is a walk.
 - Once the mud has lost, walking gets you out as PULL does, unless the command names more than a place or a direction. The christening counts as a place. There's no UNDO once you're out.
 - IT means the first thing named in the latest command that named any, though a tool comes before a place or a passer. WITH IT means the latest tool.
 - CONTRAPTION, TOOL, LINE and POLE mean the newest such contraption in hand, or else the latest tool if it's of that kind. HOOK, LOOP and TUBE mean the only one there is, or the one that you last named. Otherwise you're asked.

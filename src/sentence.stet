@@ -182,7 +182,17 @@ fn with_real_verb_first(take words: List<Text>) -> List<Text> {
   words[to + 1..] + ["with"] + words[1..to]
 }
 
-// While you're stuck, you may try to walk anywhere. But "step on the plank" may not be about
+// "Step on the plank" becomes "stand on the plank", but "step onto the grass" is a walk.
+fn with_step_as_stand(take words: List<Text>) -> List<Text> {
+  if words.first() != "step" { return words }
+  rest = words[1..]
+  name = rest.find_where(word => not is_among(word, small_words) and not is_among(word, filler))
+  is_onto = rest[..name else rest.size].any(word => is_among(word, "on onto"))
+  is_a_place = name is some(at) and noun_called(rest[at]) is some(:landmark(_))
+  if is_onto and not is_a_place { ["stand"] + rest } else { words }
+}
+
+// While you're stuck, you may try to walk anywhere. But "go and get the hat" may not be about
 // walking, so all that isn't a place is kept, to be checked before a walk can end the game.
 fn walking(words: [Text]) -> Sentence {
   var sentence = Sentence { verb: :walk }
@@ -200,7 +210,7 @@ fn walking(words: [Text]) -> Sentence {
 }
 
 pub fn parse(line: Str, context: Context) -> Sentence {
-  words = with_real_verb_first(words_of(line, context))
+  words = with_step_as_stand(with_real_verb_first(words_of(line, context)))
   first = words.first() else fail Confusion { reply: "The mud waits. Type HELP for some ideas." }
   verb = verb_for(first)
     else fail Confusion { reply: "I don't know how to \"{first}\". Type HELP for what I do know." }
