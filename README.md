@@ -28,8 +28,9 @@ It ends:
   Otherwise the weakest of them gives, at its own limit. A part gives before an equally weak joint,
   and a joint before an equally weak one that's farther out.
 - **Catching.** A tool catches exactly when its hook reaches, and it either stays level or can be
-  thrown that far at something broad. The kind of miss that's reported is true, as is the spot where
-  it droops or the gap by which it's short.
+  thrown that far at something broad. A throw is carried by the weight of the hook, the joint that
+  holds it on and all that's beyond it. The kind of miss that's reported is true, as is the spot
+  where it droops, the distance at which it flops or the gap by which it's short.
 - **No stepping.** In any turn, what's on a tussock or with a passer stays there, unless you fetch it
   with a tool in hand that reaches it. Your arm alone gets just what's sinking or underfoot.
 - **Getting out.** While the mud is winning, only a line, a lever or the farmer gets you out. A line
@@ -39,10 +40,11 @@ It ends:
   something broad, and never swallows anything broad. Only something broad can be trodden in. A
   contraption's weight includes its lashings.
 - **Cost.** A line that's refused, or reported as not understood, leaves the field, the clock and
-  the undo history as they were. An action that doesn't end the game takes one minute.
+  the undo history as they were. So does AGAIN, when what it retries is a refused action. An action
+  that doesn't end the game takes one minute.
 
 The proofs say nothing of a call that panics. They take as given each shape's length, stiffness and
-grip, each joint's limits, the mud's lead, and whether a passer is in sight.
+grip, each joint's limits and weight, the mud's lead, and whether a passer is in sight.
 
 ## What's checked on every command
 No action is played until it has passed a check against the sentence that was read, and that much is
@@ -61,7 +63,8 @@ go with each action, and when it asks before making a joint or levering.
   listener heard.
 - That success goes by properties. Random games are played twice, once with all the objects' names
   shuffled, and have to go the same way.
-- That the parser reads a line as it was meant, including what "it" or "the hook" stands for.
+- That the parser reads a line as it was meant, including what "it" or "the hook" stands for, and
+  that AGAIN picks the right action to repeat.
 - That each way out can succeed, that UNDO takes back a turn, and that the hints can be followed.
 
 ## Where things are in src/
