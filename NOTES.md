@@ -4,16 +4,20 @@
 None.
 
 ## Rules that must always hold
+Each of these holds in every weather.
 1. Every part is always in exactly one place. Nothing I tie, break or drop is doubled or forgotten.
-2. A contraption that breaks does so at its weakest loaded joint, and only if that joint was overloaded. The narrator names that joint.
+2. A contraption that breaks does so at its weakest loaded joint, as the weather leaves it, and only if that joint was overloaded. The narrator names that joint.
 3. What works depends on properties and never on names, so an equally suitable object works too.
 4. I can't take a step: I only get what my arm or my tool really reaches.
 5. What I drop sinks slowly enough to be snatched back, and only something broad becomes a foothold.
 6. A command that's refused or misunderstood costs me nothing, and nor does repeating a refused one.
 7. The closing paragraph tells the truth about the state I'm in, mud included.
+8. The figures that I'm shown are the ones that are applied, and nothing that the game prints is untrue of the day.
+9. Following the hints from the start gets me to the church by eleven in both boots. No hint recommends what the weather rules out.
 
 ## Other rules that a player would notice
-- The game starts at 10:25. Each action takes a minute, even if it fails, except the one that frees you. Looking, hints and UNDO take none. The walk to church takes 5 minutes, or 8 in one boot. At 11:30 the farmer lifts you out, without the boot, so every finished game ends in an arrival.
+These are fair weather's. The next section has all that bad weather changes.
+- The game starts at 10:25. Each action takes a minute, even if it fails, except the one that frees you. Looking, WEATHER, hints and UNDO take none. The walk to church takes 5 minutes, or 8 in one boot. At 11:30 the farmer lifts you out, without the boot, so every finished game ends in an arrival.
 - The mud holds with 60kg, and your free leg pushes 10kg. Digging takes off up to 15kg, and each foothold adds its worth. A pull, a lever or a line has to make up the rest.
 - A contraption is one chain, and grows only at its ends. Each joint overlaps by up to 10cm. It's turned round by itself if that puts a hook farther out.
 - The working end is the farthest part that suits the job, and joints beyond it aren't loaded. A hook's joints are pulled, and a lever's or a spade's are bent. Of two equally weak joints, the one nearer the hand breaks. If a part and a joint would give at the same load, the part slips or bows and the joint stays whole.
@@ -27,7 +31,7 @@ None.
 - A line that has to pull more than 25kg takes you out of your boot. If a line to the gate or the tractor breaks, you fall over.
 - The ewe, the feed sack and the spaniel each stay 5 minutes in every 15, until you take what they bring. The tractor stays 5 in every 20.
 - A command that names something with no share in its action, such as DIG TIN or UNDO BELT, or has a small word that could mean another action, such as PUT SPOON BACK, is questioned and costs nothing. So are AGAIN with a tool, and a list such as BEND HANGER AND SPOON, unless the verb or TOGETHER asks for a joint.
-- AGAIN retries the latest refused action, if there has been one since an action was last played or undone. Otherwise it repeats the latest that was played and not undone. It passes over lines that were misunderstood or questioned, and commands that never take time, such as LOOK or a walk.
+- AGAIN retries the latest refused action, if there has been one since an action was last played or undone. Otherwise it repeats the latest that was played and not undone. It passes over lines that were misunderstood or questioned, and commands that never take time, such as LOOK, WEATHER or a walk.
 - STEP ON and STEP ONTO mean STAND ON, whether or not the mud is winning. A step on to a place, such as the grass, is a walk.
 - Once the mud has lost, walking gets you out as PULL does, unless the command names more than a place or a direction. The christening counts as a place. There's no UNDO once you're out.
 - IT means the first thing named in the latest command that named any, though a tool comes before a place or a passer. WITH IT means the latest tool.
@@ -35,3 +39,15 @@ None.
 - A contraption answers to its printed name. That name, or CONTRAPTION, stands for its handle, so that's where something is tied on or untied.
 - Putting, wedging or using something at your boot means levering only if all of it is stiff, and no piece is broad or a scoop. Otherwise you're asked which you mean. DIG AGAIN keeps to the spade that you last used.
 - QUIT, or the end of the input, stops the game with no closing paragraph. When the input isn't a terminal, each command is echoed.
+
+## The weather
+- It lasts the whole game. Any `--weather` but fair, gale, rain or frost is a usage error, and no game starts.
+- In bad weather the opening gains a paragraph of its rules, which WEATHER repeats. The closing paragraph gains a sentence after the one about your suit, which counts nothing against you. In fair weather it's followed by a line that suggests the other three.
+- **Gale.** Nothing can be thrown. A tool whose hook reaches, but which would droop, is blown back whole, whatever its weight or its target. That takes its minute.
+- **Rain.** Knots and lashings bear two thirds of their dry figures, pulled or bent, rounded down. A loop's grip isn't a knot. EXAMINE gives an object's strength both dry and in a wet knot or lashing.
+- In rain everything sinks as something of a kilo does, and no faster.
+- In rain, at the end of each minute in which digging gained nothing, the mud wins back 1kg of what has been dug, which can be dug again. Only the status line shows it.
+- **Frost.** The mud holds with 70kg, and digging is refused.
+- In a frost nothing sinks. What's dropped or falls beside your boot stays there, and becomes a foothold only if you stand on it. Nothing gets muddy, not even you when you fall.
+- In a frost a hook's grip on the gate or the tractor counts as 10kg at most.
+- In bad weather HINT gives the next command of one way out, and only if the rest of that way would still get you out in both boots, however late. Otherwise it gives general advice, and suggests UNDO.
