@@ -10,6 +10,7 @@ import ./scenery
 import ./sentence { Confusion, Context, Noun, Sentence }
 import ./turn { Action }
 import ./understanding
+import ./weather { Weather }
 import ./wording { clock }
 import ./world { World }
 
@@ -26,7 +27,8 @@ const help = """
     HOOK something solid WITH a tool, to haul yourself out
     WAIT, do the same AGAIN, or GIVE UP and wait as long as it takes
   These take no time:
-    LOOK, INVENTORY, EXAMINE something, HINT, UNDO, HELP, QUIT
+    LOOK, INVENTORY, EXAMINE something, WEATHER, HINT, UNDO, HELP, QUIT
+  To choose the day, start the game with --weather fair, gale, rain or frost.
   """
 
 // An action that was played, and the world before it.
@@ -48,10 +50,11 @@ fn is_refused(world: World, action: Action) -> Bool {
   false
 }
 
-pub fn Game.new() -> Game { Game { world: World.new() } }
+pub fn Game.new(weather: Weather = :fair) -> Game { Game { world: World.new(weather) } }
 
 pub fn Game.opening(self) -> Text {
-  "{scenery.opening}\n\n{scenery.surroundings(@world)}\n\n{scenery.inventory(@world)}\n\nType HELP for the commands."
+  warning = if @world.weather is :fair { "" } else { "\n\n{@world.weather.report()}" }
+  "{scenery.opening}{warning}\n\n{scenery.surroundings(@world)}\n\n{scenery.inventory(@world)}\n\nType HELP for the commands."
 }
 
 // The line that stands in for a prompt.
@@ -124,7 +127,8 @@ fn Game.obey(edit self, said: Sentence) -> Text {
   claim if fails { @stands_as(old self) }
 
   // It costs nothing to look, to ask, or to be told that something can't be done.
-  claim if said.verb is :look | :inventory | :help | :hint | :shout | :eat | :wear | :make {
+  claim if said.verb is :look | :inventory | :weather | :help | :hint | :shout | :eat | :wear
+      | :make {
     @stands_as(old self)
   }
 
@@ -147,6 +151,7 @@ fn Game.obey(edit self, said: Sentence) -> Text {
       some(:passer(passer)) => scenery.passer_in_detail(@world, passer)
     }
     :inventory => scenery.inventory(@world)
+    :weather => @world.weather.report()
     :help => help
     :walk if @world.shortfall() == 0 => @act(said, :struggle)
     :walk => "You set off. Your left boot does not, and after a moment you rejoin it."

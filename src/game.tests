@@ -258,6 +258,7 @@ const actions: List<Text> = [
 // These are misunderstood or questioned, or never take time.
 const asides: List<Text> = [
   "frob", "drop", "dig tin", "put spoon back", "again with tin", "look", "hint", "go north", "eat",
+  "weather",
 ]
 
 test "AGAIN is the same as retyping the latest action that was refused, or played and not undone" (

@@ -4,13 +4,16 @@ import io
 import printf
 import unicode/wrapping
 import ./game { Game }
+import ./weather { Weather }
 
 const page_width = 78
 
 // A one-room adventure in which you can't take a step. Type HELP in the game for its commands.
-data Options {}
+data Options {
+  weather: Weather = :fair,  // what kind of day it is
+}
 
-Options is cli.Cli
+Options is cli.Cli { weather as "--weather" }
 
 // Wraps each line of the text, keeping its indent, and leaves a blank line after it all.
 fn print_passage(text: Str) {
@@ -31,8 +34,8 @@ fn print_passage(text: Str) {
   Console.print("")
 }
 
-fn play() {
-  var game = Game.new(), input = io.stdin()
+fn play(weather: Weather) {
+  var game = Game.new(weather), input = io.stdin()
   print_passage(game.opening())
   while not game.is_over {
     Console.print(game.status())
@@ -45,7 +48,7 @@ fn play() {
 }
 
 fn main() -> u8 {
-  _ = cli.read<Options>("one-boot") catch e { return cli.report(e) }
-  play() catch e { return io.report(1, "one-boot: {e}") }
+  options = cli.read<Options>("one-boot") catch e { return cli.report(e) }
+  play(options.weather) catch e { return io.report(1, "one-boot: {e}") }
   0
 }

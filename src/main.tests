@@ -27,9 +27,24 @@ test "control characters in the input don't reach the screen" with scenarios {
   })
 }
 
-test "it takes no arguments" with scenarios {
+test "it takes no operands" with scenarios {
   with_game(() => {
     expect run_command("--help").stdout.contains("usage")
     expect run_command("extra").exit_code == 2
+  })
+}
+
+test "the weather is fair unless another is chosen" with scenarios {
+  with_game(() => {
+    expect run_command("", input: "weather\n") == run_command("--weather fair", input: "weather\n")
+    expect run_command("--weather rain").stdout.contains("It's pouring.")
+  })
+}
+
+test "an unknown weather is a usage error, and no game starts" with scenarios {
+  with_game(() => {
+    run = run_command(each("--weather snow", "--weather Gale", "--weather=", "--weather"))
+    expect (run.exit_code, run.stdout) == (2, "")
+    expect run.stderr.contains("weather")
   })
 }

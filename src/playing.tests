@@ -1,5 +1,6 @@
 // Helpers for tests that play the game by typing at it.
 import ./game { Game }
+import ./weather { Weather }
 
 // Types commands that are separated by semicolons, and returns the answer to the last one.
 pub fn type_in(edit game: Game, commands: Str) -> Text {
@@ -9,8 +10,8 @@ pub fn type_in(edit game: Game, commands: Str) -> Text {
 }
 
 // Does the same in a new game.
-pub fn play(commands: Str) -> Text {
-  var game = Game.new()
+pub fn play(commands: Str, weather: Weather = :fair) -> Text {
+  var game = Game.new(weather)
   type_in(edit game, commands)
 }
 

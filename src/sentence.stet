@@ -5,6 +5,7 @@ import ./passers { Passer }
 pub table Verb | words: Str {
   look         | "look l examine x inspect read search"
   inventory    | "inventory inv i pockets"
+  weather      | "weather"
   help         | "help commands verbs"
   quit         | "quit q exit"
   walk         | "walk go step run jump climb leave north south east west n s e w"

@@ -5,6 +5,7 @@ import ./mud
 import ./parts { Part }
 import ./passers { Passer }
 import ./things { Place, Stock, Thing }
+import ./weather { Weather }
 
 // Minutes since midnight.
 pub type Minute = Int
@@ -22,6 +23,7 @@ pub type Exit = stepped_out | levered_out | hauled_out(Anchor) | rescued
 
 pub data World {
   stock: Stock,
+  weather: Weather = :fair,
   now: Minute = start_time,
   dug: Kg = 0,
   has_muddy_hands: Bool = false,
@@ -42,8 +44,8 @@ pub table starting_place(part: Part) -> Place {
   :stick                                => :passing(:spaniel)
 }
 
-pub fn World.new() -> World {
-  World { stock: Stock.new(part => part.body(), starting_place) }
+pub fn World.new(weather: Weather = :fair) -> World {
+  World { stock: Stock.new(part => part.body(), starting_place), weather }
 }
 
 // The thing that a part belongs to, which has to be in the player's hands.
