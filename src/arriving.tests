@@ -46,6 +46,15 @@ fn about_your_suit(heard: Listener, world: World) -> List<Fact> {
     + stains
 }
 
+// Bad weather has a sentence of its own, which counts nothing against you.
+fn about_the_weather(world: World) -> List<Fact> {
+  [
+    fact("Your ears are still ringing.", world.weather is :gale),
+    fact("You are wet through.", world.weather is :rain),
+    fact("Your teeth can be heard from the font.", world.weather is :frost),
+  ]
+}
+
 // The mud on something that's tied up comes straight after the remark on its being tied.
 fn mud_too(heard: Listener, world: World, part: Part, remark: Str, noun: Str) -> List<Fact> {
   is_true = state(heard, world, part) is :tied and heard.muddied.has(part)
@@ -88,7 +97,10 @@ pub fn about_your_things(heard: Listener, world: World) -> List<Fact> {
 
 // All that the paragraph might say of you and your things, and the verdict that follows from it.
 pub fn facts(heard: Listener, world: World) -> List<Fact> {
-  known = about_you(heard) + about_your_suit(heard, world) + about_your_things(heard, world)
+  known = about_you(heard)
+    + about_your_suit(heard, world)
+    + about_the_weather(world)
+    + about_your_things(heard, world)
   shame = known.filter(each_fact => each_fact.is_true).sum(each_fact => each_fact.shame)
   known + [
     fact("named after you", shame == 0),

@@ -1,5 +1,6 @@
 // The closing paragraph, which describes the state in which the player arrives.
 import ./parts { Part }
+import ./weather { Weather }
 import ./wording { clock, listed, name }
 import ./world { Minute, World, christening_time, rescue_time, starting_place }
 
@@ -70,6 +71,14 @@ fn dirt(world: World) -> Remark {
   }
 
   Remark { text: "You are mud {listed(stains)}.", shame }
+}
+
+// Nobody is blamed for the weather.
+table exposure(weather: Weather) -> Str? {
+  :fair  => none
+  :gale  => "Your ears are still ringing."
+  :rain  => "You are wet through."
+  :frost => "Your teeth can be heard from the font."
 }
 
 // The parts that people will notice.
@@ -161,6 +170,11 @@ table verdict(shame: Size) -> Str {
 }
 
 pub fn closing_paragraph(world: World) -> Text {
-  remarks = [punctuality(world), footwear(world), dirt(world)] + belongings(world) + luggage(world)
+  var remarks: List<Remark> = [punctuality(world), footwear(world), dirt(world)]
+  if exposure(world.weather) is some(text) { remarks.push(Remark { text }) }
+  remarks += belongings(world) + luggage(world)
   "{remarks.map(remark => remark.text).join(" ")} {verdict(remarks.sum(remark => remark.shame))}"
 }
+
+// This follows the closing paragraph in fair weather.
+pub const postscript = "It could have been worse. Try --weather gale, rain or frost."

@@ -6,9 +6,14 @@ import ./playing { play, type_in, waits }
 import ./things { Stock }
 import ./world { Exit }
 
-fn closing(commands: Str) -> Text {
-  play(commands).lines().last() else panic("every answer has a line")
+// The last paragraph of a fair-weather game's last answer, before the line that has to follow it.
+fn closing_of(answer: Str) -> Text {
+  story = answer.strip_suffix("\n\nIt could have been worse. Try --weather gale, rain or frost.")
+    else panic("the game has ended, and suggests worse weather")
+  story.lines().last() else panic("every answer has a line")
 }
+
+fn closing(commands: Str) -> Text { closing_of(play(commands)) }
 
 const get_plank = "extend umbrella; take hat with umbrella; z; take twine with umbrella; tie umbrella to twine; take plank with umbrella; stand on plank"
 const to_the_gate = "{get_plank}; stand on paper; tie belt to twine; hook gate with umbrella"
@@ -59,7 +64,7 @@ test "the farmer comes at half past eleven, whether you give up or not" {
   expect not game.is_over
   last = type_in(edit game, "wait")
   expect game.is_over and last.contains("lifts you out")
-  expect last.lines().last() == closing("give up")
+  expect closing_of(last) == closing("give up")
   expect closing("give up")
     .starts_with("You reach St Swithin's at 11:38, in time for the photographs")
 }
@@ -74,7 +79,8 @@ test "it can be done without a stain on you" {
     edit game,
     "bend hanger; twist it round umbrella; take stick with hanger; untie hanger",
   )
-  expect type_in(edit game, "lever boot with stick").ends_with("named after you on the spot.")
+  expect closing_of(type_in(edit game, "lever boot with stick"))
+    .ends_with("named after you on the spot.")
 }
 
 test "a bootlace that's built in is missed, whether it's a piece or a lashing" {
@@ -100,7 +106,7 @@ test "mud on the cake is noticed when it's in a contraption" {
 }
 
 test "the paragraph is true at every minute, with or without each stain and the boot" {
-  var world = World.new(), heard = Listener.new(World.new())
+  var world = World.new(each(Weather.all)), heard = Listener.new(World.new())
   heard.has_boot = each(true, false)
   heard.has_muddy_hands = each(true, false)
   world.falls = each(0, 1, 2)
@@ -148,3 +154,15 @@ test "mud on a belonging is told truly, whether it's loose, a piece, a lashing o
     expect mistakes_in(closing_paragraph(world), heard, world) == []
   }
 }
+
+test "bad weather has its sentence just after the suit's, and no line after the paragraph" {
+  (weather, sentence) = each(
+    (Weather.gale, "Your ears are still ringing."),
+    (Weather.rain, "You are wet through."),
+    (Weather.frost, "Your teeth can be heard from the font."),
+  )
+  expect play("give up", weather).lines().last()
+    == closing("give up").replace("spotless.", "spotless. {sentence}")
+}
+
+test "quitting doesn't suggest other weather" { expect not play("quit").contains("--weather") }

@@ -214,6 +214,7 @@ fn Game.act(edit self, said: Sentence, action: Action) -> Text {
   @is_over = @world.exit is not none
   var paragraphs = played.events.map(event => narrator.tell(event, @world))
   if @is_over { paragraphs.push(ending.closing_paragraph(@world)) }
+  if @is_over and @world.weather is :fair { paragraphs.push(ending.postscript) }
   paragraphs.join("\n\n")
 }
 

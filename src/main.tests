@@ -48,3 +48,16 @@ test "an unknown weather is a usage error, and no game starts" with scenarios {
     expect run.stderr.contains("weather")
   })
 }
+
+// Whole games as they're printed. Each file's name begins with its weather.
+const transcripts = embed "transcripts/"
+
+test "typing a transcript's commands prints that transcript" with scenarios {
+  (name, bytes) = transcripts[each(0..transcripts.size)]
+  transcript = bytes.utf8() else panic("a transcript is text")
+  commands = transcript.lines().filter_map(line => "{try line.strip_prefix("> ")}\n")
+  with_game(() => {
+    run = run_command("--weather {name.cut('-').0}", input: commands.join(""))
+    expect (run.exit_code, run.stdout) == (0, transcript)
+  })
+}
