@@ -60,7 +60,7 @@ pub fn fetch(edit world: World, part: Part, tool_part: Part) -> Event {
   }
 
   target = Target { distance, load: drag(wanted) + tug, is_broad: wanted.footing() > 0 }
-  cast = casting.cast(tool.tool(), target)
+  cast = casting.cast(tool.tool(), target, world.weather)
   if cast is :caught(_, outcome) {
     if outcome is :holds { world.stock.move(part, :carried) }
     break_if_overloaded(edit world, tool, outcome, distance)

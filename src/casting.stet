@@ -1,6 +1,7 @@
 // Getting a tool's hook to something out of reach, and pulling. It sees only properties.
 import ./body { Cm, Kg }
 import ./mechanics { Outcome, Spot, Tool }
+import ./weather { Weather }
 
 pub const arm_reach: Cm = 80
 
@@ -13,6 +14,7 @@ pub type Miss =
   | short(by: Cm)
   | too_light_to_throw(droop: Spot, range: Cm)
   | too_slender_to_throw_at(droop: Spot)
+  | blown_back(droop: Spot)
 
 pub type Cast = missed(Miss) | caught(is_thrown: Bool, Outcome)
 
@@ -47,7 +49,7 @@ fn throwing_range(tool: Tool, tip: Size) -> Cm {
 }
 
 // Holds the tool out if it's stiff enough, and otherwise throws it.
-pub fn cast(tool: Tool, target: Target) -> Cast {
+pub fn cast(tool: Tool, target: Target, weather: Weather) -> Cast {
   // Nothing is caught beyond the arm and the tool, and what then happens is up to the loaded
   // joints. It's thrown only if it would droop.
   claim if result is :caught(is_thrown, outcome) {
@@ -58,13 +60,15 @@ pub fn cast(tool: Tool, target: Target) -> Cast {
   }
 
   // A hook that reaches always catches if it stays level, or can be thrown at something broad.
+  // Nothing can be thrown in a gale.
   claim (result is :caught(_, _))
     == (tool.hook() is some(tip)
       and reaches(tool, tip, target)
-      and (stays_level(tool, tip) or (carries(tool, tip, target) and target.is_broad)))
+      and (stays_level(tool, tip)
+        or (weather is not :gale and carries(tool, tip, target) and target.is_broad)))
 
   // The reason that's given for a miss is true.
-  claim if result is :missed(miss) { explains(tool, target, miss) }
+  claim if result is :missed(miss) { explains(tool, target, weather, miss) }
 
   tip = tool.hook() else return :missed(:no_hook)
   gap = target.distance - arm_reach - tool.length_between(0, tip)
@@ -72,6 +76,7 @@ pub fn cast(tool: Tool, target: Target) -> Cast {
 
   slack = droop(tool, tip)
   if slack is some(spot) {
+    if weather is :gale { return :missed(:blown_back(spot)) }
     range = throwing_range(tool, tip)
     if range < target.distance { return :missed(:too_light_to_throw(spot, range)) }
     if not target.is_broad { return :missed(:too_slender_to_throw_at(spot)) }
@@ -118,14 +123,18 @@ spec fn carries(tool: Tool, tip: Size, target: Target) -> Bool {
   tip < tool.bodies.size and target.distance <= 100 + thrown_grams(tool, tip)
 }
 
-spec fn explains(tool: Tool, target: Target, miss: Miss) -> Bool {
+spec fn explains(tool: Tool, target: Target, weather: Weather, miss: Miss) -> Bool {
   tip = tool.hook() else return miss is :no_hook
   match miss {
     :no_hook => false
     :short(gap) => gap > 0 and target.distance == 80 + tool.span(0, tip) + gap
     :too_light_to_throw(spot, range) => droops_at(tool, tip, spot)
+      and weather is not :gale
       and not carries(tool, tip, target)
       and range == 100 + thrown_grams(tool, tip)
-    :too_slender_to_throw_at(spot) => droops_at(tool, tip, spot) and not target.is_broad
+    :too_slender_to_throw_at(spot) =>
+      droops_at(tool, tip, spot) and weather is not :gale and not target.is_broad
+    :blown_back(spot) =>
+      droops_at(tool, tip, spot) and weather is :gale and reaches(tool, tip, target)
   }
 }

@@ -21,28 +21,37 @@ fn target(distance: Cm, is_broad: Bool = true, load: Kg = 1) -> Target {
 }
 
 test "a tool reaches exactly as far as the arm and its hook" {
-  expect cast(tool(9, 9, 9), target(270)) == :caught(false, :holds)
-  expect cast(tool(9, 9, 9), target(271)) == :missed(:short(1))
-  expect cast(tool(9, 9, 9).reversed(), target(270)) == :missed(:short(90))
+  expect cast(tool(9, 9, 9), target(270), :fair) == :caught(false, :holds)
+  expect cast(tool(9, 9, 9), target(271), :fair) == :missed(:short(1))
+  expect cast(tool(9, 9, 9).reversed(), target(270), :fair) == :missed(:short(90))
 }
 
 test "a whippy part will do at the tip, but not as the handle" {
-  expect cast(tool(9, 9, 2), target(200)) == :caught(false, :holds)
-  expect cast(tool(2, 9, 9), target(200)) == :missed(:too_light_to_throw(:part(0), 100))
+  expect cast(tool(9, 9, 2), target(200), :fair) == :caught(false, :holds)
+  expect cast(tool(2, 9, 9), target(200), :fair) == :missed(:too_light_to_throw(:part(0), 100))
 }
 
 test "a pole droops at a hinge" {
-  expect cast(tool(9, 0, 9), target(200)) == :missed(:too_light_to_throw(:joint(0), 100))
+  expect cast(tool(9, 0, 9), target(200), :fair) == :missed(:too_light_to_throw(:joint(0), 100))
 }
 
 test "a line can be thrown as far as its tip's weight carries it, at something broad" {
-  expect cast(tool(0, 0, 9, 100), target(200)) == :caught(true, :holds)
-  expect cast(tool(0, 0, 9, 99), target(200)) == :missed(:too_light_to_throw(:part(0), 199))
-  expect cast(tool(0, 0, 9, 100), target(200, false)) == :missed(:too_slender_to_throw_at(:part(0)))
+  expect cast(tool(0, 0, 9, 100), target(200), :fair) == :caught(true, :holds)
+  expect cast(tool(0, 0, 9, 99), target(200), :fair) == :missed(:too_light_to_throw(:part(0), 199))
+  expect cast(tool(0, 0, 9, 100), target(200, false), :fair)
+    == :missed(:too_slender_to_throw_at(:part(0)))
+}
+
+test "a gale blows back whatever reaches and would droop, whatever its weight or its target" {
+  aim = target(200, each(true, false))
+  expect cast(tool(0, 0, 9, each(0, 5000)), aim, :gale) == :missed(:blown_back(:part(0)))
+  expect cast(tool(9, 0, 9), aim, :gale) == :missed(:blown_back(:joint(0)))
+  expect cast(tool(9, 9, 9), aim, :gale) == :caught(false, :holds)
+  expect cast(tool(0, 0, 9), target(271), :gale) == :missed(:short(1))
 }
 
 test "what's caught loads the joints" {
-  expect cast(tool(9, 9, 9), target(200, load: 6)) == :caught(false, :breaks(0, 5))
+  expect cast(tool(9, 9, 9), target(200, load: 6), :fair) == :caught(false, :breaks(0, 5))
 }
 
 // Weighs the pieces from the hook outward, and each cord that's wound on one of them.

@@ -96,7 +96,7 @@ pub fn haul(edit world: World, anchor: Anchor, part: Part) -> Event {
   }
 
   target = Target { distance, load: world.shortfall(), is_broad: true }
-  cast = casting.cast(thing.tool(), target)
+  cast = casting.cast(thing.tool(), target, world.weather)
   if cast is :caught(_, outcome) {
     if outcome is :holds {
       world.exit = :hauled_out(anchor)

@@ -80,7 +80,7 @@ pub fn Game.respond(edit self, line: Str) -> Text {
 
   @obey(sentence.parse(line, @context())) catch problem {
     match problem {
-      Confusion(confusion) => confusion.reply
+      Confusion(confusion) => confusion.reply_in(@world.weather)
       Refusal(refusal) => narrator.explain(refusal, @world)
     }
   }

@@ -27,6 +27,7 @@ pub fn missed(tool: Thing, target: Str, miss: Miss) -> Text {
     :short(gap) => "You stretch until something in your back files a complaint. {capitalized(name(tool))} falls {metres(gap)} short of {target}."
     :too_light_to_throw(droop, range) => "Held out, it droops at {spot_name(tool, droop)}, so you throw it instead. The far end is too light to carry, and flops down after {metres(range)}, short of {target}."
     :too_slender_to_throw_at(droop) => "Held out, it droops at {spot_name(tool, droop)}, so you throw it instead. It skids over {target}, which is too slender to catch by luck. This needs something stiff enough to steer."
+    :blown_back(droop) => "Held out, it droops at {spot_name(tool, droop)}, so you throw it instead. The gale hands it straight back."
   }
 }
 

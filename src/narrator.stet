@@ -177,6 +177,7 @@ pub fn explain(refusal: Refusal, world: World) -> Text {
       "You offer the {part.label} up to the {onto.label}. {why_not(method)}"
     :not_a_contraption(part) => "The {part.label} isn't joined to anything."
     :not_joined(part, other) => "There's no joint between the {part.label} and the {other.label}."
+    :out_of_sight(:wind) if world.weather is :gale => scenery.empty_gale
     :out_of_sight(passer) => "There's no sign of the {passer.name} just now."
     :dug_enough => "The hole now fills as fast as you empty it. Digging has done all it can."
     :no_scoop(part) => "The {part.label} wouldn't lift any mud. It takes something with a bowl."

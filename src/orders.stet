@@ -76,7 +76,10 @@ pub fn use(said: Sentence) -> Action {
 // "Throw the spoon in the mud" is no way to dig.
 pub fn throw(said: Sentence) -> Action {
   if said.objects is [_, :landmark(:mud | :boot | :me)] {
-    fail Confusion { reply: "Throw it at something out in the field, or else DROP it." }
+    fail Confusion {
+      reply: "Throw it at something out in the field, or else DROP it.",
+      except_in: (:gale, "The gale would hand it straight back. You could DROP it."),
+    }
   }
 
   use(said)

@@ -142,10 +142,13 @@ table possibility(temper: Temper, shape: Shape) -> Str? {
   :fixed      | _        => none
 }
 
+const gate = "A five-barred gate, hung on a post that has outlasted three farmers."
+
 pub fn landmark_in_detail(world: World, landmark: Landmark) -> Text {
   match landmark {
     :boot | :mud => "The mud is grey, cold and in no hurry, and has your left boot to the shin. Freeing it would take {world.shortfall()}kg more than your other leg can push. Digging would help, and so would something broad to stand on."
-    :gate => "A five-barred gate, hung on a post that has outlasted three farmers. It would take your weight, if you could get a line across the {metres(gate_distance)} to it."
+    :gate if world.weather is :gale => "{gate} It would take your weight, if you could hold something stiff across the {metres(gate_distance)} to it."
+    :gate => "{gate} It would take your weight, if you could get a line across the {metres(gate_distance)} to it."
     :church => "St Swithin's, very pretty from here. The tower clock says {clock(world.now)}."
     :field => surroundings(world)
     :me if world.falls > 0 or world.has_muddy_hands => "You have looked better, and recently."
@@ -153,7 +156,11 @@ pub fn landmark_in_detail(world: World, landmark: Landmark) -> Text {
   }
 }
 
+// Nobody could say that there's no sign of the wind in a gale.
+pub const empty_gale = "The wind is all around you, but has nothing for you just now."
+
 pub fn passer_in_detail(world: World, passer: Passer) -> Text {
+  if passer is :wind and world.weather is :gale and not world.can_see(passer) { return empty_gale }
   if not world.can_see(passer) { return "There's no sign of the {passer.name}." }
   "{passer.arrival()} That's {metres(passer.distance)} away."
 }

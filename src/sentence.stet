@@ -1,6 +1,7 @@
 // Turns a typed line into a verb and its nouns. It knows words, but nothing of what they do.
 import ./parts { Part }
 import ./passers { Passer }
+import ./weather { Weather }
 
 pub table Verb | words: Str {
   look         | "look l examine x inspect read search"
@@ -84,8 +85,13 @@ pub data Context {
   contraptions: Map<Text, Part> = Map(),
 }
 
-// The line can't be acted on. The reply says why.
-pub data Confusion { reply: Text }
+// The line can't be acted on. The reply says why. If some weather would make that reply untrue or
+// bad advice, `except_in` has another for that weather.
+pub data Confusion { reply: Text, except_in: (Weather, Text)? = none }
+
+pub fn Confusion.reply_in(self, weather: Weather) -> Text {
+  if @except_in is some((exception, reply)) and exception == weather { reply } else { @reply }
+}
 
 const filler = "the a an my your some this that at of end tip please free muddy hooked looped straightened rolled extended"
 const small_words = "to on onto in into inside from off out up down over round around and through together apart under against for back again towards"

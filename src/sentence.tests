@@ -19,11 +19,11 @@ test "the noun after \"with\" is the instrument" {
 test "\"it\" and \"the contraption\" come from the context" {
   context = Context { it: Noun.part(:hat), kinds: Map.of_pairs([(Kind.contraption, Part.belt)]) }
   expect parse("x it contraption", context).objects == [:part(:hat), :part(:belt)]
-  expect read("x it") fails Confusion { reply: "I'm not sure what you mean by \"it\"." }
+  expect read("x it") fails Confusion { reply: "I'm not sure what you mean by \"it\".", .. }
 }
 
 test "an unknown word is named" {
-  expect read("x the moon") fails Confusion { reply: "I don't know the word \"moon\"." }
+  expect read("x the moon") fails Confusion { reply: "I don't know the word \"moon\".", .. }
   expect read(each("dance", "", " ?")) fails Confusion { .. }
 }
 

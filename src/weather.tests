@@ -16,3 +16,25 @@ test "WEATHER takes no time, and AGAIN passes over it" {
 test "HELP lists WEATHER and mentions the option" {
   expect play("help").contains(each("WEATHER,", "--weather"))
 }
+
+const line_to_the_gate =
+  "extend umbrella; tie belt to it; tie scarf to belt; tie lace to scarf; hook gate with it"
+
+test "a gale blows a line back from the gate too, whole, and that takes its minute" {
+  var game = Game.new(:gale)
+  expect type_in(edit game, line_to_the_gate)
+    == "Held out, it droops at the bootlace, so you throw it instead. The gale hands it straight back."
+  expect game.status().starts_with("[10:30")
+  expect type_in(edit game, "i").contains("bootlace-scarf-belt-umbrella contraption")
+}
+
+test "in a gale, a tool with no hook is reported as ever" {
+  expect play("take hat with scarf", :gale) == play("take hat with scarf")
+}
+
+test "in a gale, nothing suggests a throw or says that there's no wind" {
+  expect not play("throw spoon in the mud", :gale).contains("Throw")
+  expect not play("x gate", :gale).contains("a line")
+  expect play(each("x wind", "take sack", "take sack with umbrella"), :gale)
+    .starts_with("The wind is all around you")
+}
