@@ -1,5 +1,6 @@
 // The four ways to fasten two objects together, and how much each joint will bear.
 import ./body { Body, Kg }
+import ./weather { Weather }
 
 pub type Fastening = knot | lashing | wedge | twist
 
@@ -14,6 +15,24 @@ pub fn Joint.limit(self, strain: Strain) -> Kg {
     :pull => @max_pull
     :bend => @max_bend
   }
+}
+
+// What a knot or a lashing bears in the rain.
+pub fn when_wet(dry: Kg) -> Kg { dry * 2 / 3 }
+
+// The weather never changes, so it's applied just once, when a joint is made. Whatever shows the
+// joint's figures or loads it then reads the same ones.
+pub fn Joint.weathered(self, weather: Weather) -> Joint {
+  // Rain leaves a knot or a lashing two thirds of each figure, and nothing else is changed.
+  claim result
+    == if weather is :rain and @fastening is not :wedge | :twist {
+      Joint { ..self, max_pull: @max_pull * 2 / 3, max_bend: @max_bend * 2 / 3 }
+    } else {
+      self
+    }
+
+  if weather is not :rain or @fastening is not :knot | :lashing { return self }
+  Joint { ..self, max_pull: when_wet(@max_pull), max_bend: when_wet(@max_bend) }
 }
 
 const snug_wedge_pull = 6

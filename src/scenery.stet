@@ -1,10 +1,12 @@
 // What the player sees by looking, which takes no time and changes nothing.
 import ./body { Body, Shape, Temper }
 import ./casting { arm_reach }
+import ./joints { when_wet }
 import ./parts { Part }
 import ./passers { Passer }
 import ./sentence { Landmark }
 import ./things { Piece, Thing }
+import ./weather { Weather }
 import ./wording { capitalized, clock, kind_of, listed, metres, name, rating, stiffness_word }
 import ./world { World, gate_distance }
 
@@ -95,7 +97,7 @@ pub fn part_in_detail(world: World, part: Part) -> Text {
   body = world.stock.piece(part).body
   place = if thing.place is :carried { "" } else { " {whereabouts(world, part)}" }
 
-  about = "{part.description()}{place} {capitalized(listed(qualities(body)))}."
+  about = "{part.description()}{place} {capitalized(listed(qualities(body, world.weather)))}."
   if not thing.is_contraption() { return "{about}\n{entry(thing)}" }
   "{about}\n\nIt's part of this, from your hand outward:\n{anatomy(thing)}\nAll told:\n{entry(thing)}"
 }
@@ -112,10 +114,12 @@ fn anatomy(thing: Thing) -> Text {
   lines.join("\n")
 }
 
-fn qualities(body: Body) -> List<Text> {
+fn qualities(body: Body, weather: Weather) -> List<Text> {
+  strength = body.make.strength
+  wet = if weather is :rain { " ({when_wet(strength)}kg in a wet knot or lashing)" } else { "" }
   var found: List<Text> = [
     "it weighs {body.make.grams.with_commas()}g",
-    "is good for {body.make.strength}kg in a joint",
+    "is good for {strength}kg in a joint{wet}",
   ]
   if body.girth() > 0 {
     found.push("is {body.girth().with_noun("finger", "fingers")} thick")

@@ -38,3 +38,26 @@ test "in a gale, nothing suggests a throw or says that there's no wind" {
   expect play(each("x wind", "take sack", "take sack with umbrella"), :gale)
     .starts_with("The wind is all around you")
 }
+
+test "rain takes a third off knots and lashings, rounded down, and EXAMINE says so" {
+  (joint, figures) = each(
+    ("tie belt to umbrella", "bears 20kg pulled, and swings freely"),
+    ("tie spoon to umbrella with lace", "bears 9kg pulled or 6kg bent"),
+    ("tie tape to umbrella with lace", "bears 5kg pulled or 3kg bent"),
+  )
+  expect play(joint, :rain).contains(figures)
+  expect play("{joint}; x umbrella", :rain).contains(figures)
+  expect play("x belt", :rain).contains("45kg in a joint (30kg in a wet knot or lashing)")
+}
+
+test "rain leaves wedges, twists, stiffness and grip alone" {
+  made = each("roll paper; wedge umbrella into paper", "twist hanger round umbrella", "loop belt")
+  expect play(made, :rain) == play(made)
+}
+
+test "rain can change which joint is the weakest" {
+  far_end = "extend umbrella; extend tape; tie umbrella to tape with belt; tie scarf to tape"
+  haul = "{far_end}; straighten hanger; twist hanger round scarf; hook gate with umbrella"
+  expect play(haul).contains("at 6kg the twist between the coat hanger and the scarf unwinds")
+  expect play(haul, :rain).contains("at 4kg the knot between the scarf and the tape measure pulls")
+}

@@ -56,7 +56,8 @@ fn check_ends(world: World, part: Part, onto: Part) {
   }
 }
 
-fn assemble(edit world: World, part: Part, onto: Part, joint: Joint, cord: Part?) -> Event {
+fn assemble(edit world: World, part: Part, onto: Part, dry: Joint, cord: Part?) -> Event {
+  joint = dry.weathered(world.weather)
   link = Link { joint, cord: cord.map(used => world.stock.piece(used)) }
   if world.stock.thing(onto).tip().part != onto { world.stock.reverse(onto) }
   if world.stock.thing(part).handle().part != part { world.stock.reverse(part) }
