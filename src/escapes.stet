@@ -115,7 +115,7 @@ pub fn give_up(edit world: World) -> Event {
   claim if (old world).exit is none { world.exit == :rescued }
   claim world.stock.leaves_distant_parts((old world).stock)
 
-  while world.exit is none { _ = world.pass_minute() }
+  while world.exit is none { _ = world.pass_minute(has_dug: false) }
 
   :gave_up
 }

@@ -1,6 +1,7 @@
 // How things sink, and how hard the mud holds a boot.
 import ./body { Kg }
 import ./things { Place }
+import ./weather { Weather }
 
 const hold: Kg = 60
 const unaided_push: Kg = 10
@@ -13,7 +14,7 @@ const lost_depth = 8
 
 // Where a thing is after one more minute in the mud. A broad one stops sinking and will take
 // weight.
-pub fn sink(depth: Size, grams: Int, footing: Kg) -> Place {
+pub fn sink(depth: Size, grams: Int, footing: Kg, weather: Weather) -> Place {
   // Only something broad becomes a foothold, and nothing broad is lost.
   claim if result is :foothold { footing > 0 }
   claim if result is :swallowed { footing <= 0 }
@@ -23,23 +24,29 @@ pub fn sink(depth: Size, grams: Int, footing: Kg) -> Place {
   claim if result is :sinking(deeper) { depth < deeper <= depth + 2 and deeper < 8 }
   claim if result is :swallowed { depth >= 6 }
 
-  // Something of a kilo or more goes twice as fast, and a broad thing beds in when it's 4 down.
+  // Something of a kilo or more goes twice as fast, as does everything in the rain. A broad thing
+  // beds in when it's 4 down.
   claim result
-    == if footing > 0 and depth + sinking_rate(grams) >= 4 {
+    == if footing > 0 and depth + sinking_rate(grams, weather) >= 4 {
       :foothold
-    } else if depth + sinking_rate(grams) >= 8 {
+    } else if depth + sinking_rate(grams, weather) >= 8 {
       :swallowed
     } else {
-      :sinking(depth + sinking_rate(grams))
+      :sinking(depth + sinking_rate(grams, weather))
     }
 
-  deeper = depth + if grams >= heavy_grams { 2 } else { 1 }
+  deeper = depth + if grams >= heavy_grams or weather is :rain { 2 } else { 1 }
   if footing > 0 and deeper >= foothold_depth { return :foothold }
   if deeper >= lost_depth { :swallowed } else { :sinking(deeper) }
 }
 
-spec fn sinking_rate(grams: Int) -> Int {
-  if grams < 1000 { 1 } else { 2 }
+spec fn sinking_rate(grams: Int, weather: Weather) -> Int {
+  if grams < 1000 and weather is not :rain { 1 } else { 2 }
+}
+
+// How much is still dug after a minute in which digging gained nothing.
+pub fn refill(dug: Kg, weather: Weather) -> Kg {
+  if weather is :rain and dug > 0 { dug - 1 } else { dug }
 }
 
 // How much more it would take to free the boot than the other leg can give.

@@ -34,6 +34,21 @@ pub fn play(before: World, action: Action) -> Turn {
   // An action takes one minute, unless it ends the game.
   claim if succeeds and result.world.exit is none { result.world.now == before.now + 1 }
 
+  // The weather lasts the whole game.
+  claim if succeeds { result.world.weather == before.weather }
+
+  // A minute of digging keeps all that it gains. After any other, rain wins back 1kg if it can.
+  claim if succeeds and result.world.exit is none {
+    result.world.dug
+      == if result.events.first() is some(:dug(_, gained)) and gained > 0 {
+        before.dug + gained
+      } else if before.weather is :rain and before.dug > 0 {
+        before.dug - 1
+      } else {
+        before.dug
+      }
+  }
+
   // While the mud is winning, only a lever, a line or the farmer gets you out.
   claim if succeeds and before.exit is none and before.shortfall() > 0 {
     action is :lever(_) | :haul(_, _) or result.world.exit is none | some(:rescued)
@@ -73,6 +88,6 @@ pub fn play(before: World, action: Action) -> Turn {
   }
 
   if world.exit is not none { return Turn { world, events: [event] } }
-  meanwhile = world.pass_minute()
+  meanwhile = world.pass_minute(has_dug: world.dug > before.dug)
   Turn { world, events: [event] + meanwhile }
 }

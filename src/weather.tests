@@ -61,3 +61,29 @@ test "rain can change which joint is the weakest" {
   expect play(haul).contains("at 6kg the twist between the coat hanger and the scarf unwinds")
   expect play(haul, :rain).contains("at 4kg the knot between the scarf and the tape measure pulls")
 }
+
+test "in rain, light things sink as fast as heavy ones, and heavy ones no faster" {
+  expect play("drop spoon; z; z; z", :rain).contains("the mud closes over the spoon")
+  expect play("drop paper; z", :rain).contains("The newspaper stops sinking.")
+  expect not play("drop tin", :rain).contains("stops sinking")
+  expect play("drop tin; z", :rain).contains("The cake tin stops sinking.")
+}
+
+fn status_after(commands: Str, weather: Weather) -> Text {
+  var game = Game.new(weather)
+  _ = type_in(edit game, commands)
+  game.status()
+}
+
+test "in rain the hole refills until none is left, but not while you look or are refused" {
+  expect status_after("dig; look; weather; dig with belt; frob", :rain).ends_with("by 48kg]")
+  expect status_after("dig; z", :rain).ends_with("by 49kg]")
+  expect status_after("dig; z; z; z; z", :rain).ends_with("by 50kg]")
+  expect status_after("dig; z", each(Weather.fair, :gale)).ends_with("by 48kg]")
+}
+
+test "the hole refills after a failed dig" {
+  scene = "twist hanger round umbrella; tie spoon to umbrella with lace; reverse it; dig with tin"
+  expect play("{scene}; dig with spoon", :rain).contains("unwinds")
+  expect status_after("{scene}; dig with spoon", :rain).ends_with("by 46kg]")
+}

@@ -77,12 +77,14 @@ pub fn World.can_see(self, passer: Passer) -> Bool {
   @is_visiting(passer) and passer.is_present(@now - start_time)
 }
 
-pub fn World.pass_minute(edit self) -> List<Event> {
+// `has_dug` is whether digging gained anything in this minute.
+pub fn World.pass_minute(edit self, has_dug: Bool) -> List<Event> {
   claim @now == old @now + 1
   claim @exit == old @exit or @exit == :rescued
   claim @stock.leaves_distant_parts(old @stock)
 
   @now += 1
+  if not has_dug { @dug = mud.refill(@dug, @weather) }
   var events = @let_things_sink()
   if @now >= rescue_time {
     @exit = :rescued
@@ -113,7 +115,7 @@ fn World.let_things_sink(edit self) -> List<Event> {
 
     if thing.place is :sinking(_) | :foothold { @muddy_each_piece(thing) }
     :sinking(depth) = thing.place else continue
-    place = mud.sink(depth, thing.grams(), thing.footing())
+    place = mud.sink(depth, thing.grams(), thing.footing(), @weather)
     prove (old @stock).place_of(thing.tip().part) is :sinking(_)
     prove is_in_mud(@stock.place_of(thing.tip().part))
     @stock.move(thing.tip().part, place)
