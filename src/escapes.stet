@@ -15,8 +15,12 @@ const handful: Kg = 2
 const boot_grip: Kg = 25
 
 pub fn dig(edit world: World, tool_part: Part?) -> Event {
+  // There's no digging in a frost, with a tool or without.
+  claim if (old world).weather is :frost { fails }
+
   claim world.stock.leaves_distant_parts((old world).stock)
 
+  if world.weather is :frost { fail Refusal.frozen }
   if world.dug == mud.max_dug { fail Refusal.dug_enough }
   part = tool_part else {
     world.has_muddy_hands = true

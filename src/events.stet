@@ -53,5 +53,6 @@ pub type Refusal =
   | not_joined(Part, Part)
   | out_of_sight(Passer)
   | dug_enough
+  | frozen
   | no_scoop(Part)
   | no_fulcrum

@@ -3,7 +3,8 @@ import ./body { Kg }
 import ./things { Place }
 import ./weather { Weather }
 
-const hold: Kg = 60
+const soft_hold: Kg = 60
+const frozen_hold: Kg = 70
 const unaided_push: Kg = 10
 pub const max_dug: Kg = 15
 
@@ -50,4 +51,7 @@ pub fn refill(dug: Kg, weather: Weather) -> Kg {
 }
 
 // How much more it would take to free the boot than the other leg can give.
-pub fn shortfall(dug: Kg, footing: Kg) -> Kg { max(hold - dug - unaided_push - footing, 0) }
+pub fn shortfall(dug: Kg, footing: Kg, weather: Weather) -> Kg {
+  hold = if weather is :frost { frozen_hold } else { soft_hold }
+  max(hold - dug - unaided_push - footing, 0)
+}

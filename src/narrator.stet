@@ -180,6 +180,7 @@ pub fn explain(refusal: Refusal, world: World) -> Text {
     :out_of_sight(:wind) if world.weather is :gale => scenery.empty_gale
     :out_of_sight(passer) => "There's no sign of the {passer.name} just now."
     :dug_enough => "The hole now fills as fast as you empty it. Digging has done all it can."
+    :frozen => "The mud is frozen hard. There'll be no digging today."
     :no_scoop(part) => "The {part.label} wouldn't lift any mud. It takes something with a bowl."
     :no_fulcrum => "You need something to lever against. A foothold would do."
   }

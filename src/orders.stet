@@ -51,7 +51,10 @@ pub fn get(said: Sentence) -> Action {
   // "Take some mud" digs, but "get out of the mud" doesn't.
   if said.objects is [:landmark(:mud)] {
     if said.verb is not :get or said.says("out") or said.says("from") {
-      fail Confusion { reply: "Say which: PULL at your boot, or DIG." }
+      fail Confusion {
+        reply: "Say which: PULL at your boot, or DIG.",
+        except_in: (:frost, "The mud is frozen hard. You could PULL at your boot."),
+      }
     }
 
     return :dig(tool_if_any(said))

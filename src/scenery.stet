@@ -129,7 +129,7 @@ fn qualities(body: Body, weather: Weather) -> List<Text> {
     found.push("has a socket {body.bore().with_noun("finger", "fingers")} wide")
   }
 
-  if body.scoop() > 0 { found.push("would scoop mud") }
+  if body.scoop() > 0 and weather is not :frost { found.push("would scoop mud") }
   if body.footing() > 0 { found.push("is broad enough to stand on") }
   if possibility(body.make.temper, body.shape) is some(words) { found.push(words) }
   found
@@ -150,6 +150,7 @@ const gate = "A five-barred gate, hung on a post that has outlasted three farmer
 
 pub fn landmark_in_detail(world: World, landmark: Landmark) -> Text {
   match landmark {
+    :boot | :mud if world.weather is :frost => "The mud is grey, frozen hard and in no hurry, and has your left boot to the shin. Freeing it would take {world.shortfall()}kg more than your other leg can push. Something broad to stand on would help."
     :boot | :mud => "The mud is grey, cold and in no hurry, and has your left boot to the shin. Freeing it would take {world.shortfall()}kg more than your other leg can push. Digging would help, and so would something broad to stand on."
     :gate if world.weather is :gale => "{gate} It would take your weight, if you could hold something stiff across the {metres(gate_distance)} to it."
     :gate => "{gate} It would take your weight, if you could get a line across the {metres(gate_distance)} to it."

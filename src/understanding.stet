@@ -47,7 +47,10 @@ pub fn confirm(said: Sentence, action: Action, stock: Stock) {
   // Putting something to the boot only means levering if it's good for nothing else there.
   is_guess = said.verb is not :lever | :again
   if is_guess and action is :lever(tool) and not is_just_a_lever(stock.thing(tool)) {
-    fail Confusion { reply: "Say which: STAND ON it, DIG WITH it or LEVER WITH it." }
+    fail Confusion {
+      reply: "Say which: STAND ON it, DIG WITH it or LEVER WITH it.",
+      except_in: (:frost, "Say which: STAND ON it or LEVER WITH it."),
+    }
   }
 }
 

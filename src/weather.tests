@@ -87,3 +87,15 @@ test "the hole refills after a failed dig" {
   expect play("{scene}; dig with spoon", :rain).contains("unwinds")
   expect status_after("{scene}; dig with spoon", :rain).ends_with("by 46kg]")
 }
+
+test "in a frost the mud holds with 70kg, and any way of digging is refused" {
+  line = each("dig", "dig with tin", "dig with belt", "dig with hat", "use spoon on mud")
+  expect play(line, :frost) == "The mud is frozen hard. There'll be no digging today."
+  expect status_after(line, :frost) == "[10:25, and the mud is winning by 60kg]"
+}
+
+test "in a frost, nothing suggests digging" {
+  line = each("x mud", "x boot", "x tin", "get out of the mud", "put tin under boot")
+  word = each("dig", "scoop")
+  expect not play(line, :frost).lower_ascii().contains(word)
+}

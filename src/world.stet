@@ -65,7 +65,7 @@ pub fn World.footholds(self) -> List<Thing> {
 }
 
 pub fn World.shortfall(self) -> Kg {
-  mud.shortfall(@dug, @footholds().sum(thing => thing.footing()))
+  mud.shortfall(@dug, @footholds().sum(thing => thing.footing()), @weather)
 }
 
 // A passer that has lost its cargo has no more reason to visit.
