@@ -5,8 +5,9 @@ import ./weather { Weather }
 
 pub const arm_reach: Cm = 80
 
-// A thrown hook can't be steered, so it only catches a target that's broad.
-pub data Target { distance: Cm, load: Kg, is_broad: Bool }
+// A thrown hook can't be steered, so it only catches a target that's broad. A slippery one has a
+// `max_grip`, which no hook can better.
+pub data Target { distance: Cm, load: Kg, is_broad: Bool, max_grip: Kg? = none }
 
 // Why a hook never got hold. Nothing was loaded, so nothing breaks.
 pub type Miss =
@@ -55,7 +56,7 @@ pub fn cast(tool: Tool, target: Target, weather: Weather) -> Cast {
   claim if result is :caught(is_thrown, outcome) {
     tool.hook() is some(tip)
       and reaches(tool, tip, target)
-      and outcome == tool.bear(tip, :pull, target.load)
+      and outcome == tool.bear(tip, :pull, target.load, target.max_grip)
       and is_thrown == not stays_level(tool, tip)
   }
 
@@ -82,7 +83,7 @@ pub fn cast(tool: Tool, target: Target, weather: Weather) -> Cast {
     if not target.is_broad { return :missed(:too_slender_to_throw_at(spot)) }
   }
 
-  :caught(slack is not none, tool.bear(tip, :pull, target.load))
+  :caught(slack is not none, tool.bear(tip, :pull, target.load, target.max_grip))
 }
 
 // The rules above as the claims read them. These have their own numbers, so that a slip in the

@@ -14,6 +14,9 @@ const handful: Kg = 2
 // A line pulls on the leg and not the boot. With any more than this, the foot comes out alone.
 const boot_grip: Kg = 25
 
+// The most that a hook grips on the gate or the tow bar, when a frost has glazed them.
+const glazed_grip: Kg = 10
+
 pub fn dig(edit world: World, tool_part: Part?) -> Event {
   // There's no digging in a frost, with a tool or without.
   claim if (old world).weather is :frost { fails }
@@ -87,6 +90,11 @@ pub fn haul(edit world: World, anchor: Anchor, part: Part) -> Event {
       and (anchor is :gate or (old world).can_see(:tractor))
   }
 
+  // In a frost, no line frees you from a lead of more than 10kg.
+  claim if (old world).weather is :frost and (old world).shortfall() > 10 {
+    world.exit == (old world).exit
+  }
+
   // No piece of a line that breaks ends up farther off than what it was hooked to.
   claim attempts.leaves_nothing_beyond(old world, world, if anchor is :gate { 460 } else { 250 })
 
@@ -99,7 +107,8 @@ pub fn haul(edit world: World, anchor: Anchor, part: Part) -> Event {
     :tractor => Passer.tractor.distance
   }
 
-  target = Target { distance, load: world.shortfall(), is_broad: true }
+  max_grip: Kg? = if world.weather is :frost { glazed_grip } else { none }
+  target = Target { distance, load: world.shortfall(), is_broad: true, max_grip }
   cast = casting.cast(thing.tool(), target, world.weather)
   if cast is :caught(_, outcome) {
     if outcome is :holds {

@@ -97,7 +97,8 @@ pub fn Tool.weakest_joint(self, tip: Size, strain: Strain) -> Size? {
 
 // Raises the load until the job is done or something gives: a joint breaks, or else a part yields,
 // by slipping if it's pulled or bowing if it's bent. A part that yields spares the joints the rest.
-pub fn Tool.bear(self, tip: Size, strain: Strain, load: Kg) -> Outcome {
+// `max_grip` is the most that any hook can grip on what it has caught, if that's slippery.
+pub fn Tool.bear(self, tip: Size, strain: Strain, load: Kg, max_grip: Kg? = none) -> Outcome {
   require tip < @bodies.size
 
   // What breaks is the weakest loaded joint, at its own limit, and it was asked for more than that.
@@ -109,15 +110,16 @@ pub fn Tool.bear(self, tip: Size, strain: Strain, load: Kg) -> Outcome {
   }
 
   // It holds exactly when everything that's loaded is up to the job.
-  claim (result is :holds) == (@parts_bear(tip, strain, load) and @joints_bear(tip, strain, load))
+  claim (result is :holds)
+    == (@parts_bear(tip, strain, load, max_grip) and @joints_bear(tip, strain, load))
 
   // If the parts are up to the job, then any failure is a break.
-  claim if result is :yields(_, _) { not @parts_bear(tip, strain, load) }
+  claim if result is :yields(_, _) { not @parts_bear(tip, strain, load, max_grip) }
 
   // If a part and a joint are both too weak, the weaker gives first, and in a tie the part does.
-  claim if result is :breaks(_, limit) { @parts_bear(tip, strain, limit + 1) }
+  claim if result is :breaks(_, limit) { @parts_bear(tip, strain, limit + 1, max_grip) }
   claim if result is :yields(_, limit) {
-    @parts_bear(tip, strain, limit) and @joints_bear(tip, strain, limit)
+    @parts_bear(tip, strain, limit, max_grip) and @joints_bear(tip, strain, limit)
   }
 
   // Of equally weak joints, the one nearest the hand breaks.
@@ -126,13 +128,16 @@ pub fn Tool.bear(self, tip: Size, strain: Strain, load: Kg) -> Outcome {
   // The part that's blamed was loaded, and gave way at its own limit.
   claim if result is :yields(part, limit) {
     limit < load and match strain {
-      :pull => part == tip and limit == @bodies[tip].grip()
+      :pull => part == tip and (limit == @bodies[tip].grip() or max_grip == limit)
       :bend => part <= tip and limit == @bodies[part].stiffness()
     }
   }
 
   (part, give) = match strain {
-    :pull => (tip, @bodies[tip].grip())
+    :pull => {
+      grip = @bodies[tip].grip()
+      (tip, if max_grip is some(most) { min(grip, most) } else { grip })
+    }
     :bend => {
       floppiest = @floppiest_part(tip)
       (floppiest, @bodies[floppiest].stiffness())
@@ -147,9 +152,9 @@ pub fn Tool.bear(self, tip: Size, strain: Strain, load: Kg) -> Outcome {
   if give < load { :yields(part, give) } else { :holds }
 }
 
-spec fn Tool.parts_bear(self, tip: Size, strain: Strain, load: Kg) -> Bool {
+spec fn Tool.parts_bear(self, tip: Size, strain: Strain, load: Kg, max_grip: Kg?) -> Bool {
   match strain {
-    :pull => @bodies[tip].grip() >= load
+    :pull => @bodies[tip].grip() >= load and (if max_grip is some(most) { most >= load })
     :bend => every at in 0..=tip { @bodies[at].stiffness() >= load }
   }
 }

@@ -58,15 +58,23 @@ test "when a hook and a joint are both too weak, the weaker gives, and in a tie 
   expect Tool { bodies: [rod(100), hook], joints: [joint(12)] }.bear(1, :pull, 19) == :yields(1, 12)
 }
 
+test "on something slippery, a hook slips at the lower of two grips unless a joint is weaker" {
+  expect rods([joint(10)]).bear(1, :pull, 10, max_grip: 10) == :holds
+  expect rods([joint(10)]).bear(1, :pull, 11, max_grip: 10) == :yields(1, 10)
+  expect rods([joint(9)]).bear(1, :pull, 60, max_grip: 10) == :breaks(0, 9)
+  expect Tool { bodies: [rod(100, grip: 8)], joints: [] }.bear(0, :pull, 60, 10) == :yields(0, 8)
+}
+
 type Small = Int where 0 <= it <= 6
 data Link { max_pull: Small, max_bend: Small, stiffness: Small, grip: Small }
 
 // Adds a kilo at a time, and looks along the tool for whatever that's too much for.
-fn first_to_give(tool: Tool, tip: Size, strain: Strain, load: Kg) -> Outcome {
+fn first_to_give(tool: Tool, tip: Size, strain: Strain, load: Kg, max_grip: Kg?) -> Outcome {
   for kilos in 1..=load {
     for at in 0..=tip {
       body = tool.bodies[at]
-      slips = strain is :pull and at == tip and body.grip() < kilos
+      is_too_slippery = max_grip is some(most) and most < kilos
+      slips = strain is :pull and at == tip and (body.grip() < kilos or is_too_slippery)
       bows = strain is :bend and body.stiffness() < kilos
       if slips or bows { return :yields(at, kilos - 1) }
     }
@@ -84,6 +92,7 @@ test "it agrees with loading the tool a kilo at a time" (
   links: List<Link>,
   strain: Strain,
   load: Small,
+  max_grip: Small?,
 ) {
   tool = Tool {
     bodies: [rod(100)] + links.map(link => rod(100, link.stiffness, link.grip)),
@@ -91,6 +100,7 @@ test "it agrees with loading the tool a kilo at a time" (
   }
 
   for tip in 0..=links.size {
-    expect tool.bear(tip, strain, load) == first_to_give(tool, tip, strain, load)
+    expect tool.bear(tip, strain, load, max_grip)
+      == first_to_give(tool, tip, strain, load, max_grip)
   }
 }

@@ -153,6 +153,7 @@ pub fn landmark_in_detail(world: World, landmark: Landmark) -> Text {
     :boot | :mud if world.weather is :frost => "The mud is grey, frozen hard and in no hurry, and has your left boot to the shin. Freeing it would take {world.shortfall()}kg more than your other leg can push. Something broad to stand on would help."
     :boot | :mud => "The mud is grey, cold and in no hurry, and has your left boot to the shin. Freeing it would take {world.shortfall()}kg more than your other leg can push. Digging would help, and so would something broad to stand on."
     :gate if world.weather is :gale => "{gate} It would take your weight, if you could hold something stiff across the {metres(gate_distance)} to it."
+    :gate if world.weather is :frost => "{gate} It's {metres(gate_distance)} away, and so glazed with ice that a hook would hardly grip it."
     :gate => "{gate} It would take your weight, if you could get a line across the {metres(gate_distance)} to it."
     :church => "St Swithin's, very pretty from here. The tower clock says {clock(world.now)}."
     :field => surroundings(world)

@@ -1,5 +1,5 @@
 import ./game { Game }
-import ./playing { play, type_in }
+import ./playing { play, type_in, waits }
 
 test "bad weather adds one paragraph to the opening, which WEATHER repeats" {
   weather = each(Weather.gale, :rain, :frost)
@@ -98,4 +98,23 @@ test "in a frost, nothing suggests digging" {
   line = each("x mud", "x boot", "x tin", "get out of the mud", "put tin under boot")
   word = each("dig", "scoop")
   expect not play(line, :frost).lower_ascii().contains(word)
+}
+
+// This reaches the gate, and has knots that bear 6kg.
+const weak_line =
+  "extend umbrella; extend tape; tie belt to umbrella; tie tape to belt; tie scarf to tape"
+
+test "in a frost a hook slips off the gate or the tow bar at 10kg, unless a joint is weaker" {
+  slip = "It needs a pull of 60kg, and at 10kg the umbrella loses its grip"
+  expect play(line_to_the_gate, :frost).contains(slip)
+  expect play("extend umbrella; tie it to belt; {waits(22)}; hook tractor with umbrella", :frost)
+    .contains(slip)
+  expect play("{weak_line}; hook gate with umbrella", :frost)
+    .contains("at 6kg the knot between the scarf and the tape measure pulls through")
+  expect play("x gate", :frost).contains("glazed")
+}
+
+test "a frost doesn't glaze what's fetched" {
+  line = "extend umbrella; z; z; take twine with umbrella; tie umbrella to twine"
+  expect play("{line}; take plank with umbrella", :frost).contains("the plank is yours")
 }
