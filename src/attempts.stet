@@ -69,8 +69,8 @@ pub fn fetch(edit world: World, part: Part, tool_part: Part) -> Event {
   :fished(wanted, tool, target, cast)
 }
 
-// The handle stays in the hand, and a lashing drops in the mud. The rest falls where the joint was.
-// However much slack there was, that's no farther off than the work, which is 0 at the boot.
+// The handle stays in the hand, and a lashing drops by the boot. The rest falls where the joint
+// was. However much slack there was, that's no farther off than the work, which is 0 at the boot.
 pub fn break_if_overloaded(edit world: World, tool: Thing, outcome: Outcome, work_distance: Cm) {
   // Unless a joint broke, nothing changes.
   claim if outcome is not :breaks(_, _) { world == old world }
@@ -81,9 +81,10 @@ pub fn break_if_overloaded(edit world: World, tool: Thing, outcome: Outcome, wor
       whole = (old world).stock.thing(tool.handle().part)
       place = world.stock.place_of(part)
       if whole.is_beyond(joint, part) {
-        place is :sinking(0) or (place is :lying(distance) and 80 < distance <= work_distance)
+        place == (old world).beside_boot()
+          or (place is :lying(distance) and 80 < distance <= work_distance)
       } else if whole.is_lashed_at(joint, part) {
-        place is :sinking(0)
+        place == (old world).beside_boot()
       } else {
         place == (old world).stock.place_of(part)
       }
@@ -96,6 +97,6 @@ pub fn break_if_overloaded(edit world: World, tool: Thing, outcome: Outcome, wor
 
   :breaks(joint, _) = outcome else return
   distance = min(tool.tool().length_between(0, joint), work_distance)
-  landing: Place = if distance <= arm_reach { :sinking(0) } else { :lying(distance) }
-  world.stock.split(tool.handle().part, joint, landing, :sinking(0))
+  landing: Place = if distance <= arm_reach { world.beside_boot() } else { :lying(distance) }
+  world.stock.split(tool.handle().part, joint, landing, world.beside_boot())
 }

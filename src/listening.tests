@@ -4,7 +4,14 @@ import ./parts { Part }
 import ./things { Piece, Thing }
 import ./world { World }
 
-pub type Whereabouts = held | away(distance: Int) | with_a_passer | sinking | underfoot | gone
+pub type Whereabouts =
+  | held
+  | away(distance: Int)
+  | with_a_passer
+  | sinking
+  | on_frost
+  | underfoot
+  | gone
 
 pub data Listener {
   whereabouts: Map<Part, Whereabouts>,
@@ -22,6 +29,7 @@ pub fn whereabouts_of(thing: Thing) -> Whereabouts {
     :lying(distance) => :away(distance)
     :passing(_) => :with_a_passer
     :sinking(_) => :sinking
+    :on_frost => :on_frost
     :foothold => :underfoot
     :swallowed => :gone
   }
@@ -80,11 +88,15 @@ fn Listener.hear_of_moves(edit self, story: Str, thing: Thing) {
   name = called(thing)
   phrases: List<(Text, Whereabouts)> = [
     ("you work {name} out of the mud", :held),
+    ("you pick up {name}.", :held),
     ("and {name} is yours", :held),
     ("you're left holding {name},", :held),
-    ("you let {name} fall", :sinking),
+    ("you let {name} fall beside your boot. it begins, slowly, to sink", :sinking),
     ("{name} goes its own way. it's sinking", :sinking),
     ("{name} drops in the mud", :sinking),
+    ("you let {name} fall beside your boot, where it lies on the frost", :on_frost),
+    ("{name} goes its own way. it's on the frost", :on_frost),
+    ("{name} drops on the frost", :on_frost),
     ("you tread {name} in", :underfoot),
     ("{name} stops sinking", :underfoot),
     ("the mud closes over {name}.", :gone),

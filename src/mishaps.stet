@@ -56,6 +56,7 @@ pub fn broke(world: World, tool: Thing, at: Size, held: Kg, needed: Kg) -> Text 
 
   kept = name(world.stock.thing(tool.handle().part))
   far = tool.tip().part
-  cord = if link.cord is some(piece) { " The {piece.part.label} drops in the mud." } else { "" }
+  ground = if world.weather is :frost { "on the frost" } else { "in the mud" }
+  cord = if link.cord is some(piece) { " The {piece.part.label} drops {ground}." } else { "" }
   "It needs {needed}kg, and at {held}kg {joint_name(tool, at)} {manner}. You're left holding {kept}, and {name(world.stock.thing(far))} goes its own way. {whereabouts(world, far)}{cord}"
 }

@@ -17,7 +17,10 @@ const rescue = "At half past eleven the farmer stops for his flask, sees you, an
 pub fn tell(event: Event, world: World) -> Text {
   match event {
     :waited => "You stand in a field."
+    :picked_up(thing) if world.weather is :frost => "You pick up {name(thing)}."
     :picked_up(thing) => "You work {name(thing)} out of the mud, which parts with it noisily."
+    :dropped(thing) if world.weather is :frost =>
+      "You let {name(thing)} fall beside your boot, where it lies on the frost."
     :dropped(thing) => "You let {name(thing)} fall beside your boot. It begins, slowly, to sink."
     :trodden_in(thing) => "You tread {name(thing)} in with your free foot, and have a foothold worth {thing.footing()}kg."
     :bedded_in(thing) =>
@@ -162,6 +165,8 @@ pub fn explain(refusal: Refusal, world: World) -> Text {
     :not_carried(part) => "You aren't holding the {part.label}. {whereabouts(world, part)}"
     :already_carried(part) => "You already have the {part.label}."
     :out_of_reach(part) => "Your arm won't reach the {part.label}. {whereabouts(world, part)}"
+    :too_narrow(part) if world.weather is :frost =>
+      "Your foot would only skid off the {part.label}. A foothold has to be broad."
     :too_narrow(part) => "You'd only push the {part.label} under. A foothold has to be broad."
     :already_underfoot(part) => "You're standing on the {part.label} already."
     :keeps_shape(part, attempted) => "The {part.label} won't {attempted.name}."

@@ -124,7 +124,10 @@ pub fn tie(said: Sentence) -> Action {
 pub fn put(said: Sentence) -> Action {
   if said.objects is not [_] { return wedge(said) }
   if not said.says("down") {
-    fail Confusion { reply: "Put it where? PUT it DOWN would leave it in the mud." }
+    fail Confusion {
+      reply: "Put it where? PUT it DOWN would leave it in the mud.",
+      except_in: (:frost, "Put it where? PUT it DOWN would leave it on the frost."),
+    }
   }
 
   drop(said)

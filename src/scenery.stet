@@ -17,7 +17,8 @@ pub const opening = """
   """
 
 pub fn surroundings(world: World) -> Text {
-  var in_sight = List<(Int, Text)>(), sinking = List<Text>(), underfoot = List<Text>()
+  var in_sight = List<(Int, Text)>(), underfoot = List<Text>()
+  var sinking = List<Text>(), on_frost = List<Text>()
   for thing in world.stock.things {
     match thing.place {
       :lying(distance) => in_sight.push((distance, "{name(thing)} ({metres(distance)})"))
@@ -27,6 +28,7 @@ pub fn surroundings(world: World) -> Text {
         )
       }
       :sinking(_) => sinking.push(name(thing))
+      :on_frost => on_frost.push(name(thing))
       :foothold => underfoot.push(name(thing))
       :carried | :swallowed => {}
     }
@@ -44,6 +46,7 @@ pub fn surroundings(world: World) -> Text {
   }
 
   if not sinking.is_empty() { view.add(" The mud is working on {listed(sinking)}.") }
+  if not on_frost.is_empty() { view.add(" Beside your boot you have {listed(on_frost)}.") }
   if not underfoot.is_empty() { view.add(" Underfoot you have {listed(underfoot)}.") }
   view
 }
@@ -80,6 +83,7 @@ pub fn whereabouts(world: World, part: Part) -> Text {
     :carried => "You have it."
     :lying(distance) => "It's lying {metres(distance)} away."
     :sinking(_) => "It's sinking beside your boot."
+    :on_frost => "It's on the frost beside your boot."
     :passing(passer) if world.can_see(passer) =>
       "The {passer.name} has it, {metres(passer.distance)} away."
     :passing(_) => "It's nowhere in sight."

@@ -10,6 +10,7 @@ pub type Place =
   | carried
   | lying(distance: Cm)   // on a tussock, out of arm's reach
   | sinking(depth: Size)  // in the mud beside the boot
+  | on_frost              // beside the boot, where the mud is too hard to sink in
   | passing(Passer)       // with a passer, who may be out of sight
   | foothold
   | swallowed

@@ -118,3 +118,21 @@ test "a frost doesn't glaze what's fetched" {
   line = "extend umbrella; z; z; take twine with umbrella; tie umbrella to twine"
   expect play("{line}; take plank with umbrella", :frost).contains("the plank is yours")
 }
+
+test "in a frost, what's dropped stays put, and is a foothold only once it's stood on" {
+  scene = "drop spoon; drop tin; {waits(30)}"
+  expect play("{scene}; look", :frost)
+    .ends_with("Beside your boot you have the spoon and the cake tin.")
+  expect status_after(scene, :frost).ends_with("by 60kg]")
+  expect status_after("{scene}; stand on tin", :frost).ends_with("by 48kg]")
+  expect play("{scene}; stand on spoon", :frost).starts_with("Your foot would only skid")
+  expect play("{scene}; take spoon", :frost).starts_with("You pick up the spoon.")
+}
+
+test "so does what falls there when a lashing bursts" {
+  scene =
+    "stand on paper; extend umbrella; tie tin to umbrella with lace; reverse it; lever with tin"
+  expect play(scene, :frost)
+    .ends_with("It's on the frost beside your boot. The bootlace drops on the frost.")
+  expect play("{scene}; {waits(30)}; take lace", :frost).starts_with("You pick up the bootlace.")
+}

@@ -60,6 +60,11 @@ pub fn World.carried(self, part: Part) -> Thing {
   thing
 }
 
+// Where something is once it has been dropped, or has fallen within reach.
+pub fn World.beside_boot(self) -> Place {
+  if @weather is :frost { :on_frost } else { :sinking(0) }
+}
+
 pub fn World.footholds(self) -> List<Thing> {
   @stock.things.filter(thing => thing.place is :foothold)
 }
