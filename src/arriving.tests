@@ -37,8 +37,8 @@ fn about_your_suit(heard: Listener, world: World) -> List<Fact> {
   stains = [
     fact("to the elbows", heard.has_muddy_hands, 1),
     fact("round the waist", state(heard, world, :belt) is :dirty, 1),
-    fact("all down the back", heard.has_fallen, 1),
-    fact("all up the front, with a furrow", heard.was_ploughed, 2),
+    fact("all down the back", heard.has_fallen and not heard.is_frosty, 1),
+    fact("all up the front, with a furrow", heard.was_ploughed and not heard.is_frosty, 2),
   ]
 
   shown = stains.filter(stain => stain.is_true).map(stain => stain.phrase)

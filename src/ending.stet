@@ -56,12 +56,12 @@ fn dirt(world: World) -> Remark {
     shame += 1
   }
 
-  if world.falls > 0 {
+  if world.has_muddy_back() {
     stains.push("all down the back")
     shame += 1
   }
 
-  if world.exit == :hauled_out(:tractor) {
+  if world.exit == :hauled_out(:tractor) and world.is_messy() {
     stains.push("all up the front, with a furrow")
     shame += 2
   }

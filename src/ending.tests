@@ -106,7 +106,8 @@ test "mud on the cake is noticed when it's in a contraption" {
 }
 
 test "the paragraph is true at every minute, with or without each stain and the boot" {
-  var world = World.new(each(Weather.all)), heard = Listener.new(World.new())
+  var world = World.new(each(Weather.all))
+  var heard = Listener.new(world)
   heard.has_boot = each(true, false)
   heard.has_muddy_hands = each(true, false)
   world.falls = each(0, 1, 2)

@@ -33,7 +33,7 @@ pub fn dig(edit world: World, tool_part: Part?) -> Event {
   thing = world.carried(part)
   tool = thing.tool()
   tip = levering.scoop(tool) else fail Refusal.no_scoop(part)
-  world.stock.muddy(thing.pieces[tip].part)
+  world.muddy(thing.pieces[tip].part)
   outcome = tool.bear(tip, :bend, levering.digging_load)
   if outcome is :holds {
     return :dug(thing.pieces[tip].part, loosen(edit world, tool.bodies[tip].scoop()))
@@ -74,7 +74,7 @@ pub fn lever(edit world: World, part: Part) -> Event {
 
   heave = levering.heave(thing.tool(), needed)
   if heave.outcome is :holds and heave.force >= needed { world.exit = :levered_out }
-  world.stock.muddy(thing.pieces[heave.blade].part)
+  world.muddy(thing.pieces[heave.blade].part)
   break_if_overloaded(edit world, thing, heave.outcome, work_distance: 0)
   :levered(thing, heave, needed)
 }

@@ -15,6 +15,7 @@ pub type Whereabouts =
 
 pub data Listener {
   whereabouts: Map<Part, Whereabouts>,
+  is_frosty: Bool,
   muddied: Set<Part> = Set(),
   has_muddy_hands: Bool = false,
   has_fallen: Bool = false,
@@ -35,10 +36,11 @@ pub fn whereabouts_of(thing: Thing) -> Whereabouts {
   }
 }
 
-// It's told where everything starts.
+// It's told where everything starts, and whether there's a frost.
 pub fn Listener.new(world: World) -> Listener {
   Listener {
     whereabouts: Map.of(Part.all, part => (part, whereabouts_of(world.stock.thing(part)))),
+    is_frosty: world.weather is :frost,
   }
 }
 
@@ -59,6 +61,9 @@ pub fn Listener.hear(edit self, narration: Str, before: World, after: World) {
   if story.contains("comes out of its boot") or story.contains("the boot stays") {
     @has_boot = false
   }
+
+  // In a frost, nothing gets muddy.
+  if @is_frosty { @muddied = Set() }
 
   // Every action takes a minute, except the one that frees you.
   escapes = ["you step out of the mud", "comes up like a cork", "and everything holds"]

@@ -98,7 +98,7 @@ fn hauling(anchor: Anchor, tool: Thing, target: Target, cast: Cast, world: World
 
   story = casting_at("the {anchor.name}", tool, target, cast, "{how} {boot}", world)
   if cast is :caught(_, :breaks(_, _)) {
-    "{story} You sit down, suddenly and deeply."
+    "{story} You sit down, suddenly and {if world.is_messy() { "deeply" } else { "hard" }}."
   } else {
     story
   }

@@ -161,7 +161,8 @@ pub fn landmark_in_detail(world: World, landmark: Landmark) -> Text {
     :gate => "{gate} It would take your weight, if you could get a line across the {metres(gate_distance)} to it."
     :church => "St Swithin's, very pretty from here. The tower clock says {clock(world.now)}."
     :field => surroundings(world)
-    :me if world.falls > 0 or world.has_muddy_hands => "You have looked better, and recently."
+    :me if world.has_muddy_back() or world.has_muddy_hands =>
+      "You have looked better, and recently."
     :me => "From the left knee up, a credit to any font."
   }
 }

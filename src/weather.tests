@@ -136,3 +136,17 @@ test "so does what falls there when a lashing bursts" {
     .ends_with("It's on the frost beside your boot. The bootlace drops on the frost.")
   expect play("{scene}; {waits(30)}; take lace", :frost).starts_with("You pick up the bootlace.")
 }
+
+test "in a frost, neither a foothold nor a lever gets muddy" {
+  scene = "stand on tin; lever with spoon; take tin"
+  expect not play("{scene}; i", :frost).contains("muddy")
+  expect play("{scene}; give up", :frost)
+    .contains("The cake is perfect. The baby gets a silver spoon.")
+}
+
+test "nor do you when you fall" {
+  fall = "{weak_line}; hook gate with umbrella"
+  expect play(fall, :frost).contains("You sit down, suddenly and hard.")
+  expect play("{fall}; x me", :frost) == play("x me")
+  expect play("{fall}; give up", :frost).contains("your suit is spotless")
+}

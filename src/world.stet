@@ -65,6 +65,17 @@ pub fn World.beside_boot(self) -> Place {
   if @weather is :frost { :on_frost } else { :sinking(0) }
 }
 
+// Nothing gets muddy in a frost, and that goes for the player too.
+pub fn World.is_messy(self) -> Bool { @weather is not :frost }
+
+pub fn World.muddy(edit self, part: Part) {
+  claim every other: Part { @stock.place_of(other) == (old @stock).place_of(other) }
+
+  if @is_messy() { @stock.muddy(part) }
+}
+
+pub fn World.has_muddy_back(self) -> Bool { @falls > 0 and @is_messy() }
+
 pub fn World.footholds(self) -> List<Thing> {
   @stock.things.filter(thing => thing.place is :foothold)
 }
@@ -138,7 +149,7 @@ fn World.let_things_sink(edit self) -> List<Event> {
 fn World.muddy_each_piece(edit self, thing: Thing) {
   claim every part: Part { @stock.place_of(part) == (old @stock).place_of(part) }
 
-  for piece in thing.all_pieces() { @stock.muddy(piece.part) }
+  for piece in thing.all_pieces() { @muddy(piece.part) }
 }
 
 spec fn is_in_mud(place: Place) -> Bool { place is :sinking(_) | :foothold | :swallowed }
