@@ -81,7 +81,7 @@ const vocabulary: List<Text> = Part.all.map(part => copy part.name)
 test "any jumble of words gets an answer, and either takes its minute or changes nothing" (
   seed: u64,
 ) {
-  var rng = random.new(seed), game = Game.new()
+  var rng = random.new(seed), game = Game.new(each(Weather.all))
   verbs = sentence.Verb.all
     .filter(verb => verb is not :quit | :give_up | :undo)
     .map(verb => copy verb.words)
@@ -264,7 +264,10 @@ const asides: List<Text> = [
 test "AGAIN is the same as retyping the latest action that was refused, or played and not undone" (
   seed: u64,
 ) {
-  var rng = random.new(seed), game = Game.new(), played = List<Text>(), refused: Text? = none
+  var rng = random.new(seed)
+  var game = Game.new(each(Weather.all))
+  var played = List<Text>()
+  var refused: Text? = none
   for _ in 0..30 {
     before = game.world.now
     latest = refused else played.last()

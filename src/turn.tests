@@ -7,7 +7,9 @@ import ./joints { Strain }
 import ./listening { Listener, whereabouts_of }
 import ./narrator
 import ./passers { Passer }
+import ./scenery
 import ./things { Place, Stock, Thing }
+import ./weather { Weather }
 import ./world { starting_place }
 
 // Choosing among things in hand makes most actions possible. `names` says what each part is called.
@@ -36,8 +38,8 @@ fn random_action(edit rng: random.Rng, world: World, names: [Part]) -> Action {
 }
 
 // Calls `check` with each world and the turn that was played in it.
-fn play_at_random(seed: u64, check: fn(World, Turn)) {
-  var rng = random.new(seed), world = World.new()
+fn play_at_random(seed: u64, weather: Weather, check: fn(World, Turn)) {
+  var rng = random.new(seed), world = World.new(weather)
   while world.exit is none {
     turn = play(world, random_action(edit rng, world, Part.all)) catch Refusal(_) { continue }
     check(world, turn)
@@ -46,7 +48,7 @@ fn play_at_random(seed: u64, check: fn(World, Turn)) {
 }
 
 test "every part is in exactly one place, and only moves as the rules allow" (seed: u64) {
-  play_at_random(seed, (before, turn) => {
+  play_at_random(seed, each(Weather.all), (before, turn) => {
     var found = List<Int>()
     for thing in turn.world.stock.things {
       for piece in thing.pieces { found.push(Int(piece.part)) }
@@ -88,9 +90,10 @@ fn work_in(event: Event) -> (Thing, Strain, Int)? {
 }
 
 test "a tool that comes apart does so at its weakest loaded joint, and the narrator names it" {
+  weather = each(Weather.all)
   var breaks = 0
   for seed in 0..200 {
-    play_at_random(u64(seed), (_, turn) => {
+    play_at_random(u64(seed), weather, (before, turn) => {
       (tool, strain, tip) = work_in(turn.events[0]) else return
       kept = turn.world.stock.thing(tool.pieces[0].part).pieces.size
       story = narrator.tell(turn.events[0], turn.world)
@@ -107,6 +110,14 @@ test "a tool that comes apart does so at its weakest loaded joint, and the narra
       expect limits.find(limits.min() else panic("a loaded joint broke")) == kept - 1
       near = tool.pieces[kept - 1].part.label
       expect story.contains("between the {near} and the {tool.pieces[kept].part.label}")
+
+      // It broke at the figure that EXAMINE gave for it.
+      limit = limits[kept - 1]
+      figure = if strain is :pull { "bears {limit}kg pulled" } else { "or {limit}kg bent" }
+      joints = scenery.part_in_detail(before, tool.handle().part)
+        .lines()
+        .filter(line => line.contains("which bears"))
+      expect story.contains("at {limit}kg the") and joints[kept - 1].contains(figure)
     })
   }
 
@@ -114,14 +125,14 @@ test "a tool that comes apart does so at its weakest loaded joint, and the narra
 }
 
 // The field after a lucky morning's fishing, in which random play gets much further.
-fn with_everything_in_hand() -> World {
-  World { stock: Stock.new(part => part.body(), _ => :carried) }
+fn with_everything_in_hand(weather: Weather) -> World {
+  World { stock: Stock.new(part => part.body(), _ => :carried), weather }
 }
 
 // Plays a game to a listener, and calls `check` after each turn with the turn's narration.
-fn narrate_at_random(seed: u64, check: fn(Listener, World, Text)) {
+fn narrate_at_random(seed: u64, weather: Weather, check: fn(Listener, World, Text)) {
   var rng = random.new(seed)
-  var world = if seed % 2 == 0 { World.new() } else { with_everything_in_hand() }
+  var world = if seed % 2 == 0 { World.new(weather) } else { with_everything_in_hand(weather) }
   var listener = Listener.new(world)
   while world.exit is none {
     turn = play(world, random_action(edit rng, world, Part.all)) catch Refusal(_) { continue }
@@ -132,22 +143,32 @@ fn narrate_at_random(seed: u64, check: fn(Listener, World, Text)) {
   }
 }
 
+const said_of_soft_mud: List<Text> = [
+  "out of the mud, which",
+  "own way. It's sinking",
+  "drops in the mud",
+  "stops sinking",
+  "closes over",
+  "You dig in",
+]
+
+const said_of_frost: List<Text> = [
+  "You pick up",
+  "lies on the frost",
+  "own way. It's on the frost",
+  "drops on the frost",
+]
+
 test "each part is where the narrator last said, and is muddy only if it was heard to go in" {
   // Random play has to reach each of these.
-  var unheard: List<Text> = [
-    "out of the mud, which",
-    "is yours",
-    "own way. It's sinking",
-    "own way. It's lying",
-    "drops in the mud",
-    "stops sinking",
-    "closes over",
-    "You dig in",
-    "under your heel",
-  ]
+  weather = each(Weather.all)
+  var unheard: List<Text> = ["is yours", "under your heel"]
+  unheard += if weather is :frost { said_of_frost } else { said_of_soft_mud }
 
-  for seed in 0..200 {
-    narrate_at_random(u64(seed), (listener, world, story) => {
+  // In a gale this takes a long, stiff pole, which chance seldom builds. weather.tests has one.
+  if weather is not :gale { unheard.push("own way. It's lying") }
+  for seed in 0..400 {
+    narrate_at_random(u64(seed), weather, (listener, world, story) => {
       unheard.retain(phrase => not story.contains(phrase))
       for thing in world.stock.things {
         for piece in thing.pieces + thing.links.filter_map(link => link.cord) {
@@ -166,15 +187,17 @@ test "the closing paragraph agrees with all that was narrated, whenever the game
   // Random play has to reach every remark about a belonging. ending.tests tries all the others.
   var unsaid =
     arriving.about_your_things(Listener.new(World.new()), World.new()).map(fact => fact.phrase)
+  weather = each(Weather.all)
   for seed in 0..200 {
-    narrate_at_random(u64(seed), (listener, world, _) => {
+    narrate_at_random(u64(seed), weather, (listener, world, _) => {
       paragraph = ending.closing_paragraph(world)
       unsaid.retain(phrase => not paragraph.contains(phrase))
       expect (paragraph, arriving.mistakes_in(paragraph, listener, world)) == (paragraph, [])
     })
   }
 
-  expect unsaid == []
+  // A frost rules out the remarks on mud.
+  if weather is not :frost { expect unsaid == [] }
 }
 
 // Everything about a world except what its parts are called.
@@ -187,11 +210,13 @@ test "a game goes the same way when every object has another's name" (seed: u64)
   var rng = random.new(seed), names = Part.all.map(part => part)
   rng.shuffle(edit names)
   original = Map.of(Part.all, part => (names[Int(part)], part))
+  weather = each(Weather.all)
   var renamed = World {
+    weather,
     stock: Stock.new(part => original[part].body(), part => starting_place(original[part])),
   }
 
-  var plain = World.new(), twin_rng = copy rng
+  var plain = World.new(weather), twin_rng = copy rng
   while plain.exit is none {
     plain = play(plain, random_action(edit rng, plain, Part.all)).world catch Refusal(_) { plain }
     renamed = play(renamed, random_action(edit twin_rng, renamed, names)).world catch Refusal(_) {
@@ -201,4 +226,25 @@ test "a game goes the same way when every object has another's name" (seed: u64)
     expect nameless(plain) == nameless(renamed)
     expect Passer.all.all(passer => plain.can_see(passer) == renamed.can_see(passer))
   }
+}
+
+// What mustn't be said in each weather, since it would be untrue of the day.
+fn unseasonable(weather: Weather) -> List<Text> {
+  match weather {
+    :fair | :rain => ["gale", "frost", "frozen", "glazed"]
+    :gale => ["let fly", "flops", "skids over", "no sign of the wind", "frost", "frozen"]
+    :frost => ["sink", "muddy", "in the mud", "working on", "scoop", "ladle", "deeply", "gale"]
+  }
+}
+
+test "nothing that's narrated or seen is out of season" (seed: u64) {
+  weather = each(Weather.all)
+  narrate_at_random(seed, weather, (_, world, story) => {
+    sights = [story, scenery.surroundings(world), scenery.inventory(world)]
+      + Part.all.map(part => scenery.part_in_detail(world, part))
+      + Passer.all.map(passer => scenery.passer_in_detail(world, passer))
+    for sight in sights {
+      expect (sight, unseasonable(weather).filter(words => sight.contains(words))) == (sight, [])
+    }
+  })
 }

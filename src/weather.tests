@@ -28,6 +28,14 @@ test "a gale blows a line back from the gate too, whole, and that takes its minu
   expect type_in(edit game, "i").contains("bootlace-scarf-belt-umbrella contraption")
 }
 
+test "in a gale, a stiff pole catches and breaks as ever" {
+  cane =
+    "extend umbrella; bend hanger; twist it round umbrella; take cane with hanger; untie hanger"
+  scene = "{cane}; wedge hanger into cane; take pipe with hanger"
+  expect play(scene, :gale).contains("the coat hanger goes its own way. It's lying 1.50m away.")
+  expect play(scene, :gale) == play(scene)
+}
+
 test "in a gale, a tool with no hook is reported as ever" {
   expect play("take hat with scarf", :gale) == play("take hat with scarf")
 }
