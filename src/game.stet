@@ -73,9 +73,11 @@ pub fn Game.respond(edit self, line: Str) -> Text {
   // A line that's misunderstood or refused costs nothing.
   claim if sentence.parse failed _ or Game.obey failed _ { @stands_as(old self) }
 
-  // No action is played unless it was found to account for the sentence that was read.
+  // No action is played unless it was found to account for the sentence that was read. HINT
+  // only rehearses its actions on a copy, and `obey` claims that it changes nothing.
   claim before turn.play(_, action) {
-    last sentence.parse returned said and understanding.confirm(said, action, _) returned _
+    last sentence.parse returned said
+      and (said.verb is :hint or understanding.confirm(said, action, _) returned _)
   }
 
   @obey(sentence.parse(line, @context())) catch problem {

@@ -48,7 +48,7 @@ test "following the hints gets you out" {
     _ = type_in(edit game, commands)
   }
 
-  expect game.is_over and game.world.has_boot
+  expect game.is_over and game.world.has_boot and game.world.now <= 10 * 60 + 55
 }
 
 test "the hints move on once the umbrella is lost" {

@@ -1,0 +1,103 @@
+import random
+import ./game { Game }
+import ./playing { play, type_in, waits }
+import ./weather { Weather }
+
+const bad_weathers: List<Weather> = [:gale, :rain, :frost]
+
+// The first run of words in capitals.
+fn command_in(hint: Str) -> Text {
+  runs = hint.words().list().split_where(word => word.size < 2 or word != word.upper_ascii())
+  (runs.first_where(run => not run.is_empty()) else panic("a hint has a command")).join(" ")
+}
+
+fn ruled_out(weather: Weather) -> List<Text> {
+  match weather {
+    :gale => ["throw", "loop", "line"]
+    :frost => ["dig", "scoop", "gate", "tractor", "sink"]
+    :fair | :rain => []
+  }
+}
+
+// Types each hint's command until the game ends, and returns the last answer. Every one of them has
+// to be understood, and to work.
+fn follow_hints(edit game: Game, weather: Weather) -> Text {
+  for _ in 0..130 {
+    before = game.status()
+    hint = game.respond("hint")
+    expect game.status() == before
+    expect (hint, ruled_out(weather).any(word => hint.lower_ascii().contains(word)))
+      == (hint, false)
+
+    answer = game.respond(command_in(hint))
+    mishaps = ["droops", "short of", "It needs", "nothing on it that would"]
+    expect (hint, answer, mishaps.any(words => answer.contains(words))) == (hint, answer, false)
+    if game.is_over { return answer }
+    expect (hint, game.status() == before) == (hint, false)
+  }
+
+  panic("a game has 65 minutes, and each could be undone once")
+}
+
+test "in bad weather, the hints get you to the church by eleven in both boots" {
+  (weather, time) = each((Weather.gale, "10:43"), (Weather.rain, "10:42"), (Weather.frost, "10:46"))
+  var game = Game.new(weather)
+  expect follow_hints(edit game, weather)
+    .contains("St Swithin's at {time}, with time to be shown to your pew. You have both boots")
+}
+
+test "they still do if you waste a few minutes along the way" {
+  weather = each(bad_weathers)
+  var game = Game.new(weather)
+  for _ in 0..each(0..12) { _ = game.respond(command_in(game.respond("hint"))) }
+  _ = type_in(edit game, waits(each(1, 3)))
+  ending = follow_hints(edit game, weather)
+  expect ending.contains("both boots")
+  expect ending.contains("shown to your pew") or ending.contains("ahead of the first hymn")
+}
+
+const straying: List<Text> = [
+  "wait",
+  "dig with A",
+  "bend A",
+  "roll A",
+  "extend A",
+  "tie A to B",
+  "tie A to B with C",
+  "join A to B",
+  "reverse A",
+  "dismantle A",
+  "drop A",
+  "stand on A",
+  "take A with B",
+  "hook gate with A",
+  "lever with A",
+]
+
+test "however you stray from the hints, following them again gets you out in both boots" (
+  seed: u64,
+) {
+  weather = each(bad_weathers)
+  var rng = random.new(seed), game = Game.new(weather)
+  for _ in 0..rng.below(10) { _ = game.respond(command_in(game.respond("hint"))) }
+
+  for _ in 0..rng.below(40) {
+    var line = copy straying[rng.below(straying.size)]
+    for blank in ["A", "B", "C"] {
+      line = line.replace(blank, Part.all[rng.below(Part.all.size)].name)
+    }
+
+    _ = game.respond(line)
+    if game.is_over { return }
+  }
+
+  expect follow_hints(edit game, weather).contains("You have both boots")
+}
+
+test "a hint gets back what you've dropped or tied up, before it resorts to UNDO" {
+  weather = each(bad_weathers)
+  expect play("drop umbrella; hint", weather).ends_with("TAKE UMBRELLA.")
+  expect play("tie umbrella to scarf; tie tin to umbrella with lace; hint", weather)
+    .contains("DISMANTLE")
+  expect play("drop umbrella; {waits(60)}; hint", weather).contains("you could UNDO")
+}
