@@ -21,6 +21,11 @@ pub fn dig(edit world: World, tool_part: Part?) -> Event {
   // There's no digging in a frost, with a tool or without.
   claim if (old world).weather is :frost { fails }
 
+  // The hole grows by just what's reported, and not at all if the dig fails.
+  claim if succeeds {
+    world.dug == (old world).dug + if result is :dug(_, gained) { gained } else { 0 }
+  }
+
   claim world.stock.leaves_distant_parts((old world).stock)
 
   if world.weather is :frost { fail Refusal.frozen }

@@ -8,6 +8,9 @@ const frozen_hold: Kg = 70
 const unaided_push: Kg = 10
 pub const max_dug: Kg = 15
 
+// How much of the mud's hold has been dug away.
+pub type Dug = Int where 0 <= it <= max_dug
+
 const heavy_grams = 1000
 const foothold_depth = 4
 pub const warning_depth = 6
@@ -46,7 +49,7 @@ spec fn sinking_rate(grams: Int, weather: Weather) -> Int {
 }
 
 // How much is still dug after a minute in which digging gained nothing.
-pub fn refill(dug: Kg, weather: Weather) -> Kg {
+pub fn refill(dug: Dug, weather: Weather) -> Dug {
   if weather is :rain and dug > 0 { dug - 1 } else { dug }
 }
 

@@ -25,7 +25,7 @@ pub data World {
   stock: Stock,
   weather: Weather = :fair,
   now: Minute = start_time,
-  dug: Kg = 0,
+  dug: mud.Dug = 0,
   has_muddy_hands: Bool = false,
   falls: Size = 0,
   has_boot: Bool = true,
@@ -62,6 +62,8 @@ pub fn World.carried(self, part: Part) -> Thing {
 
 // Where something is once it has been dropped, or has fallen within reach.
 pub fn World.beside_boot(self) -> Place {
+  claim if @weather is :frost { result is :on_frost } else { result is :sinking(0) }
+
   if @weather is :frost { :on_frost } else { :sinking(0) }
 }
 
@@ -96,8 +98,14 @@ pub fn World.can_see(self, passer: Passer) -> Bool {
 // `has_dug` is whether digging gained anything in this minute.
 pub fn World.pass_minute(edit self, has_dug: Bool) -> List<Event> {
   claim @now == old @now + 1
+  claim @dug == old @dug - if @weather is :rain and not has_dug and old @dug > 0 { 1 } else { 0 }
   claim @exit == old @exit or @exit == :rescued
   claim @stock.leaves_distant_parts(old @stock)
+
+  // What's on the frost neither sinks nor becomes a foothold, however long it lies there.
+  claim every part: Part {
+    if (old @stock).place_of(part) is :on_frost { @stock.place_of(part) is :on_frost }
+  }
 
   @now += 1
   if not has_dug { @dug = mud.refill(@dug, @weather) }
