@@ -47,7 +47,7 @@ These are fair weather's. The next section has all that bad weather changes.
 - **Rain.** Knots and lashings bear two thirds of their dry figures, pulled or bent, rounded down. A loop's grip isn't a knot. EXAMINE gives an object's strength both dry and in a wet knot or lashing.
 - In rain everything sinks as something of a kilo does, and no faster.
 - In rain, at the end of each minute in which digging gained nothing, the mud wins back 1kg of what has been dug, which can be dug again. Only the status line shows it.
-- **Frost.** The mud holds with 70kg, and digging is refused.
+- **Frost.** The mud holds with 70kg, and digging is refused. HELP leaves out DIG.
 - In a frost nothing sinks. What's dropped or falls beside your boot stays there, and becomes a foothold only if you stand on it. Nothing gets muddy, not even you when you fall.
 - In a frost a hook's grip on the gate or the tractor counts as 10kg at most.
 - In bad weather HINT gives the next command of one way out, and only if the rest of that way would still get you out in both boots, however late. Otherwise it gives general advice, and suggests UNDO.

@@ -14,22 +14,25 @@ import ./weather { Weather }
 import ./wording { clock }
 import ./world { World }
 
-const help = """
-  Each of these takes a minute:
-    TAKE something (WITH a tool), DROP it or STAND ON it
-    BEND, STRAIGHTEN, EXTEND, COLLAPSE, ROLL, UNROLL or LOOP something
-    TIE one thing TO another (WITH a cord, if neither of them is one)
-    WEDGE one thing INTO another, or TWIST one thing ROUND another
-    EXTEND one thing WITH another, by whichever joint is handiest
-    REVERSE a contraption, to hold it by the other end
-    UNTIE one thing (FROM another), or DISMANTLE a whole contraption
-    DIG (WITH something), PULL at your boot, or LEVER it WITH something
-    HOOK something solid WITH a tool, to haul yourself out
-    WAIT, do the same AGAIN, or GIVE UP and wait as long as it takes
-  These take no time:
-    LOOK, INVENTORY, EXAMINE something, WEATHER, HINT, UNDO, HELP, QUIT
-  To choose the day, start the game with --weather fair, gale, rain or frost.
+fn help(weather: Weather) -> Text {
+  dig = if weather is :frost { "" } else { "DIG (WITH something), " }
   """
+    Each of these takes a minute:
+      TAKE something (WITH a tool), DROP it or STAND ON it
+      BEND, STRAIGHTEN, EXTEND, COLLAPSE, ROLL, UNROLL or LOOP something
+      TIE one thing TO another (WITH a cord, if neither of them is one)
+      WEDGE one thing INTO another, or TWIST one thing ROUND another
+      EXTEND one thing WITH another, by whichever joint is handiest
+      REVERSE a contraption, to hold it by the other end
+      UNTIE one thing (FROM another), or DISMANTLE a whole contraption
+      {dig}PULL at your boot, or LEVER it WITH something
+      HOOK something solid WITH a tool, to haul yourself out
+      WAIT, do the same AGAIN, or GIVE UP and wait as long as it takes
+    These take no time:
+      LOOK, INVENTORY, EXAMINE something, WEATHER, HINT, UNDO, HELP, QUIT
+    To choose the day, start the game with --weather fair, gale, rain or frost.
+    """
+}
 
 // An action that was played, and the world before it.
 data Step { before: World, action: Action }
@@ -154,7 +157,7 @@ fn Game.obey(edit self, said: Sentence) -> Text {
     }
     :inventory => scenery.inventory(@world)
     :weather => @world.weather.report()
-    :help => help
+    :help => help(@world.weather)
     :walk if @world.shortfall() == 0 => @act(said, :struggle)
     :walk => "You set off. Your left boot does not, and after a moment you rejoin it."
     :wait => @act(said, :wait)

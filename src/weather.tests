@@ -14,7 +14,8 @@ test "WEATHER takes no time, and AGAIN passes over it" {
 }
 
 test "HELP lists WEATHER and mentions the option" {
-  expect play("help").contains(each("WEATHER,", "--weather"))
+  expect play("help", each(Weather.all)).contains(each("WEATHER,", "--weather"))
+  expect play("help").contains("\n  DIG (WITH something), PULL")
 }
 
 const line_to_the_gate =
@@ -103,7 +104,7 @@ test "in a frost the mud holds with 70kg, and any way of digging is refused" {
 }
 
 test "in a frost, nothing suggests digging" {
-  line = each("x mud", "x boot", "x tin", "get out of the mud", "put tin under boot")
+  line = each("help", "x mud", "x boot", "x tin", "get out of the mud", "put tin under boot")
   word = each("dig", "scoop")
   expect not play(line, :frost).lower_ascii().contains(word)
 }
