@@ -42,3 +42,13 @@ undo' | head -n 20000
   echo 'give up'
 } | "$PROGRAM" | tail -n 20 > out
 expect_text 'The baby gets a silver spoon.'
+
+# A hint in bad weather rehearses a route, which is the most work when no step of it leads out.
+for weather in gale rain frost; do
+  {
+    printf 'tie belt to scarf\ndrop tin\ndrop umbrella\n'
+    yes wait | head -n 55
+    yes hint | head -n 2000
+  } | "$PROGRAM" --weather "$weather" | tail -n 20 > out
+  expect_text 'you could UNDO'
+done
