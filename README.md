@@ -19,26 +19,48 @@ It ends:
 
     [10:29, and the mud is winning by 50kg]
 
+## Choosing the weather
+Once you've got out, try the same field on a worse day. Each needs you to build something else.
+
+    tmp/main --weather gale
+
+| `--weather` | The day |
+|-|-|
+| `fair` | A lovely morning, and the default. |
+| `gale` | Nothing can be thrown, so a tool has to be stiff enough to hold out. |
+| `rain` | Knots and lashings lose a third of their strength, everything sinks fast, and a hole refills. |
+| `frost` | The mud holds tighter and can't be dug. Nothing sinks or gets muddy. A hook grips 10kg at most on the gate or the tow bar. |
+
+In the game, WEATHER repeats the day's rules, and HINT suits them.
+
 ## What's proved
 - **Places.** Every part is always in exactly one place. A thing that's moved takes its lashings
   along, and nothing else. When a contraption is parted at a broken joint, the pieces beyond it fall
-  out of arm's reach or into the mud, that joint's lashing falls into the mud, and nothing else moves.
-  Nothing lands farther off than what the tool was after.
+  out of arm's reach or beside your boot, that joint's lashing falls beside your boot, and nothing
+  else moves. Nothing lands farther off than what the tool was after.
 - **Breaks.** A loaded tool holds exactly when its loaded parts and joints are all up to the load.
   Otherwise the weakest of them gives, at its own limit. A part gives before an equally weak joint,
-  and a joint before an equally weak one that's farther out.
+  and a joint before an equally weak one that's farther out. On something slippery, a hook's limit
+  is the lower of its own grip and the one that the target allows.
 - **Catching.** A tool catches exactly when its hook reaches, and it either stays level or can be
-  thrown that far at something broad. A throw is carried by the weight of the hook, the joint that
-  holds it on and all that's beyond it. The kind of miss that's reported is true, as is the spot
-  where it droops, the distance at which it flops or the gap by which it's short.
+  thrown that far at something broad. In a gale it has to stay level. A throw is carried by the
+  weight of the hook, the joint that holds it on and all that's beyond it. The kind of miss that's
+  reported is true, as is the spot where it droops, the distance at which it flops or the gap by
+  which it's short.
 - **No stepping.** In any turn, what's on a tussock or with a passer stays there, unless you fetch it
-  with a tool in hand that reaches it. Your arm alone gets just what's sinking or underfoot.
+  with a tool in hand that reaches it. Your arm alone gets just what's sinking, on the frost or
+  underfoot.
 - **Getting out.** While the mud is winning, only a line, a lever or the farmer gets you out. A line
   has to reach and bear the load. A lever needs a foothold, and has to be long enough and bear the
   load.
 - **Sinking.** The rule for one minute gives exactly the speeds in NOTES.md, makes a foothold only of
   something broad, and never swallows anything broad. Only something broad can be trodden in. A
   contraption's weight includes its lashings.
+- **Weather.** No turn changes it. The rule for rain leaves a knot or a lashing two thirds of each
+  figure, and other joints as they were. In rain the mud wins back 1kg of what's dug after each
+  minute in which digging gained nothing, and in other weather it wins back none. In a frost digging
+  is refused, and no line frees you from a lead of more than 10kg. What's dropped or falls beside your
+  boot in a frost lands on the frost, and the passing of a minute doesn't move it.
 - **Cost.** A line that's refused, or reported as not understood, leaves the field, the clock and
   the undo history as they were. So does AGAIN, when what it retries is a refused action. An action
   that doesn't end the game takes one minute.
@@ -50,9 +72,11 @@ grip, each joint's limits and weight, the mud's lead, and whether a passer is in
 No action is played until it has passed a check against the sentence that was read, and that much is
 proved. So is that the check refuses an object that has no share in the action, and a passer that
 doesn't have what you're taking. The rest of it is only tested: the other nouns and small words that
-go with each action, and when it asks before making a joint or levering.
+go with each action, and when it asks before making a joint or levering. In bad weather HINT rehearses
+actions on a copy of the field without that check, and is proved to leave the game as it was.
 
 ## What's only tested
+The random games that are checked against the rules are played in all four weathers.
 - The values that the proofs take as given, the pull that a catch needs, and that each minute applies
   the rule for sinking to the right things.
 - That the game parts a tool at the joint that broke, and that the narrator names that joint, or the
@@ -65,14 +89,19 @@ go with each action, and when it asks before making a joint or levering.
   shuffled, and have to go the same way.
 - That the parser reads a line as it was meant, including what "it" or "the hook" stands for, and
   that AGAIN picks the right action to repeat.
-- That each way out can succeed, that UNDO takes back a turn, and that the hints can be followed.
+- That each way out can succeed, that UNDO takes back a turn, and that following the hints from the
+  start gets you to the church by eleven in both boots, in every weather.
+- That rain's rule is applied to each joint that's made, that a joint breaks at the figure that
+  EXAMINE gave, and that a frost glazes only the gate and the tow bar.
+- That nothing gets muddy in a frost, and that the wording suits the day. Whole games are also
+  compared with the transcripts in src/transcripts/.
 
 ## Where things are in src/
 | Modules | Job |
 |-|-|
 | body, joints, mechanics, casting, levering, mud | The physics, which never sees an object's name |
-| parts, passers, things, world | What there is, and where |
+| parts, passers, things, weather, world | What there is, and where |
 | turn, handling, workshop, attempts, escapes | Actions, which report events or are refused |
 | sentence, references, orders, understanding | From a typed line to an action |
-| narrator, mishaps, scenery, ending, hints, wording | From events and the world to prose |
+| narrator, mishaps, scenery, ending, hints, routes, wording | From events and the world to prose |
 | game, main | A session, and its input and output |
