@@ -14,10 +14,12 @@ Each of these holds in every weather.
 7. The closing paragraph tells the truth about the state I'm in, mud included.
 8. The figures that I'm shown are the ones that are applied, and nothing that the game prints is untrue of the day.
 9. Following the hints from the start gets me to the church by eleven in both boots. No hint recommends what the weather rules out.
+10. WAIT FOR leaves the field and the clock just as that many plain WAITs would.
+11. One UNDO puts everything back as it was before a WAIT FOR.
 
 ## Other rules that a player would notice
 These are fair weather's. The next section has all that bad weather changes.
-- The game starts at 10:25. Each action takes a minute, even if it fails, except the one that frees you. Looking, WEATHER, hints and UNDO take none. The walk to church takes 5 minutes, or 8 in one boot. At 11:30 the farmer lifts you out, without the boot, so every finished game ends in an arrival.
+- The game starts at 10:25. Each action takes a minute, even if it fails, except WAIT FOR and the one that frees you. Looking, WEATHER, hints and UNDO take none. The walk to church takes 5 minutes, or 8 in one boot. At 11:30 the farmer lifts you out, without the boot, so every finished game ends in an arrival.
 - The mud holds with 60kg, and your free leg pushes 10kg. Digging takes off up to 15kg, and each foothold adds its worth. A pull, a lever or a line has to make up the rest.
 - A contraption is one chain, and grows only at its ends. Each joint overlaps by up to 10cm. It's turned round by itself if that puts a hook farther out.
 - The working end is the farthest part that suits the job, and joints beyond it aren't loaded. A hook's joints are pulled, and a lever's or a spade's are bent. Of two equally weak joints, the one nearer the hand breaks. If a part and a joint would give at the same load, the part slips or bows and the joint stays whole.
@@ -30,6 +32,8 @@ These are fair weather's. The next section has all that bad weather changes.
 - The closing paragraph notices mud on the hat, scarf, cake and spoon if you bring them, even as pieces or lashings. A muddy belt that you bring tied to nothing leaves you "mud round the waist". Each counts 1 against you.
 - A line that has to pull more than 25kg takes you out of your boot. If a line to the gate or the tractor breaks, you fall over.
 - The ewe, the feed sack and the spaniel each stay 5 minutes in every 15, until you take what they bring. The tractor stays 5 in every 20.
+- WAIT FOR a passer, or what it brings, lasts until that passer next arrives, or until 11:30. The narrator says how many minutes went by, if it's more than one, and then all else that so many WAITs would have told. It's one action, for UNDO and AGAIN. It's refused if the passer is in sight, or if you've taken what it brings, and the refusal names the passer.
+- A WAIT without FOR, or one that names two different passers or their things, is a plain WAIT of one minute.
 - A command that names something with no share in its action, such as DIG TIN or UNDO BELT, or has a small word that could mean another action, such as PUT SPOON BACK, is questioned and costs nothing. So are AGAIN with a tool, and a list such as BEND HANGER AND SPOON, unless the verb or TOGETHER asks for a joint.
 - AGAIN retries the latest refused action, if there has been one since an action was last played or undone. Otherwise it repeats the latest that was played and not undone. It passes over lines that were misunderstood or questioned, and commands that never take time, such as LOOK, WEATHER or a walk.
 - STEP ON and STEP ONTO mean STAND ON, whether or not the mud is winning. A step on to a place, such as the grass, is a walk.
