@@ -10,7 +10,7 @@ import ./things { Link, Piece, Thing }
 import ./world { Anchor }
 
 pub type Event =
-  | waited
+  | waited(minutes: Int)
   | picked_up(Thing)
   | dropped(Thing)
   | trodden_in(Thing)
@@ -52,6 +52,8 @@ pub type Refusal =
   | not_a_contraption(Part)
   | not_joined(Part, Part)
   | out_of_sight(Passer)
+  | already_here(Passer)
+  | nothing_to_bring(Passer)
   | dug_enough
   | frozen
   | no_scoop(Part)

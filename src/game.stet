@@ -160,7 +160,7 @@ fn Game.obey(edit self, said: Sentence) -> Text {
     :help => help(@world.weather)
     :walk if @world.shortfall() == 0 => @act(said, :struggle)
     :walk => "You set off. Your left boot does not, and after a moment you rejoin it."
-    :wait => @act(said, :wait)
+    :wait => @act(said, orders.wait(said))
     :get => @act(said, orders.get(said))
     :use => @act(said, orders.use(said))
     :throw => @act(said, orders.throw(said))

@@ -16,7 +16,8 @@ const rescue = "At half past eleven the farmer stops for his flask, sees you, an
 // `world` is as the turn left it.
 pub fn tell(event: Event, world: World) -> Text {
   match event {
-    :waited => "You stand in a field."
+    :waited(1) => "You stand in a field."
+    :waited(minutes) => "You stand in a field for {minutes} minutes."
     :picked_up(thing) if world.weather is :frost => "You pick up {name(thing)}."
     :picked_up(thing) => "You work {name(thing)} out of the mud, which parts with it noisily."
     :dropped(thing) if world.weather is :frost =>
@@ -184,6 +185,8 @@ pub fn explain(refusal: Refusal, world: World) -> Text {
     :not_joined(part, other) => "There's no joint between the {part.label} and the {other.label}."
     :out_of_sight(:wind) if world.weather is :gale => scenery.empty_gale
     :out_of_sight(passer) => "There's no sign of the {passer.name} just now."
+    :already_here(passer) => "The {passer.name} is here already."
+    :nothing_to_bring(passer) => "The {passer.name} has nothing more to bring you."
     :dug_enough => "The hole now fills as fast as you empty it. Digging has done all it can."
     :frozen => "The mud is frozen hard. There'll be no digging today."
     :no_scoop(part) => "The {part.label} wouldn't lift any mud. It takes something with a bowl."

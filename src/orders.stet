@@ -2,6 +2,7 @@
 import ./body { Reshaping }
 import ./joints { Method }
 import ./parts { Part }
+import ./passers { Passer }
 import ./sentence { Confusion, Noun, Sentence }
 import ./turn { Action }
 import ./world { Anchor }
@@ -35,6 +36,27 @@ fn tool_if_any(said: Sentence) -> Part? {
 fn anchor_among(nouns: [Noun]) -> Anchor? {
   if nouns.has(:landmark(:gate)) { return :gate }
   if nouns.has(:passer(:tractor)) { :tractor } else { none }
+}
+
+// Naming what a passer brings means that passer.
+fn passer_meant(noun: Noun) -> Passer? {
+  match noun {
+    :passer(passer) => passer
+    :part(part) => Passer.all.first_where(passer => passer.cargo == part)
+    :landmark(_) => none
+  }
+}
+
+// "Wait for the dog with the stick" names one passer twice. With two passers, it's a plain wait.
+pub fn wait(said: Sentence) -> Action {
+  if not said.says("for") { return :wait }
+  [passer, ..] = said.objects.filter_map(passer_meant) else return :wait
+  named = if said.instrument is some(noun) { said.objects + [noun] } else { said.objects }
+  if named.filter_map(passer_meant).all(other => other == passer) {
+    :wait_for(passer)
+  } else {
+    :wait
+  }
 }
 
 pub fn get(said: Sentence) -> Action {

@@ -1,16 +1,18 @@
-// One turn: the player's action, and then the minute that it took.
+// One turn: the player's action, and then the time that it took.
 import ./attempts
 import ./body { Reshaping }
 import ./escapes
-import ./events { Event }
+import ./events { Event, Refusal }
 import ./handling
 import ./joints { Method }
 import ./parts { Part }
+import ./passers { Passer }
 import ./workshop
 import ./world { Anchor, World }
 
 pub type Action =
   | wait
+  | wait_for(Passer)
   | pick_up(Part)
   | drop(Part)
   | tread_in(Part)
@@ -69,7 +71,8 @@ pub fn play(before: World, action: Action) -> Turn {
 
   var world = before
   event: Event = match action {
-    :wait => :waited
+    :wait => :waited(1)
+    :wait_for(passer) => return wait_for(before, passer)
     :pick_up(part) => handling.pick_up(edit world, part)
     :drop(part) => handling.drop(edit world, part)
     :tread_in(part) => handling.tread_in(edit world, part)
@@ -90,4 +93,17 @@ pub fn play(before: World, action: Action) -> Turn {
   if world.exit is not none { return Turn { world, events: [event] } }
   meanwhile = world.pass_minute(has_dug: world.dug > before.dug)
   Turn { world, events: [event] + meanwhile }
+}
+
+// Lets the minutes go by until a passer next arrives, or the farmer ends the game.
+fn wait_for(before: World, passer: Passer) -> Turn {
+  if before.can_see(passer) { fail Refusal.already_here(passer) }
+  if not before.is_visiting(passer) { fail Refusal.nothing_to_bring(passer) }
+
+  var world = before, meanwhile = List<Event>()
+  while world.exit is none and not world.can_see(passer) {
+    meanwhile += world.pass_minute(has_dug: false)
+  }
+
+  Turn { world, events: [Event.waited(world.now - before.now)] + meanwhile }
 }

@@ -93,6 +93,7 @@ fn has_role(action: Action, noun: Noun, stock: Stock) -> Bool {
     :landmark(landmark) => goes_with(action, landmark)
     :passer(passer) => match action {
       :wait => true
+      :wait_for(awaited) => passer == awaited
       :pick_up(part) | :fetch(part, _) => stock.thing(part).place == :passing(passer)
       :haul(:tractor, _) => passer is :tractor
       else => false
@@ -103,6 +104,7 @@ fn has_role(action: Action, noun: Noun, stock: Stock) -> Bool {
 fn handles(action: Action, part: Part) -> Bool {
   match action {
     :wait | :struggle | :give_up => false
+    :wait_for(passer) => passer.cargo == part
     :pick_up(a) | :drop(a) | :tread_in(a) | :reshape(a, _) | :reverse(a) => part == a
     :dismantle(a) | :lever(a) | :haul(_, a) => part == a
     :join(a, b, _) | :fetch(a, b) => part == a or part == b
@@ -116,7 +118,7 @@ fn is_cargo(part: Part) -> Bool { Passer.all.any(passer => passer.cargo == part)
 
 // As in "dig round the boot", or "pull myself out of the mud".
 table goes_with(action: Action, landmark: Landmark) -> Bool {
-  :wait                             | :mud or :field                 => true
+  :wait or :wait_for(_)             | :mud or :field                 => true
   :pick_up(_) or :fetch(_, _)       | :mud or :field or :me          => true
   :drop(_)                          | :mud                           => true
   :tread_in(_)                      | :mud or :boot                  => true
@@ -139,7 +141,7 @@ fn fits(word: Str, said: Sentence, action: Action) -> Bool {
 
 // A word is left out where it could mean another action, as in "roll it out" or "twist it off".
 table small_words_for(action: Action) -> Str {
-  :wait                            => "for in on round around"
+  :wait or :wait_for(_)            => "for in on round around"
   :pick_up(_)                      => "up out from for back towards"
   :fetch(_, _) or :haul(_, _)      => "up out from for back towards to on onto in into off over round around through against"
   :drop(_)                         => "down in into on onto back"

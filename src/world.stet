@@ -87,7 +87,7 @@ pub fn World.shortfall(self) -> Kg {
 }
 
 // A passer that has lost its cargo has no more reason to visit.
-fn World.is_visiting(self, passer: Passer) -> Bool {
+pub fn World.is_visiting(self, passer: Passer) -> Bool {
   passer.cargo is none or @stock.things.any(thing => thing.place == :passing(passer))
 }
 
