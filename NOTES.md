@@ -1,7 +1,7 @@
 # Notes
 
 ## Open questions
-None.
+- Should a game that ends during a WAIT FOR leave out the blank line after its last paragraph? The last case in the ticket "Waiting for someone in particular" has none. But that ticket says that the farmer lifts you out "as today", and every finished game in examples.jsonl ends with one, so it's printed here too.
 
 ## Rules that must always hold
 Each of these holds in every weather.
