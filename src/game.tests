@@ -1,4 +1,5 @@
 import random
+import ./passers { Passer }
 import ./playing { play, type_in }
 import ./things { Stock, Thing }
 
@@ -241,6 +242,8 @@ test "typing a hint's commands leaves you holding every object that they name" {
 // Each of these is understood, and is then either played or refused.
 const actions: List<Text> = [
   "wait",
+  "wait for ewe",
+  "wait for sack",
   "dig with tin",
   "dig with belt",
   "drop spoon",
@@ -269,6 +272,7 @@ test "AGAIN is the same as retyping the latest action that was refused, or playe
   var played = List<Text>()
   var refused: Text? = none
   for _ in 0..30 {
+    if game.is_over { return }
     before = game.world.now
     latest = refused else played.last()
     var action: Text? = none
@@ -303,4 +307,64 @@ test "AGAIN is the same as retyping the latest action that was refused, or playe
       if refused is none { played.push(line) }
     }
   }
+}
+
+// The slow way: types WAIT until the narrator tells of the passer's arrival or the game ends, and
+// returns what WAIT FOR should have said.
+fn wait_by_hand(edit game: Game, passer: Passer) -> Text {
+  var minutes = 0, told = ""
+  while not game.is_over and not told.contains(passer.arrival()) {
+    told.add(game.respond("wait").trim_prefix("You stand in a field."))
+    minutes += 1
+  }
+
+  "You stand in a field{if minutes == 1 { "" } else { " for {minutes} minutes" }}.{told}"
+}
+
+// These leave things sinking, a hole to refill and passers with nothing to bring.
+const before_a_wait: List<Text> = [
+  "dig with tin",
+  "drop spoon",
+  "drop paper",
+  "drop twine",
+  "take twine with hanger",
+  "take sack with hanger",
+  "wait",
+  "wait for ewe",
+  "wait for wind",
+]
+
+test "at any point, WAIT FOR does and tells what plain WAITs would, and one UNDO takes it back" {
+  weather = each(Weather.all)
+  var unheard: List<Text> = ["for 2 minutes", "is here already", "nothing more", "half past eleven"]
+  if weather is not :frost { unheard += ["stops sinking", "closes over"] }
+  for seed in 0..6 {
+    var rng = random.new(u64(seed)), game = Game.new(weather)
+    _ = type_in(edit game, "extend umbrella; bend hanger; twist hanger round umbrella")
+    while not game.is_over {
+      for passer in Passer.all {
+        var quick = copy game, slow = copy game
+        answer = quick.respond("wait for {passer.name}")
+        unheard.retain(phrase => not answer.contains(phrase))
+        expected = if passer.cargo is some(cargo)
+            and game.world.stock.thing(cargo).place is not :passing(_) {
+          "The {passer.name} has nothing more to bring you."
+        } else if slow.respond("x {passer.name}").starts_with(passer.arrival()) {
+          "The {passer.name} is here already."
+        } else {
+          wait_by_hand(edit slow, passer)
+        }
+
+        expect (answer, quick.is_over) == (expected, slow.is_over)
+        expect quick.world == slow.world
+        if quick.is_over { continue }
+        if answer.starts_with("You stand") { _ = quick.respond("undo") }
+        expect quick.world == game.world and quick.history == game.history
+      }
+
+      _ = game.respond(before_a_wait[rng.below(before_a_wait.size)])
+    }
+  }
+
+  expect unheard == []
 }

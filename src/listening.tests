@@ -65,9 +65,13 @@ pub fn Listener.hear(edit self, narration: Str, before: World, after: World) {
   // In a frost, nothing gets muddy.
   if @is_frosty { @muddied = Set() }
 
-  // Every action takes a minute, except the one that frees you.
+  // Every action takes a minute, except the one that frees you and a wait that's said to be longer.
   escapes = ["you step out of the mud", "comes up like a cork", "and everything holds"]
-  if not escapes.any(phrase => story.contains(phrase)) { @now += 1 }
+  if story.cut_text("you stand in a field for ") is (_, some(rest)) {
+    @now += rest.cut(' ').0.to_int() else panic("a wait is so many minutes")
+  } else if not escapes.any(phrase => story.contains(phrase)) {
+    @now += 1
+  }
 }
 
 // The end of a spade or a lever that goes into the mud is the farthest one that suits the job.

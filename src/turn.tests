@@ -20,7 +20,7 @@ fn random_action(edit rng: random.Rng, world: World, names: [Part]) -> Action {
   b = rng.choice(held) else anything
   c = rng.choice(held) else anything
   match rng.below(24) {
-    0 => :wait
+    0 => if rng.below(4) == 0 { :wait_for(Passer.all[rng.below(Passer.all.size)]) } else { :wait }
     1 => :pick_up(anything)
     2 => :drop(a)
     3 => :tread_in(a)
@@ -92,7 +92,7 @@ fn work_in(event: Event) -> (Thing, Strain, Int)? {
 test "a tool that comes apart does so at its weakest loaded joint, and the narrator names it" {
   weather = each(Weather.all)
   var breaks = 0
-  for seed in 0..200 {
+  for seed in 0..300 {
     play_at_random(u64(seed), weather, (before, turn) => {
       (tool, strain, tip) = work_in(turn.events[0]) else return
       kept = turn.world.stock.thing(tool.pieces[0].part).pieces.size
