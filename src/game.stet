@@ -96,6 +96,12 @@ spec fn Game.stands_as(self, before: Game) -> Bool {
   @world == before.world and @history == before.history and @is_over == before.is_over
 }
 
+spec fn Game.is_one_step_after(self, before: Game) -> Bool {
+  @history.last() is some(step)
+    and step.before == before.world
+    and @history[..@history.size - 1] == before.history
+}
+
 fn Game.context(self) -> Context {
   Context {
     it: @it,
@@ -142,9 +148,20 @@ fn Game.obey(edit self, said: Sentence) -> Text {
   // Nor does it cost anything to repeat what was refused.
   claim if said.verb is :again and old @refused is not none { @stands_as(old self) }
 
-  // Apart from UNDO, whatever changes the game without ending it takes one minute.
+  // Apart from UNDO and WAIT FOR, whatever changes the game without ending it takes one minute.
   claim if said.verb is not :undo and not @is_over {
-    @stands_as(old self) or @world.now == (old @world).now + 1
+    @stands_as(old self)
+      or @world.now == (old @world).now + 1
+      or (@history.last()?.action is some(:wait_for(_))
+        and (said.verb is :again or (said.verb is :wait and said.says("for"))))
+  }
+
+  // However long it took, it adds just one step to the history, which holds the world as it was.
+  claim if said.verb is not :undo | :quit { @stands_as(old self) or @is_one_step_after(old self) }
+
+  // UNDO takes off one step, and puts back the world that it holds.
+  claim if succeeds and said.verb is :undo and not (old @history).is_empty() {
+    (old self).is_one_step_after(self)
   }
 
   @remember(said)
@@ -206,7 +223,13 @@ fn Game.obey(edit self, said: Sentence) -> Text {
 }
 
 fn Game.act(edit self, said: Sentence, action: Action) -> Text {
-  claim if succeeds and not @is_over { @world.now == (old @world).now + 1 }
+  claim if succeeds and not @is_over and action is not :wait_for(_) {
+    @world.now == (old @world).now + 1
+  }
+
+  claim if succeeds {
+    @is_one_step_after(old self) and @history.last()?.action == action
+  }
 
   understanding.confirm(said, action, @world.stock)
   played = turn.play(@world, action) catch refusal {

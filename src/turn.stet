@@ -33,14 +33,37 @@ pub data Turn { world: World, events: List<Event> }
 
 // Fails with a Refusal. It works on a copy of the world, so a refused action changes nothing.
 pub fn play(before: World, action: Action) -> Turn {
-  // An action takes one minute, unless it ends the game.
-  claim if succeeds and result.world.exit is none { result.world.now == before.now + 1 }
+  // An action takes one minute, unless it ends the game or is a wait for a passer.
+  claim if succeeds and result.world.exit is none and action is not :wait_for(_) {
+    result.world.now == before.now + 1
+  }
+
+  // A plain wait leaves the world a minute on, and does nothing else to it.
+  claim if action is :wait and before.exit is none {
+    succeeds and result.world == after_waits(before, 1)
+  }
+
+  // A wait for a passer is refused exactly if it's in sight, or has lost what it brings.
+  claim if action is :wait_for(passer) {
+    fails == (before.can_see(passer) or not before.is_visiting(passer))
+  }
+
+  // Otherwise it leaves the world as so many plain waits would, and reports how many. It stops at
+  // the first minute in which the passer is in sight or the game is over.
+  claim if succeeds and action is :wait_for(passer) and before.exit is none {
+    minutes = result.world.now - before.now
+    minutes >= 1
+      and result.world == after_waits(before, minutes)
+      and (result.events.first() is some(:waited(reported)) and reported == minutes)
+      and ends_wait(result.world, passer)
+      and every earlier in 0..minutes { not ends_wait(after_waits(before, earlier), passer) }
+  }
 
   // The weather lasts the whole game.
   claim if succeeds { result.world.weather == before.weather }
 
   // A minute of digging keeps all that it gains. After any other, rain wins back 1kg if it can.
-  claim if succeeds and result.world.exit is none {
+  claim if succeeds and result.world.exit is none and action is not :wait_for(_) {
     result.world.dug
       == if result.events.first() is some(:dug(_, gained)) and gained > 0 {
         before.dug + gained
@@ -50,6 +73,9 @@ pub fn play(before: World, action: Action) -> Turn {
         before.dug
       }
   }
+
+  // That goes for each minute of a wait for a passer.
+  claim if succeeds and action is :wait_for(_) { has_only_refilled(before, result.world) }
 
   // While the mud is winning, only a lever, a line or the farmer gets you out.
   claim if succeeds and before.exit is none and before.shortfall() > 0 {
@@ -102,8 +128,37 @@ fn wait_for(before: World, passer: Passer) -> Turn {
 
   var world = before, meanwhile = List<Event>()
   while world.exit is none and not world.can_see(passer) {
+    invariant world.now >= before.now and world == after_waits(before, world.now - before.now)
+    invariant every earlier in 0..world.now - before.now {
+      not ends_wait(after_waits(before, earlier), passer)
+    }
+
+    invariant world.weather == before.weather
+    invariant world.exit == before.exit or world.exit == :rescued
+    invariant world.stock.leaves_distant_parts(before.stock)
+    invariant has_only_refilled(before, world)
+
     meanwhile += world.pass_minute(has_dug: false)
   }
 
   Turn { world, events: [Event.waited(world.now - before.now)] + meanwhile }
+}
+
+// The world after so many plain waits.
+spec fn after_waits(world: World, minutes: Int) -> World {
+  if minutes <= 0 { world } else { a_minute_on(after_waits(world, minutes - 1)) }
+}
+
+fn a_minute_on(take world: World) -> World {
+  _ = world.pass_minute(has_dug: false)
+  world
+}
+
+spec fn ends_wait(world: World, passer: Passer) -> Bool {
+  world.can_see(passer) or world.exit is not none
+}
+
+spec fn has_only_refilled(before: World, after: World) -> Bool {
+  lost = if before.weather is :rain { after.now - before.now } else { 0 }
+  after.dug == max(before.dug - lost, 0)
 }
