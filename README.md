@@ -19,6 +19,12 @@ It ends:
 
     [10:29, and the mud is winning by 50kg]
 
+## Waiting for someone
+WAIT passes one minute. WAIT FOR the ewe, the wind, the spaniel or the tractor lets the minutes go by
+until that passer next arrives, and tells you all that happened meanwhile. You can name what it
+brings instead, as in WAIT FOR TWINE. It's one action, so UNDO takes back the whole wait. It's refused,
+at no cost, if the passer is here already or you've taken what it brings.
+
 ## Choosing the weather
 Once you've got out, try the same field on a worse day. Each needs you to build something else.
 
@@ -63,10 +69,17 @@ In the game, WEATHER repeats the day's rules, and HINT suits them.
   boot in a frost lands on the frost, and the passing of a minute doesn't move it.
 - **Cost.** A line that's refused, or reported as not understood, leaves the field, the clock and
   the undo history as they were. So does AGAIN, when what it retries is a refused action. An action
-  that doesn't end the game takes one minute.
+  that doesn't end the game takes one minute, unless it's WAIT FOR.
+- **Waiting.** In every weather, a wait for a passer leaves the field and the clock just as that many
+  plain WAITs would. It stops at the first minute in which the passer is in sight or the game is over,
+  and the number of minutes that it gives the narrator is right. It's refused exactly if the passer
+  is in sight or has nothing more to bring.
+- **Undo.** An action, however long, adds one step to the history, which holds the field and the
+  clock as they were. An UNDO that's carried out takes off one step, and puts those back.
 
 The proofs say nothing of a call that panics. They take as given each shape's length, stiffness and
-grip, each joint's limits and weight, the mud's lead, and whether a passer is in sight.
+grip, each joint's limits and weight, the mud's lead, and whether a passer is in sight or still
+has something to bring.
 
 ## What's checked on every command
 No action is played until it has passed a check against the sentence that was read, and that much is
@@ -89,8 +102,9 @@ The random games that are checked against the rules are played in all four weath
   shuffled, and have to go the same way.
 - That the parser reads a line as it was meant, including what "it" or "the hook" stands for, and
   that AGAIN picks the right action to repeat.
-- That each way out can succeed, that UNDO takes back a turn, and that following the hints from the
-  start gets you to the church by eleven in both boots, in every weather.
+- That WAIT FOR picks the passer that you named, and tells all that so many WAITs would, in order.
+- That each way out can succeed, that UNDO is carried out when you ask for it, and that following
+  the hints from the start gets you to the church by eleven in both boots, in every weather.
 - That rain's rule is applied to each joint that's made, that a joint breaks at the figure that
   EXAMINE gave, and that a frost glazes only the gate and the tow bar.
 - That nothing gets muddy in a frost, and that the wording suits the day. Whole games are also

@@ -28,6 +28,8 @@ fn help(weather: Weather) -> Text {
       {dig}PULL at your boot, or LEVER it WITH something
       HOOK something solid WITH a tool, to haul yourself out
       WAIT, do the same AGAIN, or GIVE UP and wait as long as it takes
+    This lasts until the one you name arrives:
+      WAIT FOR the ewe, the wind, the spaniel or the tractor
     These take no time:
       LOOK, INVENTORY, EXAMINE something, WEATHER, HINT, UNDO, HELP, QUIT
     To choose the day, start the game with --weather fair, gale, rain or frost.

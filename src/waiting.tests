@@ -83,3 +83,7 @@ test "a wait that's questioned costs nothing" {
   (answer, now) = answer_and_time("look", line)
   expect answer.starts_with(reply) and now == "10:25"
 }
+
+test "HELP mentions it" {
+  expect play("help", each(Weather.all)).contains("\n  WAIT FOR the ewe, the wind, the spaniel or")
+}
