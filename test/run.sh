@@ -52,3 +52,11 @@ for weather in gale rain frost; do
   } | "$PROGRAM" --weather "$weather" | tail -n 20 > out
   expect_text 'you could UNDO'
 done
+
+# The longest wait, taken back many times over, leaves the game where it began.
+{
+  yes 'wait for tractor
+undo' | head -n 4000
+  echo 'x church'
+} | "$PROGRAM" --weather rain | tail -n 20 > out
+expect_text 'The tower clock says 10:25.'
