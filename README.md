@@ -43,7 +43,7 @@ In the game, WEATHER repeats the day's rules, and HINT suits them.
 - **Places.** Every part is always in exactly one place. A thing that's moved takes its lashings
   along, and nothing else. When a contraption is parted at a broken joint, the pieces beyond it fall
   out of arm's reach or beside your boot, that joint's lashing falls beside your boot, and nothing
-  else moves. Nothing lands farther off than what the tool was after.
+  else moves. When you fish or haul, nothing lands farther off than what the tool was after.
 - **Breaks.** A loaded tool holds exactly when its loaded parts and joints are all up to the load.
   Otherwise the weakest of them gives, at its own limit. A part gives before an equally weak joint,
   and a joint before an equally weak one that's farther out. On something slippery, a hook's limit
@@ -77,16 +77,24 @@ In the game, WEATHER repeats the day's rules, and HINT suits them.
 - **Undo.** An action, however long, adds one step to the history, which holds the field and the
   clock as they were. An UNDO that's carried out takes off one step, and puts those back.
 
-The proofs say nothing of a call that panics. They take as given each shape's length, stiffness and
-grip, each joint's limits and weight, the mud's lead, and whether a passer is in sight or still
-has something to bring.
+The proofs say nothing of a call that panics, or of the words that are printed. They take as given
+each shape's length, stiffness, grip and breadth, each joint's limits and weight, the mud's lead, and
+whether a passer is in sight or still has something to bring.
+
+Most of these rules are proved one at a time, and the way they're put together is only tested. That
+includes giving the rules for catching and breaking the right tool, target and weather, and carrying
+on from the field that a turn leaves.
 
 ## What's checked on every command
-No action is played until it has passed a check against the sentence that was read, and that much is
-proved. So is that the check refuses an object that has no share in the action, and a passer that
-doesn't have what you're taking. The rest of it is only tested: the other nouns and small words that
-go with each action, and when it asks before making a joint or levering. In bad weather HINT rehearses
-actions on a copy of the field without that check, and is proved to leave the game as it was.
+It's proved that no action is played until it has been checked against the sentence that was read.
+The check is proved to refuse two things:
+- An object that has no share in the action. The exception is a plain WAIT, which may name the twine,
+  the sack or the stick, and still takes its minute.
+- A passer that doesn't have what you're taking.
+
+The rest is only tested: which objects, other nouns and small words go with each action, and when the
+game asks before making a joint or levering. In bad weather HINT rehearses actions on a copy of the
+field without that check, and is proved to leave the game as it was.
 
 ## What's only tested
 The random games that are checked against the rules are played in all four weathers.
@@ -104,9 +112,10 @@ The random games that are checked against the rules are played in all four weath
   that AGAIN picks the right action to repeat.
 - That WAIT FOR picks the passer that you named, and tells all that so many WAITs would, in order.
 - That each way out can succeed, that UNDO is carried out when you ask for it, and that following
-  the hints from the start gets you to the church by eleven in both boots, in every weather.
+  the hints from the start gets you to the church by eleven in both boots, in every weather. In fair
+  weather the hints leave you to work out some of the commands.
 - That rain's rule is applied to each joint that's made, that a joint breaks at the figure that
-  EXAMINE gave, and that a frost glazes only the gate and the tow bar.
+  EXAMINE gave for that joint, and that a frost glazes only the gate and the tow bar.
 - That nothing gets muddy in a frost, and that the wording suits the day. Whole games are also
   compared with the transcripts in src/transcripts/.
 
