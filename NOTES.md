@@ -1,7 +1,7 @@
 # Notes
 
 ## Open questions
-- Should a game that ends during a WAIT FOR leave out the blank line after its last paragraph? The last case in the ticket "Waiting for someone in particular" has none. But that ticket says that the farmer lifts you out "as today", and every finished game in examples.jsonl ends with one, so it's printed here too.
+None.
 
 ## Rules that must always hold
 Each of these holds in every weather.
@@ -15,7 +15,7 @@ Each of these holds in every weather.
 8. The figures that I'm shown are the ones that are applied, and nothing that the game prints is untrue of the day.
 9. Following the hints from the start gets me to the church by eleven in both boots. No hint recommends what the weather rules out.
 10. WAIT FOR leaves the field and the clock just as that many plain WAITs would.
-11. One UNDO puts everything back as it was before a WAIT FOR.
+11. One UNDO puts the field and the clock back as they were before a WAIT FOR.
 
 ## Other rules that a player would notice
 These are fair weather's. The next section has all that bad weather changes.
@@ -38,10 +38,11 @@ These are fair weather's. The next section has all that bad weather changes.
 - AGAIN retries the latest refused action, if there has been one since an action was last played or undone. Otherwise it repeats the latest that was played and not undone. It passes over lines that were misunderstood or questioned, and commands that never take time, such as LOOK, WEATHER or a walk.
 - STEP ON and STEP ONTO mean STAND ON, whether or not the mud is winning. A step on to a place, such as the grass, is a walk.
 - Once the mud has lost, walking gets you out as PULL does, unless the command names more than a place or a direction. The christening counts as a place. There's no UNDO once you're out.
-- IT means the first thing named in the latest command that named any, though a tool comes before a place or a passer. WITH IT means the latest tool.
+- IT means the first thing named in the latest command that named any, though a tool comes before a place or a passer. WITH IT means the latest tool. UNDO doesn't change what either means.
 - CONTRAPTION, TOOL, LINE and POLE mean the newest such contraption in hand, or else the latest tool if it's of that kind. HOOK, LOOP and TUBE mean the only one there is, or the one that you last named. Otherwise you're asked.
 - A contraption answers to its printed name. That name, or CONTRAPTION, stands for its handle, so that's where something is tied on or untied.
 - Putting, wedging or using something at your boot means levering only if all of it is stiff, and no piece is broad or a scoop. Otherwise you're asked which you mean. DIG AGAIN keeps to the spade that you last used.
+- A finished game always ends with a blank line, even if it ends during a WAIT FOR.
 - QUIT, or the end of the input, stops the game with no closing paragraph. When the input isn't a terminal, each command is echoed.
 
 ## The weather

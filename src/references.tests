@@ -47,6 +47,11 @@ test "after a line that names just one thing or one tool, \"it\" is that thing" 
   }
 }
 
+test "UNDO doesn't change what \"it\" means" {
+  expect play("x tin; wait for ewe; undo; x it") == "There's no sign of the ewe."
+  expect play("x tin; dig with spoon; undo; dig with it").contains("with the spoon")
+}
+
 test "a thing answers to the name that the narrator gives it" {
   expect play("tie belt to umbrella; take hat with the belt-umbrella contraption")
     .contains("the hat is yours")
