@@ -52,6 +52,25 @@ test "the farmer lifts you out if half past eleven comes first" {
   expect answer.ends_with(play(waits(65)).trim_prefix("You stand in a field."))
 }
 
+test "it ends with the minute in which something is nearly under, and in time to take it" {
+  (weather, time) = each((Weather.fair, "10:31"), (Weather.gale, "10:31"), (Weather.rain, "10:28"))
+  (answer, now) = answer_and_time("drop spoon", "wait for tractor", weather)
+  expect answer.contains("The spoon is nearly under.") and now == time
+  expect play("drop spoon; wait for tractor; take spoon", weather)
+    .starts_with("You work the spoon out of the mud")
+}
+
+test "once you've been warned, only a fresh warning ends it early" {
+  line = each("wait for tractor", "again")
+  expect answer_and_time("drop spoon; wait for tractor", line).1 == "10:49"
+  expect answer_and_time("drop spoon; drop belt; wait for tractor", line).1 == "10:32"
+}
+
+test "a new foothold doesn't end it, and nor does what lies on the frost" {
+  expect answer_and_time("drop tin; drop paper", "wait for tractor").1 == "10:49"
+  expect answer_and_time("drop spoon", "wait for tractor", :frost).1 == "10:49"
+}
+
 test "AGAIN asks for the same passer, and UNDO takes back the whole wait" {
   expect play("wait for stick; again") == "The spaniel is here already."
   expect play("wait for ewe; wait for dog; undo; again") == "The ewe is here already."
