@@ -8,7 +8,7 @@ import ./joints { Method }
 import ./parts { Part }
 import ./passers { Passer }
 import ./workshop
-import ./world { Anchor, World }
+import ./world { Anchor, World, gives_fair_warning }
 
 pub type Action =
   | wait
@@ -57,6 +57,12 @@ pub fn play(before: World, action: Action) -> Turn {
       and (result.events.first() is some(:waited(reported)) and reported == minutes)
       and ends_wait(result.world, passer)
       and every earlier in 0..minutes { not ends_wait(after_waits(before, earlier), passer) }
+  }
+
+  // However long a wait lasts, it only swallows what was nearly under when it began, and so could
+  // have been taken instead. Whatever comes to be nearly under is warned of in that same wait.
+  claim if succeeds and action is :wait | :wait_for(_) {
+    gives_fair_warning(before.stock, result.world.stock, result.events)
   }
 
   // The weather lasts the whole game.

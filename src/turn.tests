@@ -4,7 +4,7 @@ import ./arriving
 import ./ending
 import ./events { Refusal }
 import ./joints { Strain }
-import ./listening { Listener, whereabouts_of }
+import ./listening { Listener, called, whereabouts_of }
 import ./narrator
 import ./passers { Passer }
 import ./scenery
@@ -73,6 +73,32 @@ test "every part is in exactly one place, and only moves as the rules allow" (se
       }
     }
   })
+}
+
+test "nothing is lost until you've been warned, and have then had a turn in which to take it" {
+  weather = each(Weather.all)
+  var losses = 0, losses_in_long_waits = 0
+  for seed in 0..200 {
+    var warned = Set<Part>()
+    play_at_random(u64(seed), weather, (before, turn) => {
+      story = turn.events.map(event => narrator.tell(event, turn.world)).join("\n").lower_ascii()
+      for part in Part.all {
+        thing = turn.world.stock.thing(part)
+        if thing.place is :swallowed and before.stock.thing(part).place is not :swallowed {
+          expect (story, part, warned.has(part)) == (story, part, true)
+          expect play(before, :pick_up(part)).world.stock.thing(part).place is :carried
+          losses += 1
+          if turn.world.now > before.now + 1 { losses_in_long_waits += 1 }
+        }
+
+        // A warning only counts for as long as the thing stays in the mud.
+        if thing.place is not :sinking(_) { _ = warned.swap_remove(part) }
+        if story.contains("{called(thing)} is nearly under") { _ = warned.add(part) }
+      }
+    })
+  }
+
+  expect if weather is :frost { losses == 0 } else { losses >= 100 and losses_in_long_waits >= 5 }
 }
 
 // The tool that an event put to work, and how.

@@ -172,3 +172,20 @@ spec fn only_mud_moved(before: Stock, after: Stock) -> Bool {
     }
   }
 }
+
+spec fn is_nearly_under(place: Place) -> Bool { place is :sinking(depth) and depth >= 6 }
+
+// Nothing is lost that wasn't nearly under before, and the events warn of all that has got there.
+pub spec fn gives_fair_warning(before: Stock, after: Stock, events: [Event]) -> Bool {
+  every part: Part {
+    was = before.place_of(part)
+    place = after.place_of(part)
+    is_nearly_under(was)
+      or ((if place is :swallowed { was is :swallowed })
+        and (if is_nearly_under(place) { warns_of(events, part) }))
+  }
+}
+
+spec fn warns_of(events: [Event], part: Part) -> Bool {
+  events.any(event => event is :going_under(thing) and thing.includes(part))
+}
