@@ -1,7 +1,7 @@
 # Notes
 
 ## Open questions
-None.
+- Should GIVE UP stop for a warning too? Rule 12 has no exception, but DROP SPOON, GIVE UP still goes straight to the farmer, and the spoon is never said to be nearly under. I took the rule to be about a game that goes on, since however a game ends, whatever is in the mud is left behind.
 
 ## Rules that must always hold
 Each of these holds in every weather.
@@ -16,6 +16,7 @@ Each of these holds in every weather.
 9. Following the hints from the start gets me to the church by eleven in both boots. No hint recommends what the weather rules out.
 10. WAIT FOR leaves the field and the clock just as that many plain WAITs would.
 11. One UNDO puts the field and the clock back as they were before a WAIT FOR.
+12. Nothing that sinks is lost until I've been warned and have then had a turn in which to take it.
 
 ## Other rules that a player would notice
 These are fair weather's. The next section has all that bad weather changes.
@@ -32,7 +33,7 @@ These are fair weather's. The next section has all that bad weather changes.
 - The closing paragraph notices mud on the hat, scarf, cake and spoon if you bring them, even as pieces or lashings. A muddy belt that you bring tied to nothing leaves you "mud round the waist". Each counts 1 against you.
 - A line that has to pull more than 25kg takes you out of your boot. If a line to the gate or the tractor breaks, you fall over.
 - The ewe, the feed sack and the spaniel each stay 5 minutes in every 15, until you take what they bring. The tractor stays 5 in every 20.
-- WAIT FOR a passer, or what it brings, lasts until that passer next arrives, or until 11:30. The narrator says how many minutes went by, if it's more than one, and then all else that so many WAITs would have told. It's one action, for UNDO and AGAIN. It's refused if the passer is in sight, or if you've taken what it brings, and the refusal names the passer.
+- WAIT FOR a passer, or what it brings, lasts until that passer next arrives, or until 11:30. It also ends with any minute in which something is said to be nearly under. An earlier warning doesn't stop it, and nor does a new foothold. The narrator says how many minutes went by, if it's more than one, and then all else that so many WAITs would have told. It's one action, for UNDO and AGAIN. It's refused if the passer is in sight, or if you've taken what it brings, and the refusal names the passer.
 - A WAIT without FOR, or one that names two different passers or their things, is a plain WAIT of one minute.
 - A command that names something with no share in its action, such as DIG TIN or UNDO BELT, or has a small word that could mean another action, such as PUT SPOON BACK, is questioned and costs nothing. So are AGAIN with a tool, and a list such as BEND HANGER AND SPOON, unless the verb or TOGETHER asks for a joint.
 - AGAIN retries the latest refused action, if there has been one since an action was last played or undone. Otherwise it repeats the latest that was played and not undone. It passes over lines that were misunderstood or questioned, and commands that never take time, such as LOOK, WEATHER or a walk.

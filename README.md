@@ -22,7 +22,8 @@ It ends:
 ## Waiting for someone
 WAIT passes one minute. WAIT FOR the ewe, the wind, the spaniel or the tractor lets the minutes go by
 until that passer next arrives, and tells you all that happened meanwhile. You can name what it
-brings instead, as in WAIT FOR TWINE. It's one action, so UNDO takes back the whole wait. It's refused,
+brings instead, as in WAIT FOR TWINE. It stops early if something is said to be nearly under, so that
+you can take it, and AGAIN waits on. It's one action, so UNDO takes back the whole wait. It's refused,
 at no cost, if the passer is here already or you've taken what it brings.
 
 ## Choosing the weather
@@ -71,9 +72,11 @@ In the game, WEATHER repeats the day's rules, and HINT suits them.
   the undo history as they were. So does AGAIN, when what it retries is a refused action. An action
   that doesn't end the game takes one minute, unless it's WAIT FOR.
 - **Waiting.** In every weather, a wait for a passer leaves the field and the clock just as that many
-  plain WAITs would. It stops at the first minute in which the passer is in sight or the game is over,
-  and the number of minutes that it gives the narrator is right. It's refused exactly if the passer
-  is in sight or has nothing more to bring.
+  plain WAITs would. It stops at the first minute in which the passer is in sight, the game is over or
+  a warning is given, and the number of minutes that it gives the narrator is right. It's refused
+  exactly if the passer is in sight or has nothing more to bring.
+- **Warnings.** A wait, plain or long, only swallows what was already nearly under when it began. If
+  it leaves anything else nearly under, it gives the narrator a warning about it.
 - **Undo.** An action, however long, adds one step to the history, which holds the field and the
   clock as they were. An UNDO that's carried out takes off one step, and puts those back.
 
@@ -100,6 +103,8 @@ field without that check, and is proved to leave the game as it was.
 The random games that are checked against the rules are played in all four weathers.
 - The values that the proofs take as given, the pull that a catch needs, and that each minute applies
   the rule for sinking to the right things.
+- That the other actions keep to the rule for warnings too, so that nothing is lost until you've been
+  told and have had a turn in which to take it. GIVE UP ends the game with no warning.
 - That the game parts a tool at the joint that broke, and that the narrator names that joint, or the
   part that slipped or bowed.
 - That each part is where the narration says, and which parts are muddy. A listener follows random

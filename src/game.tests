@@ -309,11 +309,13 @@ test "AGAIN is the same as retyping the latest action that was refused, or playe
   }
 }
 
-// The slow way: types WAIT until the narrator tells of the passer's arrival or the game ends, and
-// returns what WAIT FOR should have said.
+// The slow way: types WAIT until the narrator tells of the passer's arrival, or says that something
+// is nearly under, or the game ends. Returns what WAIT FOR should have said.
 fn wait_by_hand(edit game: Game, passer: Passer) -> Text {
   var minutes = 0, told = ""
-  while not game.is_over and not told.contains(passer.arrival()) {
+  while not game.is_over
+      and not told.contains(passer.arrival())
+      and not told.contains("nearly under") {
     told.add(game.respond("wait").trim_prefix("You stand in a field."))
     minutes += 1
   }
@@ -337,7 +339,7 @@ const before_a_wait: List<Text> = [
 test "at any point, WAIT FOR does and tells what plain WAITs would, and one UNDO takes it back" {
   weather = each(Weather.all)
   var unheard: List<Text> = ["for 2 minutes", "is here already", "nothing more", "half past eleven"]
-  if weather is not :frost { unheard += ["stops sinking", "closes over"] }
+  if weather is not :frost { unheard += ["stops sinking", "nearly under", "closes over"] }
   for seed in 0..6 {
     var rng = random.new(u64(seed)), game = Game.new(weather)
     _ = type_in(edit game, "extend umbrella; bend hanger; twist hanger round umbrella")

@@ -107,6 +107,13 @@ pub spec fn Stock.leaves_distant_parts(self, before: Stock) -> Bool {
   }
 }
 
+// Whether each thing is made of the same parts as it was.
+pub spec fn Stock.is_grouped_as(self, before: Stock) -> Bool {
+  @things.size == before.things.size and every at, thing in @things {
+    every part: Part { thing.includes(part) == before.things[at].includes(part) }
+  }
+}
+
 // Each part of each thing is where that thing is.
 pub proof fn Stock.things_are_in_place(self) {
   claim every part: Part {
@@ -198,12 +205,28 @@ pub fn Stock.move(edit self, part: Part, place: Place) {
     @place_of(other) == was or (was == (old self).place_of(part) and @place_of(other) == place)
   }
 
+  // What moves is just whichever of the things has that part, and they all keep their parts.
+  claim every other: Part {
+    every thing in old @things {
+      if thing.includes(part) {
+        @place_of(other) == if thing.includes(other) { place } else { (old self).place_of(other) }
+      }
+    }
+  } by {
+    one_home(old @things, part)
+    one_home(old @things, other)
+    one_home(@things, other)
+  }
+
+  claim @is_grouped_as(old self)
+
   @things[index_of(@things, part)].place = place
 }
 
 // Muddies just that part, whether it's a piece or a lashing.
 pub fn Stock.muddy(edit self, part: Part) {
   claim every other: Part { @place_of(other) == (old self).place_of(other) }
+  claim @is_grouped_as(old self)
 
   edit thing = @things[index_of(@things, part)]
   if thing.position(part) is some(at) {

@@ -49,14 +49,14 @@ pub fn play(before: World, action: Action) -> Turn {
   }
 
   // Otherwise it leaves the world as so many plain waits would, and reports how many. It stops at
-  // the first minute in which the passer is in sight or the game is over.
+  // the first minute in which the passer is in sight, the game is over or a warning is given.
   claim if succeeds and action is :wait_for(passer) and before.exit is none {
     minutes = result.world.now - before.now
     minutes >= 1
       and result.world == after_waits(before, minutes)
       and (result.events.first() is some(:waited(reported)) and reported == minutes)
-      and ends_wait(result.world, passer)
-      and every earlier in 0..minutes { not ends_wait(after_waits(before, earlier), passer) }
+      and ends_wait(before, minutes, passer)
+      and every earlier in 0..minutes { not ends_wait(before, earlier, passer) }
   }
 
   // However long a wait lasts, it only swallows what was nearly under when it began, and so could
@@ -127,7 +127,8 @@ pub fn play(before: World, action: Action) -> Turn {
   Turn { world, events: [event] + meanwhile }
 }
 
-// Lets the minutes go by until a passer next arrives, or the farmer ends the game.
+// Lets the minutes go by until a passer next arrives, something is said to be nearly under, or the
+// farmer ends the game.
 fn wait_for(before: World, passer: Passer) -> Turn {
   if before.can_see(passer) { fail Refusal.already_here(passer) }
   if not before.is_visiting(passer) { fail Refusal.nothing_to_bring(passer) }
@@ -135,16 +136,17 @@ fn wait_for(before: World, passer: Passer) -> Turn {
   var world = before, meanwhile = List<Event>()
   while world.exit is none and not world.can_see(passer) {
     invariant world.now >= before.now and world == after_waits(before, world.now - before.now)
-    invariant every earlier in 0..world.now - before.now {
-      not ends_wait(after_waits(before, earlier), passer)
-    }
-
+    invariant every earlier in 0..world.now - before.now { not ends_wait(before, earlier, passer) }
+    invariant not warns_in_minute(before, world.now - before.now)
+    invariant gives_fair_warning(before.stock, world.stock, [])
     invariant world.weather == before.weather
     invariant world.exit == before.exit or world.exit == :rescued
     invariant world.stock.leaves_distant_parts(before.stock)
     invariant has_only_refilled(before, world)
 
-    meanwhile += world.pass_minute(has_dug: false)
+    events = world.pass_minute(has_dug: false)
+    meanwhile += events
+    if events.any(event => event is :going_under(_)) { break }
   }
 
   Turn { world, events: [Event.waited(world.now - before.now)] + meanwhile }
@@ -160,8 +162,17 @@ fn a_minute_on(take world: World) -> World {
   world
 }
 
-spec fn ends_wait(world: World, passer: Passer) -> Bool {
-  world.can_see(passer) or world.exit is not none
+fn events_of_a_minute(take world: World) -> List<Event> { world.pass_minute(has_dug: false) }
+
+// Whether the last of so many plain waits says that something is nearly under.
+spec fn warns_in_minute(before: World, minutes: Int) -> Bool {
+  minutes > 0
+    and events_of_a_minute(after_waits(before, minutes - 1)).any(event => event is :going_under(_))
+}
+
+spec fn ends_wait(before: World, minutes: Int, passer: Passer) -> Bool {
+  world = after_waits(before, minutes)
+  world.can_see(passer) or world.exit is not none or warns_in_minute(before, minutes)
 }
 
 spec fn has_only_refilled(before: World, after: World) -> Bool {

@@ -72,6 +72,7 @@ pub fn World.is_messy(self) -> Bool { @weather is not :frost }
 
 pub fn World.muddy(edit self, part: Part) {
   claim every other: Part { @stock.place_of(other) == (old @stock).place_of(other) }
+  claim @stock.is_grouped_as(old @stock)
 
   if @is_messy() { @stock.muddy(part) }
 }
@@ -101,6 +102,7 @@ pub fn World.pass_minute(edit self, has_dug: Bool) -> List<Event> {
   claim @dug == old @dug - if @weather is :rain and not has_dug and old @dug > 0 { 1 } else { 0 }
   claim @exit == old @exit or @exit == :rescued
   claim @stock.leaves_distant_parts(old @stock)
+  claim gives_fair_warning(old @stock, @stock, result)
 
   // What's on the frost neither sinks nor becomes a foothold, however long it lies there.
   claim every part: Part {
@@ -131,22 +133,35 @@ fn World.movement_of(self, passer: Passer) -> Event? {
 
 fn World.let_things_sink(edit self) -> List<Event> {
   claim only_mud_moved(old @stock, @stock)
+  claim gives_fair_warning(old @stock, @stock, result)
 
   var events = List<Event>()
   proof @stock.things_are_in_place()
-  for thing in copy @stock.things {
+  for at, thing in copy @stock.things {
+    invariant @stock.is_grouped_as(old @stock)
     invariant only_mud_moved(old @stock, @stock)
+    invariant gives_fair_warning(old @stock, @stock, events)
 
     if thing.place is :sinking(_) | :foothold { @muddy_each_piece(thing) }
     :sinking(depth) = thing.place else continue
     place = mud.sink(depth, thing.grams(), thing.footing(), @weather)
     prove (old @stock).place_of(thing.tip().part) is :sinking(_)
     prove is_in_mud(@stock.place_of(thing.tip().part))
+    prove @stock.things[at].includes(thing.tip().part)
+    prove every part: Part {
+      if thing.includes(part) { (old @stock).place_of(part) == :sinking(depth) }
+    }
+
+    spec unmoved = @stock
     @stock.move(thing.tip().part, place)
+    prove every part: Part {
+      @stock.place_of(part) == if thing.includes(part) { place } else { unmoved.place_of(part) }
+    }
+
     match place {
       :foothold => events.push(:bedded_in(thing))
       :swallowed => events.push(:swallowed(thing))
-      :sinking(deeper) if deeper == mud.warning_depth => events.push(:going_under(thing))
+      :sinking(deeper) if depth < mud.warning_depth <= deeper => events.push(:going_under(thing))
       else => {}
     }
   }
@@ -156,6 +171,7 @@ fn World.let_things_sink(edit self) -> List<Event> {
 
 fn World.muddy_each_piece(edit self, thing: Thing) {
   claim every part: Part { @stock.place_of(part) == (old @stock).place_of(part) }
+  claim @stock.is_grouped_as(old @stock)
 
   for piece in thing.all_pieces() { @muddy(piece.part) }
 }
