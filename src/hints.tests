@@ -101,3 +101,11 @@ test "a hint gets back what you've dropped or tied up, before it resorts to UNDO
     .contains("DISMANTLE")
   expect play("drop umbrella; {waits(60)}; hint", weather).contains("you could UNDO")
 }
+
+test "in fair weather, the hint about the ewe goes by whether she's in sight" {
+  scene = "extend umbrella; take hat with umbrella"
+  expect play("{scene}; {waits(each(1, 5, 16))}; hint")
+    == "Your own clothes make a weak line, and the ewe has something better. TAKE TWINE WITH a hook that reaches it."
+  expect play("{scene}; {waits(each(0, 6, 15))}; hint")
+    == "Your own clothes make a weak line. The ewe comes round every quarter of an hour with something better. WAIT FOR EWE."
+}
