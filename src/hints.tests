@@ -74,6 +74,15 @@ const straying: List<Text> = [
   "lever with A",
 ]
 
+fn stray_line(edit rng: random.Rng) -> Text {
+  var line = copy straying[rng.below(straying.size)]
+  for blank in ["A", "B", "C"] {
+    line = line.replace(blank, Part.all[rng.below(Part.all.size)].name)
+  }
+
+  line
+}
+
 test "however you stray from the hints, following them again gets you out in both boots" (
   seed: u64,
 ) {
@@ -82,16 +91,39 @@ test "however you stray from the hints, following them again gets you out in bot
   for _ in 0..rng.below(10) { _ = game.respond(command_in(game.respond("hint"))) }
 
   for _ in 0..rng.below(40) {
-    var line = copy straying[rng.below(straying.size)]
-    for blank in ["A", "B", "C"] {
-      line = line.replace(blank, Part.all[rng.below(Part.all.size)].name)
-    }
-
-    _ = game.respond(line)
+    _ = game.respond(stray_line(edit rng))
     if game.is_over { return }
   }
 
   expect follow_hints(edit game, weather).contains("You have both boots")
+}
+
+test "a hint has you wait only for someone who's away, in words that work, and then take something" {
+  var waited = 0, taken = 0
+  for weather in Weather.all {
+    for seed in 0..8 {
+      var rng = random.new(u64(seed)), game = Game.new(weather)
+      while not game.is_over {
+        hint = game.respond("hint")
+        passer = Passer.all.first_where(passer => hint.contains("he {passer.name} "))
+        var after = copy game
+        if passer is some(named) and after.respond("x {named.name}").starts_with(named.arrival()) {
+          cargo = named.cargo else panic("a hint names a passer for what it brings")
+          expect (hint, hint.contains("TAKE {cargo.name.upper_ascii()} WITH")) == (hint, true)
+          expect (hint, hint.contains("WAIT")) == (hint, false)
+          taken += 1
+        } else if hint.cut_text("WAIT") is (_, some(rest)) {
+          answer = after.respond("wait{rest.cut('.').0}")
+          expect (hint, answer.starts_with("You stand in a field")) == (hint, true)
+          waited += 1
+        }
+
+        _ = game.respond(if rng.below(2) == 0 { command_in(hint) } else { stray_line(edit rng) })
+      }
+    }
+  }
+
+  expect waited >= 30 and taken >= 30
 }
 
 test "a hint gets back what you've dropped or tied up, before it resorts to UNDO" {
