@@ -44,6 +44,7 @@ These are fair weather's. The next section has all that bad weather changes.
 - A contraption answers to its printed name. That name, or CONTRAPTION, stands for its handle, so that's where something is tied on or untied.
 - Putting, wedging or using something at your boot means levering only if all of it is stiff, and no piece is broad or a scoop. Otherwise you're asked which you mean. DIG AGAIN keeps to the spade that you last used.
 - A finished game always ends with a blank line, even if it ends during a WAIT FOR.
+- The hint about the twine says to WAIT FOR EWE while she's away, and to TAKE TWINE while she's in sight. The choice of a hook is left to you.
 - QUIT, or the end of the input, stops the game with no closing paragraph. When the input isn't a terminal, each command is echoed.
 
 ## The weather

@@ -118,7 +118,8 @@ The random games that are checked against the rules are played in all four weath
 - That WAIT FOR picks the passer that you named, and tells all that so many WAITs would, in order.
 - That each way out can succeed, that UNDO is carried out when you ask for it, and that following
   the hints from the start gets you to the church by eleven in both boots, in every weather. In fair
-  weather the hints leave you to work out some of the commands.
+  weather the hints leave you to work out some of the commands. A hint only has you wait for a passer
+  that's out of sight.
 - That rain's rule is applied to each joint that's made, that a joint breaks at the figure that
   EXAMINE gave for that joint, and that a frost glazes only the gate and the tow bar.
 - That nothing gets muddy in a frost, and that the wording suits the day. Whole games are also

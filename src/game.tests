@@ -37,7 +37,8 @@ test "following the hints gets you out" {
   var game = Game.new()
   steps = [
     ("EXTEND UMBRELLA", "extend umbrella; take hat with umbrella"),
-    ("The ewe", "wait; take twine with umbrella"),
+    ("WAIT FOR EWE", "wait for ewe"),
+    ("TAKE TWINE WITH", "take twine with umbrella"),
     ("The plank", "tie umbrella to twine; take plank with umbrella"),
     ("STAND ON something", "stand on plank"),
     ("down to 25kg", "dig with tin"),
@@ -223,6 +224,9 @@ test "typing a hint's commands leaves you holding every object that they name" {
       hint = hints.next_step(game.world)
       named = Part.all.filter(part => hint.contains(part.name.upper_ascii()))
       if named.is_empty() { return }
+
+      // This leaves the player to find a tool, so it isn't a whole command.
+      if hint.ends_with("WITH a hook that reaches it.") { return }
 
       // Its commands are the runs of words in capitals.
       var after = copy game

@@ -28,8 +28,12 @@ fn in_fair_weather(world: World) -> Str {
     return "Start small. EXTEND UMBRELLA, and then TAKE HAT WITH UMBRELLA."
   }
 
+  if world.can_see(:ewe) {
+    return "Your own clothes make a weak line, and the ewe has something better. TAKE TWINE WITH a hook that reaches it."
+  }
+
   if is_with_a_passer(world, :twine) {
-    return "Your own clothes make a weak line. The ewe comes round every quarter of an hour with something better, and you can WAIT for her."
+    return "Your own clothes make a weak line. The ewe comes round every quarter of an hour with something better. WAIT FOR EWE."
   }
 
   if is_lying(world, :plank) {
