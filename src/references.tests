@@ -47,6 +47,23 @@ test "after a line that names just one thing or one tool, \"it\" is that thing" 
   }
 }
 
+test "in USE IT TO, \"it\" is the latest catch and not the tool that caught it" {
+  expect play("extend umbrella; take hat with umbrella; use it to dig").contains("with the hat")
+}
+
+test "what's picked up by hand becomes the latest tool" {
+  take_spoon = each("take spoon", "pick spoon up", "take spoon with my hands")
+  expect play("drop spoon; x tin; {take_spoon}; dig with it").contains("with the spoon")
+  expect play("bend hanger; drop hanger; bend spoon; take hanger; tie hook to belt")
+    .starts_with("You tie the coat hanger and the belt together.")
+}
+
+test "it doesn't if you couldn't reach it, or if you named a tool to get it with" {
+  line = each("take hat", "take hat with umbrella", "take spoon with umbrella")
+  expect play("drop spoon; extend umbrella; {line}; dig with it")
+    .starts_with("The umbrella wouldn't")
+}
+
 test "UNDO doesn't change what \"it\" means" {
   expect play("x tin; wait for ewe; undo; x it") == "There's no sign of the ewe."
   expect play("x tin; dig with spoon; undo; dig with it").contains("with the spoon")
