@@ -178,6 +178,82 @@ test "a word for a kind of thing only ever stands for something of that kind" {
   expect understood >= 30
 }
 
+fn answer_to(game: Game, commands: Str) -> Text {
+  var after = copy game
+  type_in(edit after, commands)
+}
+
+test "however USE is worded, \"it\" is the same as the name of what IT means" {
+  purpose = each(
+    "on my boot",
+    "on the hat",
+    "to lever my boot",
+    "to dig",
+    "to take the hat",
+    "to hook the gate",
+    "to tie belt to scarf",
+  )
+  var unlike_the_tool = 0
+  for seed in 0..6 {
+    tinker(u64(seed), game => {
+      some(:part(part)) = game.it else return
+      for word in ["it", "them"] {
+        expect answer_to(game, "use {word} {purpose}")
+          == answer_to(game, "use {part.name} {purpose}")
+      }
+
+      if game.tool != part { unlike_the_tool += 1 }
+    })
+  }
+
+  expect unlike_the_tool >= 30
+}
+
+// Each of these can go by the latest tool.
+const tool_words: List<Text> = ["hook", "loop", "tube", "tool", "line", "pole", "contraption"]
+
+test "whatever you pick up is the latest tool, as if you'd named it in hand" {
+  var picked_up = 0
+  for seed in 0..6 {
+    tinker(u64(seed), game => {
+      for part in Part.all {
+        if game.world.stock.thing(part).place is not :sinking(_) | :foothold { continue }
+        take_it = "take {part.name}"
+        expect answer_to(game, "{take_it}; dig with it")
+          == answer_to(game, "{take_it}; dig with {part.name}")
+        for word in tool_words {
+          expect answer_to(game, "{take_it}; x {word}")
+            == answer_to(game, "{take_it}; x {part.name}; x {word}")
+        }
+
+        picked_up += 1
+      }
+    })
+  }
+
+  expect picked_up >= 30
+}
+
+test "whatever you fetch with a tool, WITH IT is still that tool" {
+  var fetched = 0
+  for seed in 0..8 {
+    tinker(u64(seed), game => {
+      for thing in game.world.stock.things {
+        if thing.place is not :carried or thing.tool().grip() == 0 { continue }
+        tool = thing.tip().part.name
+        for fetch in ["take hat with {tool}", "use {tool} on twine", "use {tool} to take sack"] {
+          if not answer_to(game, fetch).contains("is yours") { continue }
+          expect answer_to(game, "{fetch}; dig with it")
+            == answer_to(game, "{fetch}; dig with {tool}")
+          fetched += 1
+        }
+      }
+    })
+  }
+
+  expect fetched >= 30
+}
+
 test "without the word LEVER, a thing levers exactly if it's stiff, and not broad or a scoop" {
   phrase = each("put A under boot", "use A on boot", "pull boot with A", "push with A")
   var levers = 0
