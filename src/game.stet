@@ -114,7 +114,8 @@ fn Game.context(self) -> Context {
 }
 
 // "It" is the first object, though a tool comes before a landmark or a passer. The latest tool is
-// the last thing that was used as one, or else named while it was in hand.
+// the last thing that was used as one, or else named while it was in hand. What's picked up counts
+// too, but that waits for `act`, since it may be refused.
 fn Game.remember(edit self, said: Sentence) {
   if said.objects.first() is some(:part(part)) {
     @it = Noun.part(part)
@@ -240,6 +241,7 @@ fn Game.act(edit self, said: Sentence, action: Action) -> Text {
   }
 
   @refused = none
+  if action is :pick_up(part) { @tool = part }
   @history.push(Step { before: replace(edit @world, played.world), action })
   @is_over = @world.exit is not none
   var paragraphs = played.events.map(event => narrator.tell(event, @world))

@@ -217,7 +217,8 @@ fn walking(words: [Text]) -> Sentence {
 }
 
 pub fn parse(line: Str, context: Context) -> Sentence {
-  words = with_step_as_stand(with_real_verb_first(words_of(line, context)))
+  typed = words_of(line, context)
+  words = with_step_as_stand(with_real_verb_first(typed))
   first = words.first() else fail Confusion { reply: "The mud waits. Type HELP for some ideas." }
   verb = verb_for(first)
     else fail Confusion { reply: "I don't know how to \"{first}\". Type HELP for what I do know." }
@@ -237,9 +238,11 @@ pub fn parse(line: Str, context: Context) -> Sentence {
     fail unclear(last)
   }
 
+  // "With it" is the latest tool, but only if the player said "with". "Use it to dig" doesn't.
+  is_use_to = typed.first() == "use" and words != typed
   for_instrument = Context {
     ..context,
-    it: context.tool.map(tool => Noun.part(tool)) else context.it,
+    it: if context.tool is some(tool) and not is_use_to { Noun.part(tool) } else { context.it },
   }
 
   mentions_tip = words.has("tip")
