@@ -81,3 +81,17 @@ test "a hook that breaks off a long line stays by what it caught, and doesn't fl
   expect play("extend umbrella; z; z; take twine with umbrella; {line}; take plank with umbrella")
     .contains("the umbrella goes its own way. It's lying 3.30m away.")
 }
+
+test "what's left after a break is turned round, if that puts its hook farther out" {
+  pole = "{get_cane}; dismantle hanger; tie umbrella to cane with belt; wedge hanger into cane"
+  expect play("{pole}; take pipe with it")
+    .contains("You're left holding the cane-umbrella contraption, and the coat hanger goes")
+  expect play("{pole}; take pipe with it; take pipe with contraption").contains("the pipe is yours")
+}
+
+test "so is what's left of a spade or a lever that was held by its hook" {
+  tool = "tie spoon to umbrella with belt; twist hanger round spoon; tie tin to hanger with scarf"
+  job = each("dig with tin", "lever with tin")
+  expect play("stand on paper; {tool}; reverse tin; {job}")
+    .contains("You're left holding the spoon-umbrella contraption, and the hanger-tin contraption")
+}
