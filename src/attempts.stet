@@ -91,6 +91,12 @@ pub fn break_if_overloaded(edit world: World, tool: Thing, outcome: Outcome, wor
     }
   }
 
+  // What's kept wouldn't reach farther the other way round.
+  claim if outcome is :breaks(_, _) {
+    kept = world.stock.thing(tool.handle().part).tool()
+    kept.reversed().reach() <= kept.reach()
+  }
+
   claim if (old world).stock.place_of(tool.handle().part) is :carried {
     world.stock.leaves_distant_parts((old world).stock)
   }

@@ -155,6 +155,43 @@ fn with_everything_in_hand(weather: Weather) -> World {
   World { stock: Stock.new(part => part.body(), _ => :carried), weather }
 }
 
+test "a break leaves the handle's side in hand, turned round just if it then reaches farther" {
+  weather = each(Weather.all)
+  var turned = 0, unturned = 0
+  for seed in 0..150 {
+    var rng = random.new(u64(seed)), world = with_everything_in_hand(weather)
+    while world.exit is none {
+      turn = play(world, random_action(edit rng, world, Part.all)) catch Refusal(_) { continue }
+      world = turn.world
+      (tool, _, _) = work_in(turn.events[0]) else continue
+      kept = world.stock.thing(tool.handle().part)
+      size = kept.pieces.size
+      if size == tool.pieces.size { continue }
+
+      as_it_broke = Thing {
+        pieces: tool.pieces[..size],
+        links: tool.links[..size - 1],
+        place: :carried,
+      }
+
+      other_way = Thing {
+        ..as_it_broke,
+        pieces: as_it_broke.pieces.reversed(),
+        links: as_it_broke.links.reversed(),
+      }
+
+      is_turned = other_way.tool().reach() > as_it_broke.tool().reach()
+      expected = if is_turned { other_way } else { as_it_broke }
+      expect (called(kept), kept.place) == (called(expected), :carried)
+      expect kept.tool() == expected.tool()
+      expect narrator.tell(turn.events[0], world).contains("You're left holding {called(kept)},")
+      if is_turned { turned += 1 } else if size > 1 { unturned += 1 }
+    }
+  }
+
+  expect turned >= 5 and unturned >= 5
+}
+
 // Plays a game to a listener, and calls `check` after each turn with the turn's narration.
 fn narrate_at_random(seed: u64, weather: Weather, check: fn(Listener, World, Text)) {
   var rng = random.new(seed)
