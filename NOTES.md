@@ -17,6 +17,7 @@ Each of these holds in every weather.
 10. WAIT FOR leaves the field and the clock just as that many plain WAITs would.
 11. One UNDO puts the field and the clock back as they were before a WAIT FOR.
 12. Nothing that sinks is lost until I've been warned and have then had a turn in which to take it.
+13. A break never leaves me holding a contraption whose hook would reach farther the other way round.
 
 ## Other rules that a player would notice
 These are fair weather's. The next section has all that bad weather changes.
@@ -26,7 +27,7 @@ These are fair weather's. The next section has all that bad weather changes.
 - The working end is the farthest part that suits the job, and joints beyond it aren't loaded. A hook's joints are pulled, and a lever's or a spade's are bent. Of two equally weak joints, the one nearer the hand breaks. If a part and a joint would give at the same load, the part slips or bows and the joint stays whole.
 - A tool that falls short, droops, bows or slips stays whole. A single object has no joint, so it never breaks.
 - Your arm reaches 80cm. A tool that would droop is thrown instead, which needs weight at the tip, and only catches something broad, the gate or the tractor. That weight is the hook, every piece beyond it, and every lashing on one of those, including the one that holds the hook on.
-- After a break you keep the handle's side. The rest lands as far off as the joint was, but no farther than what it had caught, or sinks if that's within your reach or you were levering or digging. A lashing's cord drops in the mud.
+- After a break you keep the handle's side, which is turned round in the same minute if that puts a hook farther out, and is named as you now hold it. The rest isn't turned. It lands as far off as the joint was, but no farther than what it had caught, or sinks if that's within your reach or you were levering or digging. A lashing's cord drops in the mud.
 - Only what's beside your boot sinks. A narrow thing is gone for good after 8 minutes, and a broad one is a foothold after 4, or at once if you stand on it. Something of a kilo or more takes half as long. Footholds stay behind when you leave.
 - A lever needs a foothold, and gives 1kg for every 4cm of its length.
 - Mud gets on every piece and lashing of what lies in it, and on just the working piece of a lever or a spade, even if the attempt fails. It never comes off.

@@ -48,7 +48,8 @@ In the game, WEATHER repeats the day's rules, and HINT suits them.
 - **Breaks.** A loaded tool holds exactly when its loaded parts and joints are all up to the load.
   Otherwise the weakest of them gives, at its own limit. A part gives before an equally weak joint,
   and a joint before an equally weak one that's farther out. On something slippery, a hook's limit
-  is the lower of its own grip and the one that the target allows.
+  is the lower of its own grip and the one that the target allows. What you keep when a tool is
+  parted wouldn't reach farther the other way round.
 - **Catching.** A tool catches exactly when its hook reaches, and it either stays level or can be
   thrown that far at something broad. In a gale it has to stay level. A throw is carried by the
   weight of the hook, the joint that holds it on and all that's beyond it. The kind of miss that's
@@ -106,7 +107,8 @@ The random games that are checked against the rules are played in all four weath
 - That the other actions keep to the rule for warnings too, so that nothing is lost until you've been
   told and have had a turn in which to take it. GIVE UP ends the game with no warning.
 - That the game parts a tool at the joint that broke, and that the narrator names that joint, or the
-  part that slipped or bowed.
+  part that slipped or bowed. What you keep is only turned round if it then reaches farther, and is
+  named as you hold it.
 - That each part is where the narration says, and which parts are muddy. A listener follows random
   games by their prose, and has to agree with the game after every turn.
 - That the closing paragraph is true. Each remark and the verdict are compared with what that

@@ -6,6 +6,7 @@ import ./handling
 import ./mechanics { Outcome }
 import ./parts { Part }
 import ./things { Place, Thing }
+import ./workshop
 import ./world { World }
 
 // The pull that it takes to drag something through the mud.
@@ -69,8 +70,9 @@ pub fn fetch(edit world: World, part: Part, tool_part: Part) -> Event {
   :fished(wanted, tool, target, cast)
 }
 
-// The handle stays in the hand, and a lashing drops by the boot. The rest falls where the joint
-// was. However much slack there was, that's no farther off than the work, which is 0 at the boot.
+// The handle's side stays in the hand, hook outward, and a lashing drops by the boot. The rest
+// falls where the joint was. However much slack there was, that's no farther off than the work,
+// which is 0 at the boot.
 pub fn break_if_overloaded(edit world: World, tool: Thing, outcome: Outcome, work_distance: Cm) {
   // Unless a joint broke, nothing changes.
   claim if outcome is not :breaks(_, _) { world == old world }
@@ -92,10 +94,7 @@ pub fn break_if_overloaded(edit world: World, tool: Thing, outcome: Outcome, wor
   }
 
   // What's kept wouldn't reach farther the other way round.
-  claim if outcome is :breaks(_, _) {
-    kept = world.stock.thing(tool.handle().part).tool()
-    kept.reversed().reach() <= kept.reach()
-  }
+  claim if outcome is :breaks(_, _) { world.stock.has_hook_outward(tool.handle().part) }
 
   claim if (old world).stock.place_of(tool.handle().part) is :carried {
     world.stock.leaves_distant_parts((old world).stock)
@@ -105,4 +104,5 @@ pub fn break_if_overloaded(edit world: World, tool: Thing, outcome: Outcome, wor
   distance = min(tool.tool().length_between(0, joint), work_distance)
   landing: Place = if distance <= arm_reach { world.beside_boot() } else { :lying(distance) }
   world.stock.split(tool.handle().part, joint, landing, world.beside_boot())
+  workshop.point_hook_outward(edit world, tool.handle().part)
 }

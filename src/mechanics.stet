@@ -56,7 +56,17 @@ pub fn Tool.hook(self) -> Size? {
 
 // How far from the hand the hook is, or 0 if there's none.
 pub fn Tool.reach(self) -> Cm {
+  claim result == reach_of(@bodies)
+
   if @hook() is some(at) { @length_between(0, at) } else { 0 }
+}
+
+// The same, for a chain of bodies in either order.
+pub spec fn reach_of(bodies: [Body]) -> Int {
+  opaque
+  tip = bodies.find_last_where(body => body.grip() > 0) else return 0
+  range_list(0, tip + 1).sum(at => bodies[at].length())
+    - range_list(0, tip).sum(at => overlap(bodies[at], bodies[at + 1]))
 }
 
 pub fn Tool.reversed(self) -> Tool {

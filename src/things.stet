@@ -2,7 +2,7 @@
 // rule that every part is in exactly one place.
 import ./body { Body, Cm, Kg, Shape }
 import ./joints { Joint }
-import ./mechanics { Tool }
+import ./mechanics { Tool, reach_of }
 import ./parts { Part }
 import ./passers { Passer }
 
@@ -107,6 +107,14 @@ pub spec fn Stock.leaves_distant_parts(self, before: Stock) -> Bool {
   }
 }
 
+// Whether the thing that has a part would reach no farther if it were held by its other end.
+pub spec fn Stock.has_hook_outward(self, part: Part) -> Bool {
+  every thing in @things {
+    bodies = thing.pieces.map(piece => piece.body)
+    if thing.includes(part) { reach_of(bodies.reversed()) <= reach_of(bodies) }
+  }
+}
+
 // Whether each thing is made of the same parts as it was.
 pub spec fn Stock.is_grouped_as(self, before: Stock) -> Bool {
   @things.size == before.things.size and every at, thing in @things {
@@ -169,9 +177,15 @@ fn index_of(things: [Thing], part: Part) -> Size {
 
 // The thing that a part belongs to. The methods below also name a thing by any one of its parts.
 pub fn Stock.thing(self, part: Part) -> Thing {
-  claim result.includes(part)
+  claim result.includes(part) and @things.has(result)
   claim every other: Part {
     if result.includes(other) { @place_of(other) == result.place }
+  }
+
+  claim every thing in @things {
+    if thing.includes(part) { thing == result }
+  } by {
+    one_home(@things, part)
   }
 
   prove every other: Part {
@@ -247,6 +261,14 @@ pub fn Stock.reshape(edit self, part: Part, shape: Shape) {
 // Swaps a contraption's handle and tip.
 pub fn Stock.reverse(edit self, part: Part) {
   claim every other: Part { @place_of(other) == (old self).place_of(other) }
+  claim @is_grouped_as(old self)
+  claim every at, thing in old @things {
+    if thing.includes(part) {
+      @things[at].pieces == thing.pieces.reversed() and @things[at].links == thing.links.reversed()
+    }
+  } by {
+    one_home(old @things, part)
+  }
 
   edit thing = @things[index_of(@things, part)]
   thing.pieces.reverse()

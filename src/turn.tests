@@ -3,7 +3,7 @@ import random
 import ./arriving
 import ./ending
 import ./events { Refusal }
-import ./joints { Strain }
+import ./joints { Joint, Strain }
 import ./listening { Listener, called, whereabouts_of }
 import ./narrator
 import ./passers { Passer }
@@ -155,27 +155,43 @@ fn with_everything_in_hand(weather: Weather) -> World {
   World { stock: Stock.new(part => part.body(), _ => :carried), weather }
 }
 
+// A chain of random parts and joints, with a foothold to lever on and the plank to fish for. Whole
+// games seldom build one that has a hook on both sides of its weakest joint.
+fn with_random_chain(edit rng: random.Rng, weather: Weather) -> (World, Part) {
+  var world = with_everything_in_hand(weather)
+  world.stock.move(:sack, :foothold)
+  world.stock.move(:plank, :lying(100))
+  var parts = Part.all.filter(part => part is not :sack | :plank)
+  rng.shuffle(edit parts)
+  for at, part in parts[..3 + rng.below(4)] {
+    if rng.below(2) == 0 {
+      world = play(world, :reshape(part, :bend)).world catch Refusal(_) { world }
+    }
+
+    joint = Joint { fastening: :wedge, max_pull: rng.below(12), max_bend: rng.below(12) }
+    if at > 0 { world.stock.join(parts[0], part, joint, none) }
+  }
+
+  (world, parts[0])
+}
+
 test "a break leaves the handle's side in hand, turned round just if it then reaches farther" {
   weather = each(Weather.all)
   var turned = 0, unturned = 0
-  for seed in 0..150 {
-    var rng = random.new(u64(seed)), world = with_everything_in_hand(weather)
-    while world.exit is none {
-      turn = play(world, random_action(edit rng, world, Part.all)) catch Refusal(_) { continue }
-      world = turn.world
-      (tool, _, _) = work_in(turn.events[0]) else continue
-      kept = world.stock.thing(tool.handle().part)
+  for seed in 0..800 {
+    var rng = random.new(u64(seed))
+    (world, part) = with_random_chain(edit rng, weather)
+    jobs: List<Action> = [:fetch(:plank, part), :haul(:gate, part), :lever(part), :dig(part)]
+    for job in jobs {
+      turn = play(world, job) catch Refusal(_) { continue }
+      tool = world.stock.thing(part)
+      kept = turn.world.stock.thing(tool.handle().part)
       size = kept.pieces.size
       if size == tool.pieces.size { continue }
 
-      as_it_broke = Thing {
-        pieces: tool.pieces[..size],
-        links: tool.links[..size - 1],
-        place: :carried,
-      }
-
+      as_it_broke = Thing { ..tool, pieces: tool.pieces[..size], links: tool.links[..size - 1] }
       other_way = Thing {
-        ..as_it_broke,
+        ..tool,
         pieces: as_it_broke.pieces.reversed(),
         links: as_it_broke.links.reversed(),
       }
@@ -183,13 +199,14 @@ test "a break leaves the handle's side in hand, turned round just if it then rea
       is_turned = other_way.tool().reach() > as_it_broke.tool().reach()
       expected = if is_turned { other_way } else { as_it_broke }
       expect (called(kept), kept.place) == (called(expected), :carried)
-      expect kept.tool() == expected.tool()
-      expect narrator.tell(turn.events[0], world).contains("You're left holding {called(kept)},")
+      expect kept.tool() == expected.tool() and turn.world.now == world.now + 1
+      expect narrator.tell(turn.events[0], turn.world)
+        .contains("You're left holding {called(kept)},")
       if is_turned { turned += 1 } else if size > 1 { unturned += 1 }
     }
   }
 
-  expect turned >= 5 and unturned >= 5
+  expect turned >= 20 and unturned >= 20
 }
 
 // Plays a game to a listener, and calls `check` after each turn with the turn's narration.

@@ -66,10 +66,24 @@ fn assemble(edit world: World, part: Part, onto: Part, dry: Joint, cord: Part?) 
   :joined(part, onto, link, world.stock.thing(part))
 }
 
-// Nobody holds a boathook by the hook, whichever way round they said it.
-fn point_hook_outward(edit world: World, part: Part) {
-  tool = world.stock.thing(part).tool()
-  if tool.reversed().reach() > tool.reach() { world.stock.reverse(part) }
+// Nobody holds a boathook by the hook, whichever way round they said it or a break left it.
+pub fn point_hook_outward(edit world: World, part: Part) {
+  claim world.stock.has_hook_outward(part)
+  claim every other: Part {
+    world.stock.place_of(other) == (old world).stock.place_of(other)
+  }
+
+  thing = world.stock.thing(part)
+  tool = thing.tool()
+  prove identical(tool.bodies, thing.pieces.map(piece => piece.body))
+  prove identical(tool.bodies.reversed(), thing.pieces.reversed().map(piece => piece.body))
+  proof reversed_twice(tool.bodies)
+  if tool.reversed().reach() > tool.reach() {
+    world.stock.reverse(part)
+    prove every after in world.stock.things {
+      if after.includes(part) { identical(after.pieces, thing.pieces.reversed()) }
+    }
+  }
 }
 
 pub fn reverse(edit world: World, part: Part) -> Event {
