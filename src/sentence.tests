@@ -10,6 +10,16 @@ test "a boot lace isn't a boot" {
   expect read("x boot").objects == [:landmark(:boot)]
 }
 
+test "the tow bar is the tractor, but neither of its words is" {
+  expect read(each("x tow bar", "x the TOW-BAR", "x tow   bar!")).objects == [:passer(:tractor)]
+  expect read(each("x tow", "x tow barrel", "x tow the bar")) fails Confusion {
+    reply: "I don't know the word \"tow\".",
+    ..,
+  }
+
+  expect read("x bar") fails Confusion { reply: "I don't know the word \"bar\".", .. }
+}
+
 test "the noun after \"with\" is the instrument" {
   expect read("look at hat with the tape measure")
     == Sentence { verb: :look, objects: [:part(:hat)], instrument: some(:part(:tape)) }
