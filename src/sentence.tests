@@ -1,3 +1,5 @@
+import ./playing { play }
+
 fn read(line: Str) -> Sentence { parse(line, Context {}) }
 
 test "case, punctuation, small words and double names don't matter" {
@@ -59,5 +61,46 @@ test "every word means what its table says, and so no two rows share one" {
 
   for landmark in Landmark.all {
     for word in landmark.words.words() { expect read("x {word}").objects == [:landmark(landmark)] }
+  }
+}
+
+const transcripts = embed "transcripts/"
+const punctuation = ascii_set(".,:()\"")
+
+// Each name that the game prints in two words, though a table has it as one.
+fn names_printed_in_two() -> Set<Text> {
+  var names = Set<Text>()
+  for (_, bytes) in transcripts {
+    text = bytes.utf8() else panic("a transcript is text")
+    prose = text.lines().filter(line => not line.starts_with("> ")).join(" ").lower_ascii()
+    var previous = ""
+    for printed in prose.words() {
+      word = printed.trim_chars(punctuation)
+      if not previous.is_empty()
+          and not word.is_empty()
+          and noun_called("{previous}{word}") is not none {
+        _ = names.add("{previous} {word}")
+      }
+
+      previous = word
+    }
+  }
+
+  names
+}
+
+test "a name works as the game prints it, wherever it would as one word" {
+  scene = each("look", "extend umbrella; wait for tractor")
+  names = names_printed_in_two()
+  expect names.has("tow bar") and names.has("coat hanger")
+  for name in names {
+    for verb in Verb.all {
+      for rest in ["X", "for the X", "X with belt", "belt to X", "hat with X", "X to dig", "X X"] {
+        line = "{verb.words.cut(' ').0} {rest}"
+        typed = line.replace("X", name)
+        as_one = line.replace("X", name.replace(" ", ""))
+        expect (typed, play("{scene}; {typed}")) == (typed, play("{scene}; {as_one}"))
+      }
+    }
   }
 }
