@@ -137,12 +137,27 @@ fn words_of(line: Str, context: Context) -> List<Text> {
     plain.push_char(if is_gap { ' ' } else { letter })
   }
 
-  with_names_whole(plain, context)
+  words = with_names_whole(plain, context)
     .replace("boot lace", "bootlace")
     .replace("give up", "surrender")
     .replace("take off", "remove")
     .words()
     .map(word => copy word)
+  with_tow_bar_whole(words)
+}
+
+// "Tow bar" becomes one word. "Tow barrel" doesn't, so a complaint quotes what was typed.
+fn with_tow_bar_whole(words: [Text]) -> List<Text> {
+  var kept = List<Text>()
+  for word in words {
+    if word == "bar" and kept.last() == "tow" {
+      kept[kept.size - 1] = "towbar"
+    } else {
+      kept.push(word)
+    }
+  }
+
+  kept
 }
 
 // A hyphen is a gap, except in "belt-umbrella contraption", which becomes one word.
