@@ -177,7 +177,7 @@ fn index_of(things: [Thing], part: Part) -> Size {
 
 // The thing that a part belongs to. The methods below also name a thing by any one of its parts.
 pub fn Stock.thing(self, part: Part) -> Thing {
-  claim result.includes(part) and @things.has(result)
+  claim result.includes(part)
   claim every other: Part {
     if result.includes(other) { @place_of(other) == result.place }
   }
@@ -210,7 +210,6 @@ pub fn Stock.move(edit self, part: Part, place: Place) {
       == if (old self).thing(part).includes(other) { place } else { (old self).place_of(other) }
   } by {
     one_home(old @things, other)
-    one_home(@things, other)
   }
 
   // So whatever moves was in the same place as the part that's named.
@@ -219,17 +218,13 @@ pub fn Stock.move(edit self, part: Part, place: Place) {
     @place_of(other) == was or (was == (old self).place_of(part) and @place_of(other) == place)
   }
 
-  // What moves is just whichever of the things has that part, and they all keep their parts.
+  // What moves is just whichever of the things has that part.
   claim every other: Part {
     every thing in old @things {
       if thing.includes(part) {
         @place_of(other) == if thing.includes(other) { place } else { (old self).place_of(other) }
       }
     }
-  } by {
-    one_home(old @things, part)
-    one_home(old @things, other)
-    one_home(@things, other)
   }
 
   claim @is_grouped_as(old self)

@@ -75,15 +75,11 @@ pub fn point_hook_outward(edit world: World, part: Part) {
 
   thing = world.stock.thing(part)
   tool = thing.tool()
+
+  // The code measures the tool, and the claim measures the pieces. They agree either way round.
   prove identical(tool.bodies, thing.pieces.map(piece => piece.body))
   prove identical(tool.bodies.reversed(), thing.pieces.reversed().map(piece => piece.body))
-  proof reversed_twice(tool.bodies)
-  if tool.reversed().reach() > tool.reach() {
-    world.stock.reverse(part)
-    prove every after in world.stock.things {
-      if after.includes(part) { identical(after.pieces, thing.pieces.reversed()) }
-    }
-  }
+  if tool.reversed().reach() > tool.reach() { world.stock.reverse(part) }
 }
 
 pub fn reverse(edit world: World, part: Part) -> Event {

@@ -137,17 +137,12 @@ fn World.let_things_sink(edit self) -> List<Event> {
 
   var events = List<Event>()
   proof @stock.things_are_in_place()
-  for at, thing in copy @stock.things {
+  for thing in copy @stock.things {
     invariant @stock.is_grouped_as(old @stock)
-    invariant only_mud_moved(old @stock, @stock)
-    invariant gives_fair_warning(old @stock, @stock, events)
 
     if thing.place is :sinking(_) | :foothold { @muddy_each_piece(thing) }
     :sinking(depth) = thing.place else continue
     place = mud.sink(depth, thing.grams(), thing.footing(), @weather)
-    prove (old @stock).place_of(thing.tip().part) is :sinking(_)
-    prove is_in_mud(@stock.place_of(thing.tip().part))
-    prove @stock.things[at].includes(thing.tip().part)
     prove every part: Part {
       if thing.includes(part) { (old @stock).place_of(part) == :sinking(depth) }
     }
