@@ -42,7 +42,7 @@ These are fair weather's. The next section has all that bad weather changes.
 - Once the mud has lost, walking gets you out as PULL does, unless the command names more than a place or a direction. The christening counts as a place. There's no UNDO once you're out.
 - IT means the first thing named in the latest command that named any, though a tool comes before a place or a passer. That goes for USE IT TO as for USE IT ON, but WITH IT means the latest tool. UNDO doesn't change what either means.
 - The latest tool is the last thing that you used as one, named while it was in hand, or picked up by hand. After TAKE something WITH a tool it's that tool, even if your arm would have done.
-- CONTRAPTION, TOOL, LINE and POLE mean the newest such contraption in hand, or else the latest tool if it's of that kind. HOOK, LOOP and TUBE mean the only one there is, or the one that you last named. Otherwise you're asked.
+- CONTRAPTION, TOOL, LINE and POLE mean the newest such contraption in hand, or else the latest tool if it's of that kind. HOOK, LOOP and TUBE mean the only one there is, or else the latest tool if it's one of them. Otherwise you're asked.
 - TOW BAR means the tractor, as TOWBAR does. TOW and BAR mean nothing by themselves.
 - A contraption answers to its printed name. That name, or CONTRAPTION, stands for its handle, so that's where something is tied on or untied.
 - Putting, wedging or using something at your boot means levering only if all of it is stiff, and no piece is broad or a scoop. Otherwise you're asked which you mean. DIG AGAIN keeps to the spade that you last used.

@@ -115,8 +115,8 @@ The random games that are checked against the rules are played in all four weath
   listener heard.
 - That success goes by properties. Random games are played twice, once with all the objects' names
   shuffled, and have to go the same way.
-- That the parser reads a line as it was meant, including what "it" or "the hook" stands for, and
-  that AGAIN picks the right action to repeat.
+- That the parser reads a line as it was meant, including what "it" or "the hook" stands for and
+  names of two words such as "tow bar", and that AGAIN picks the right action to repeat.
 - That WAIT FOR picks the passer that you named, and tells all that so many WAITs would, in order.
 - That each way out can succeed, that UNDO is carried out when you ask for it, and that following
   the hints from the start gets you to the church by eleven in both boots, in every weather. In fair
