@@ -5,9 +5,9 @@ import ./hints
 import ./narrator
 import ./orders
 import ./parts { Part }
-import ./references
+import ./references { Focus }
 import ./scenery
-import ./sentence { Confusion, Context, Noun, Sentence }
+import ./sentence { Confusion, Sentence }
 import ./turn { Action }
 import ./understanding
 import ./weather { Weather }
@@ -43,8 +43,7 @@ pub type Game {
   world: World,
   history: List<Step> = [],
   refused: Action? = none,  // The latest action that was refused, until one is played or undone.
-  it: Noun? = none,
-  tool: Part? = none,
+  focus: Focus = Focus.new(),
   pub readonly is_over: Bool = false,
 }
   // It would be refused again, since the world hasn't changed.
@@ -85,7 +84,7 @@ pub fn Game.respond(edit self, line: Str) -> Text {
       and (said.verb is :hint or understanding.confirm(said, action, _) returned _)
   }
 
-  @obey(sentence.parse(line, @context())) catch problem {
+  @obey(sentence.parse(line, @focus.context(@world.stock))) catch problem {
     match problem {
       Confusion(confusion) => confusion.reply_in(@world.weather)
       Refusal(refusal) => narrator.explain(refusal, @world)
@@ -102,33 +101,6 @@ spec fn Game.is_one_step_after(self, before: Game) -> Bool {
   @history.last() is some(step)
     and step.before == before.world
     and @history[..@history.size - 1] == before.history
-}
-
-fn Game.context(self) -> Context {
-  Context {
-    it: @it,
-    tool: @tool,
-    kinds: references.meanings(@world.stock, @tool),
-    contraptions: references.contraptions(@world.stock),
-  }
-}
-
-// "It" is the first object, though a tool comes before a landmark or a passer. The latest tool is
-// the last thing that was used as one, or else named while it was in hand. What's picked up counts
-// too, but that waits for `act`, since it may be refused.
-fn Game.remember(edit self, said: Sentence) {
-  if said.objects.first() is some(:part(part)) {
-    @it = Noun.part(part)
-    if @world.stock.thing(part).place is :carried { @tool = part }
-  } else if said.instrument is some(:part(_)) {
-    @it = said.instrument
-  } else {
-    @it = said.objects.first() else @it
-  }
-
-  if said.verb is :get | :pull | :push | :dig | :lever and said.instrument is some(:part(part)) {
-    @tool = part
-  }
 }
 
 // What was last dug with, or none for bare hands.
@@ -167,7 +139,7 @@ fn Game.obey(edit self, said: Sentence) -> Text {
     (old self).is_one_step_after(self)
   }
 
-  @remember(said)
+  @focus.note_sentence(said, @world.stock)
   match said.verb {
     :look => match said.objects.first() {
       none => scenery.surroundings(@world)
@@ -241,7 +213,7 @@ fn Game.act(edit self, said: Sentence, action: Action) -> Text {
   }
 
   @refused = none
-  if action is :pick_up(part) { @tool = part }
+  @focus.note_played(action)
   @history.push(Step { before: replace(edit @world, played.world), action })
   @is_over = @world.exit is not none
   var paragraphs = played.events.map(event => narrator.tell(event, @world))

@@ -196,13 +196,13 @@ test "however USE is worded, \"it\" is the same as the name of what IT means" {
   var unlike_the_tool = 0
   for seed in 0..6 {
     tinker(u64(seed), game => {
-      some(:part(part)) = game.it else return
+      some(:part(part)) = game.focus.it else return
       for word in ["it", "them"] {
         expect answer_to(game, "use {word} {purpose}")
           == answer_to(game, "use {part.name} {purpose}")
       }
 
-      if game.tool != part { unlike_the_tool += 1 }
+      if game.focus.latest_tool != part { unlike_the_tool += 1 }
     })
   }
 

@@ -77,10 +77,10 @@ pub data Sentence {
 pub fn Sentence.says(self, word: Str) -> Bool { @small_words.any(said => said == word) }
 
 // What "it", "with it", the word for each kind and names such as "belt-umbrella" mean at the
-// moment.
+// moment. references.stet works that out.
 pub data Context {
   it: Noun? = none,
-  tool: Part? = none,
+  with_it: Noun? = none,
   kinds: Map<Kind, Part> = Map(),
   contraptions: Map<Text, Part> = Map(),
 }
@@ -255,10 +255,7 @@ pub fn parse(line: Str, context: Context) -> Sentence {
 
   // "With it" is the latest tool, but only if the player said "with". "Use it to dig" doesn't.
   is_use_to = typed.first() == "use" and words != typed
-  for_instrument = Context {
-    ..context,
-    it: if context.tool is some(tool) and not is_use_to { Noun.part(tool) } else { context.it },
-  }
+  for_instrument = Context { ..context, it: if is_use_to { context.it } else { context.with_it } }
 
   mentions_tip = words.has("tip")
   var is_after_with = false, previous: Noun? = none
