@@ -118,10 +118,11 @@ fn noun_called(word: Str) -> Noun? {
   none
 }
 
-fn noun_for(word: Str, context: Context) -> Noun {
+// `meaning_of_it` is whichever of the context's two applies where the word stands.
+fn noun_for(word: Str, meaning_of_it: Noun?, context: Context) -> Noun {
   if noun_called(word) is some(noun) { return noun }
   if context.contraptions.get(word) is some(handle) { return :part(handle) }
-  if word == "it" or word == "them" { return context.it else fail unclear(word) }
+  if word == "it" or word == "them" { return meaning_of_it else fail unclear(word) }
   kind = kind_for(word) else fail Confusion { reply: "I don't know the word \"{word}\"." }
   :part(context.kinds.get(kind) else fail unclear(word))
 }
@@ -196,22 +197,35 @@ fn without_resulting_shape(words: [Text], verb: Verb) -> List<Text> {
   kept
 }
 
-// "Use the stick to lever the boot" becomes "lever the boot with the stick".
-fn with_real_verb_first(take words: List<Text>) -> List<Text> {
-  if words.first() != "use" { return words }
-  to = words.find("to") else return words
-  if to + 1 == words.size or verb_for(words[to + 1]) is none { return words }
+// "Use the stick to lever the boot" becomes "lever the boot with the stick". This is none for a
+// line of any other form.
+fn with_real_verb_first(words: [Text]) -> List<Text>? {
+  if words.first() != "use" { return none }
+  to = try words.find("to")
+  if to + 1 == words.size or verb_for(words[to + 1]) is none { return none }
   words[to + 1..] + ["with"] + words[1..to]
 }
 
-// "Step on the plank" becomes "stand on the plank", but "step onto the grass" is a walk.
-fn with_step_as_stand(take words: List<Text>) -> List<Text> {
-  if words.first() != "step" { return words }
-  rest = words[1..]
-  name = rest.find_where(word => not is_among(word, small_words) and not is_among(word, filler))
-  is_onto = rest[..name else rest.size].any(word => is_among(word, "on onto"))
-  is_a_place = name is some(at) and noun_called(rest[at]) is some(:landmark(_))
-  if is_onto and not is_a_place { ["stand"] + rest } else { words }
+// "On the plank" is, but "onto the grass" isn't.
+fn is_onto_a_thing(words: [Text]) -> Bool {
+  name = words.find_where(word => not is_among(word, small_words) and not is_among(word, filler))
+  is_onto = words[..name else words.size].any(word => is_among(word, "on onto"))
+  is_a_place = name is some(at) and noun_called(words[at]) is some(:landmark(_))
+  is_onto and not is_a_place
+}
+
+// The first word's verb, unless the rest makes another of it, as in "step on", "put on" and "take
+// apart".
+fn verb_of(first: Str, rest: [Text]) -> Verb {
+  verb = verb_for(first)
+    else fail Confusion { reply: "I don't know how to \"{first}\". Type HELP for what I do know." }
+
+  match verb {
+    :walk if first == "step" and is_onto_a_thing(rest) => :tread
+    :put if rest.first() == "on" or rest.last() == "on" => :wear
+    :get | :pull | :lever | :untie if rest.has("apart") => :dismantle
+    else => verb
+  }
 }
 
 // While you're stuck, you may try to walk anywhere. But "go and get the hat" may not be about
@@ -231,35 +245,16 @@ fn walking(words: [Text]) -> Sentence {
   sentence
 }
 
-pub fn parse(line: Str, context: Context) -> Sentence {
-  typed = words_of(line, context)
-  words = with_step_as_stand(with_real_verb_first(typed))
-  first = words.first() else fail Confusion { reply: "The mud waits. Type HELP for some ideas." }
-  verb = verb_for(first)
-    else fail Confusion { reply: "I don't know how to \"{first}\". Type HELP for what I do know." }
-
-  var sentence = Sentence { verb }
-
-  // The rest of the line makes no difference.
-  if verb is :make | :shout { return sentence }
-
-  if verb is :walk { return walking(words[1..]) }
-
-  if verb is :put and (words.get(1) == "on" or words.last() == "on") { sentence.verb = :wear }
-  if verb is :get | :pull | :lever | :untie and words.has("apart") { sentence.verb = :dismantle }
-
+// Reads the nouns and the small words that follow a verb.
+fn with_nouns(verb: Verb, words: [Text], context: Context) -> Sentence {
   // In "pull that", it isn't the boot that's meant.
   if words.last() is some(last) and is_among(last, "this that") and verb is not :undo | :again {
     fail unclear(last)
   }
 
-  // "With it" is the latest tool, but only if the player said "with". "Use it to dig" doesn't.
-  is_use_to = typed.first() == "use" and words != typed
-  for_instrument = Context { ..context, it: if is_use_to { context.it } else { context.with_it } }
-
   mentions_tip = words.has("tip")
-  var is_after_with = false, previous: Noun? = none
-  for word in without_resulting_shape(words[1..], verb) {
+  var sentence = Sentence { verb }, is_after_with = false, previous: Noun? = none
+  for word in without_resulting_shape(words, verb) {
     if word == "with" or word == "using" {
       is_after_with = true
       previous = none
@@ -271,7 +266,7 @@ pub fn parse(line: Str, context: Context) -> Sentence {
       is_whole = kind_for(word)?.is_whole == true or context.contraptions.has(word)
       if mentions_tip and not is_after_with and is_whole { fail unclear("tip") }
 
-      noun = noun_for(word, if is_after_with { for_instrument } else { context })
+      noun = noun_for(word, if is_after_with { context.with_it } else { context.it }, context)
       if previous == noun { continue }  // "Cake tin" names the tin twice.
       previous = noun
       if not is_after_with {
@@ -286,4 +281,22 @@ pub fn parse(line: Str, context: Context) -> Sentence {
 
   if is_after_with and sentence.instrument is none { fail Confusion { reply: "With what?" } }
   sentence
+}
+
+fn sentence_of(words: [Text], context: Context) -> Sentence {
+  first = words.first() else fail Confusion { reply: "The mud waits. Type HELP for some ideas." }
+  verb = verb_of(first, words[1..])
+  match verb {
+    :make | :shout => Sentence { verb }  // The rest of the line makes no difference.
+    :walk => walking(words[1..])
+    else => with_nouns(verb, words[1..], context)
+  }
+}
+
+pub fn parse(line: Str, context: Context) -> Sentence {
+  words = words_of(line, context)
+  reworded = with_real_verb_first(words) else return sentence_of(words, context)
+
+  // The "with" isn't the player's own, so in "use it to dig", "it" has its plain meaning.
+  sentence_of(reworded, Context { ..context, with_it: context.it })
 }
