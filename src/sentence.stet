@@ -131,6 +131,16 @@ fn unclear(word: Str) -> Confusion {
   Confusion { reply: "I'm not sure what you mean by \"{word}\"." }
 }
 
+// Phrases that are read as one word, in the order that they're replaced. One with no spaces round
+// it is found inside longer words too, so "boot laces" becomes "bootlaces", but "tow barrel" stays.
+const rewordings: List<(Text, Text)> = [
+  ("boot lace", "bootlace"),
+  ("give up", "surrender"),
+  ("take off", "remove"),
+  ("  ", " "),  // A loose hyphen, as in "tow - bar", leaves a wide gap.
+  (" tow bar ", " towbar "),
+]
+
 fn words_of(line: Str, context: Context) -> List<Text> {
   var plain = ""
   for letter in line.lower_ascii().replace("'s", "").chars {
@@ -138,27 +148,13 @@ fn words_of(line: Str, context: Context) -> List<Text> {
     plain.push_char(if is_gap { ' ' } else { letter })
   }
 
-  words = with_names_whole(plain, context)
-    .replace("boot lace", "bootlace")
-    .replace("give up", "surrender")
-    .replace("take off", "remove")
-    .words()
-    .map(word => copy word)
-  with_tow_bar_whole(words)
-}
-
-// "Tow bar" becomes one word. "Tow barrel" doesn't, so a complaint quotes what was typed.
-fn with_tow_bar_whole(words: [Text]) -> List<Text> {
-  var kept = List<Text>()
-  for word in words {
-    if word == "bar" and kept.last() == "tow" {
-      kept[kept.size - 1] = "towbar"
-    } else {
-      kept.push(word)
-    }
+  var text = " {with_names_whole(plain, context)} "
+  for (phrase, wording) in rewordings {
+    // Two matches may share a space, and then one pass doesn't get both.
+    while text.contains(phrase) { text = text.replace(phrase, wording) }
   }
 
-  kept
+  text.words().map(word => copy word)
 }
 
 // A hyphen is a gap, except in "belt-umbrella contraption", which becomes one word.

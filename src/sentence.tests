@@ -13,7 +13,9 @@ test "a boot lace isn't a boot" {
 }
 
 test "the tow bar is the tractor, but neither of its words is" {
-  expect read(each("x tow bar", "x the TOW-BAR", "x tow   bar!")).objects == [:passer(:tractor)]
+  expect read(
+    each("x tow bar", "x the TOW-BAR", "x tow   bar!", "x tow - bar", "x tow bar tow bar")
+  ).objects == [:passer(:tractor)]
   expect read(each("x tow", "x tow barrel", "x tow the bar")) fails Confusion {
     reply: "I don't know the word \"tow\".",
     ..,
