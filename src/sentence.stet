@@ -67,11 +67,13 @@ pub type Noun = part(Part) | landmark(Landmark) | passer(Passer)
 
 // `instrument` is the noun after "with", and `objects` are the others, in the order typed.
 // `small_words` are those such as "back" and "under", which can change what a verb means.
+// `odd_word` is the first word of a walk that's neither a noun nor a way to go.
 pub data Sentence {
   verb: Verb,
   objects: List<Noun> = [],
   instrument: Noun? = none,
   small_words: List<Text> = [],
+  odd_word: Text? = none,
 }
 
 pub fn Sentence.says(self, word: Str) -> Bool { @small_words.any(said => said == word) }
@@ -224,17 +226,23 @@ fn verb_of(first: Str, rest: [Text]) -> Verb {
   }
 }
 
-// While you're stuck, you may try to walk anywhere. But "go and get the hat" may not be about
-// walking, so all that isn't a place is kept, to be checked before a walk can end the game.
+const ways_to_walk =
+  "to towards out from away over through across home christening north south east west n s e w"
+
+// In "leave this", it isn't the field that's left.
+fn suits_a_walk(word: Str) -> Bool {
+  is_among(word, ways_to_walk) or (is_among(word, filler) and not is_among(word, "this that"))
+}
+
+// While you're stuck, you may try to walk anywhere, in any words. But "go and get the hat" may not
+// be about walking, so what doesn't belong is kept, to be checked before a walk can end the game.
 fn walking(words: [Text]) -> Sentence {
   var sentence = Sentence { verb: :walk }
   for word in words {
     match noun_called(word) {
       some(:landmark(_)) => {}
       some(noun) => sentence.objects.push(noun)
-      none => if is_among(word, "this that") or not is_among(word, filler) {
-        sentence.small_words.push_unique(word)
-      }
+      none => if sentence.odd_word is none and not suits_a_walk(word) { sentence.odd_word = word }
     }
   }
 

@@ -41,6 +41,12 @@ test "an unknown word is named" {
   expect read(each("dance", "", " ?")) fails Confusion { .. }
 }
 
+test "a walk keeps its first odd word, and has no small words" {
+  expect read("go out to the church") == Sentence { verb: :walk }
+  expect read("go and get the hat")
+    == Sentence { verb: :walk, objects: [:part(:hat)], odd_word: "and" }
+}
+
 test "every word means what its table says, and so no two rows share one" {
   for verb in Verb.all {
     for word in verb.words.words() { expect read(word).verb == verb }

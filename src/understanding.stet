@@ -36,7 +36,8 @@ pub fn confirm(said: Sentence, action: Action, stock: Stock) {
     fail stray(noun)
   }
 
-  if said.small_words.first_where(word => not fits(word, said, action)) is some(word) {
+  misfit = said.odd_word else said.small_words.first_where(word => not fits(word, said, action))
+  if misfit is some(word) {
     fail Confusion { reply: "I followed all of that but \"{word}\". Type HELP for ways to put it." }
   }
 
@@ -128,12 +129,7 @@ table goes_with(action: Action, landmark: Landmark) -> Bool {
   _                                 | _                              => false
 }
 
-const ways_to_walk =
-  "to towards out from away over through across home christening north south east west n s e w"
-
 fn fits(word: Str, said: Sentence, action: Action) -> Bool {
-  if said.verb is :walk { return is_among(word, ways_to_walk) }
-
   // "Take the tin off the ground" picks it up, but "get off the tin" doesn't.
   if word == "off" and action is :pick_up(_) { return said.objects.size > 1 }
   word == "again" or is_among(word, small_words_for(action))
