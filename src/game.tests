@@ -1,6 +1,6 @@
 import random
 import ./passers { Passer }
-import ./playing { play, type_in }
+import ./playing { play, trial, type_in }
 import ./things { Stock, Thing }
 
 test "undo takes back one action at a time, and its minute" {
@@ -141,8 +141,7 @@ fn tinker(seed: u64, check: fn(Game)) {
 
 // What a line would take out of the player's hands.
 fn let_go_by(game: Game, line: Str) -> Thing? {
-  var after = copy game
-  _ = after.respond(line)
+  after = trial(game, line).game
   game.world.stock.things.first_where(thing => {
     thing.place is :carried and after.world.stock.thing(thing.handle().part).place is not :carried
   })
@@ -178,11 +177,6 @@ test "a word for a kind of thing only ever stands for something of that kind" {
   expect understood >= 30
 }
 
-fn answer_to(game: Game, commands: Str) -> Text {
-  var after = copy game
-  type_in(edit after, commands)
-}
-
 test "however USE is worded, \"it\" is the same as the name of what IT means" {
   purpose = each(
     "on my boot",
@@ -198,8 +192,8 @@ test "however USE is worded, \"it\" is the same as the name of what IT means" {
     tinker(u64(seed), game => {
       some(:part(part)) = game.focus.it else return
       for word in ["it", "them"] {
-        expect answer_to(game, "use {word} {purpose}")
-          == answer_to(game, "use {part.name} {purpose}")
+        expect trial(game, "use {word} {purpose}").answer
+          == trial(game, "use {part.name} {purpose}").answer
       }
 
       if game.focus.latest_tool != part { unlike_the_tool += 1 }
@@ -219,11 +213,11 @@ test "whatever you pick up is the latest tool, as if you'd named it in hand" {
       for part in Part.all {
         if game.world.stock.thing(part).place is not :sinking(_) | :foothold { continue }
         take_it = "take {part.name}"
-        expect answer_to(game, "{take_it}; dig with it")
-          == answer_to(game, "{take_it}; dig with {part.name}")
+        expect trial(game, "{take_it}; dig with it").answer
+          == trial(game, "{take_it}; dig with {part.name}").answer
         for word in tool_words {
-          expect answer_to(game, "{take_it}; x {word}")
-            == answer_to(game, "{take_it}; x {part.name}; x {word}")
+          expect trial(game, "{take_it}; x {word}").answer
+            == trial(game, "{take_it}; x {part.name}; x {word}").answer
         }
 
         picked_up += 1
@@ -242,9 +236,9 @@ test "whatever you fetch with a tool, WITH IT is still that tool" {
         if thing.place is not :carried or thing.tool().grip() == 0 { continue }
         tool = thing.tip().part.name
         for fetch in ["take hat with {tool}", "use {tool} on twine", "use {tool} to take sack"] {
-          if not answer_to(game, fetch).contains("is yours") { continue }
-          expect answer_to(game, "{fetch}; dig with it")
-            == answer_to(game, "{fetch}; dig with {tool}")
+          if not trial(game, fetch).answer.contains("is yours") { continue }
+          expect trial(game, "{fetch}; dig with it").answer
+            == trial(game, "{fetch}; dig with {tool}").answer
           fetched += 1
         }
       }
@@ -265,8 +259,7 @@ test "without the word LEVER, a thing levers exactly if it's stiff, and not broa
         is_just_a_lever = not scenery.entry(thing).contains("limp")
           and thing.pieces.all(piece => piece.body.footing() == 0 and piece.body.scoop() == 0)
 
-        var after = copy game
-        answer = after.respond(phrase.replace("A", thing.tip().part.name))
+        answer = trial(game, phrase.replace("A", thing.tip().part.name)).answer
         expect (answer, answer.contains("under your heel")) == (answer, is_just_a_lever)
         if is_just_a_lever and thing.is_contraption() { levers += 1 }
       }

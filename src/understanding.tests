@@ -1,15 +1,5 @@
-import ./game { Game }
 import ./parts { Part }
-import ./playing { play, type_in }
-
-// Whether a line leaves the game as it was, after some commands have set the scene.
-fn costs_nothing(scene: Str, line: Str) -> Bool {
-  var game = Game.new()
-  _ = type_in(edit game, scene)
-  before = game.status()
-  _ = type_in(edit game, line)
-  game.status() == before and not game.is_over
-}
+import ./playing { costs_nothing, from_start, play, trial }
 
 test "\"dig tin\" doesn't dig with bare hands" {
   expect play("dig tin").starts_with("I don't see where the cake tin comes into that.")
@@ -79,16 +69,8 @@ test "once the mud has lost, \"go to the christening\" gets you out" {
   expect play("{loosened}; go to the christening").contains("you step out of the mud")
 }
 
-// The answers to a line and to a look at "it", and the state of the game after the line.
-fn effect_of(scene: Game, line: Str) -> (Text, Text, Text, Bool) {
-  var game = copy scene
-  answer = game.respond(line)
-  (answer, game.respond("x it"), game.status(), game.is_over)
-}
-
 test "however you set off for the christening, it's the same as setting off for the church" {
-  var scene = Game.new()
-  _ = type_in(edit scene, each("x tin", loosened))
+  scene = from_start(each("x tin", loosened)).game
   for verb in sentence.Verb.walk.words.words() {
     for rest in [
       "X",
@@ -99,22 +81,21 @@ test "however you set off for the christening, it's the same as setting off for 
       "to the X cake",
     ] {
       line = "{verb} {rest}"
-      expect (line, effect_of(scene, line.replace("X", "christening")))
-        == (line, effect_of(scene, line.replace("X", "church")))
+      expect (line, trial(scene, line.replace("X", "christening")))
+        == (line, trial(scene, line.replace("X", "church")))
     }
   }
 }
 
 test "stepping on an object is the same as standing on it, whatever it's called" {
-  var scene = Game.new()
-  _ = type_in(edit scene, each("tie paper to belt; x tin", "{loosened}; x hat"))
+  scene = from_start(each("tie paper to belt; x tin", "{loosened}; x hat")).game
   names = Part.all.map(part => copy part.label) + [
     "it", "that", "contraption", "belt-newspaper", "muddy tin", "tin with my foot", "tin and hat",
   ]
   for way in ["on", "onto", "on the", "up onto my"] {
     for name in names + ["tni", "teh tin"] {
       rest = "{way} {name}"
-      expect (rest, effect_of(scene, "step {rest}")) == (rest, effect_of(scene, "stand {rest}"))
+      expect (rest, trial(scene, "step {rest}")) == (rest, trial(scene, "stand {rest}"))
     }
   }
 }
@@ -128,15 +109,13 @@ test "a step on to a place is still a walk" {
 }
 
 test "a line with a word that the game doesn't know never costs anything" {
-  var scene = Game.new()
-  _ = type_in(edit scene, each("stand on paper; extend umbrella", loosened))
+  scene = from_start(each("stand on paper; extend umbrella", loosened)).game
   for verb in sentence.Verb.all {
     for rest in ["", "on", "to the church", "spoon", "with spoon", "hat with umbrella"] {
       words = "{verb.words.cut(' ').0} {rest}".words().map(word => copy word)
       for at in 0..=words.size {
         line = (words[..at] + ["plugh"] + words[at..]).join(" ")
-        var game = copy scene
-        _ = game.respond(line)
+        game = trial(scene, line).game
         expect (line, game.status(), game.is_over) == (line, scene.status(), false)
       }
     }

@@ -1,14 +1,7 @@
 // WAIT FOR, as a player types it.
 import ./game { Game }
-import ./playing { play, type_in, waits }
+import ./playing { from_start, play, type_in, waits }
 import ./weather { Weather }
-
-// The answer to a line after a scene, and the time on the status line after that.
-fn answer_and_time(scene: Str, line: Str, weather: Weather = :fair) -> (Text, Text) {
-  var game = Game.new(weather)
-  answer = type_in(edit game, "{scene}; {line}")
-  (answer, game.status().trim_prefix("[").cut(',').0)
-}
 
 test "it lasts until the passer arrives, by any name for it or for what it brings" {
   (names, minutes, time) = each(
@@ -19,8 +12,8 @@ test "it lasts until the passer arrives, by any name for it or for what it bring
   )
   for name in names.split(',') {
     for line in ["wait for {name}", "z for the {name}", "wait around in the field for {name}"] {
-      (answer, now) = answer_and_time("look", line)
-      expect (line, answer.lines()[0], now)
+      waited = from_start(line)
+      expect (line, waited.answer.lines()[0], waited.time())
         == (line, "You stand in a field for {minutes} minutes.", time)
     }
   }
@@ -33,16 +26,20 @@ test "a wait of one minute isn't counted out" {
 test "it's refused for as long as the passer is in sight, and then waits for the next visit" {
   line = each("wait for sheep", "wait for twine")
   weather = each(Weather.all)
-  expect answer_and_time(waits(3), line, weather) == ("The ewe is here already.", "10:28")
-  expect answer_and_time(waits(7), line, weather) == ("The ewe is here already.", "10:32")
-  expect answer_and_time(waits(8), line, weather).1 == "10:43"
+  for (minutes, time) in [(3, "10:28"), (7, "10:32")] {
+    refused = from_start("{waits(minutes)}; {line}", weather)
+    expect (refused.answer, refused.time()) == ("The ewe is here already.", time)
+  }
+
+  expect from_start("{waits(8)}; {line}", weather).time() == "10:43"
 }
 
 test "it's refused once you've taken what the passer brings, wherever that is now" {
   since = each("look", "drop twine", "drop twine; {waits(9)}", "tie spoon to tin with twine")
   scene = "extend umbrella; wait for ewe; take twine with umbrella; {since}"
-  expect answer_and_time(scene, each("wait for ewe", "wait for string"))
-    == ("The ewe has nothing more to bring you.", answer_and_time(scene, "look").1)
+  refused = from_start("{scene}; {each("wait for ewe", "wait for string")}")
+  expect refused.answer == "The ewe has nothing more to bring you."
+  expect refused.time() == from_start(scene).time()
 }
 
 test "the farmer lifts you out if half past eleven comes first" {
@@ -54,21 +51,21 @@ test "the farmer lifts you out if half past eleven comes first" {
 
 test "it ends with the minute in which something is nearly under, and in time to take it" {
   (weather, time) = each((Weather.fair, "10:31"), (Weather.gale, "10:31"), (Weather.rain, "10:28"))
-  (answer, now) = answer_and_time("drop spoon", "wait for tractor", weather)
-  expect answer.contains("The spoon is nearly under.") and now == time
+  waited = from_start("drop spoon; wait for tractor", weather)
+  expect waited.answer.contains("The spoon is nearly under.") and waited.time() == time
   expect play("drop spoon; wait for tractor; take spoon", weather)
     .starts_with("You work the spoon out of the mud")
 }
 
 test "once you've been warned, only a fresh warning ends it early" {
   line = each("wait for tractor", "again")
-  expect answer_and_time("drop spoon; wait for tractor", line).1 == "10:49"
-  expect answer_and_time("drop spoon; drop belt; wait for tractor", line).1 == "10:32"
+  expect from_start("drop spoon; wait for tractor; {line}").time() == "10:49"
+  expect from_start("drop spoon; drop belt; wait for tractor; {line}").time() == "10:32"
 }
 
 test "a new foothold doesn't end it, and nor does what lies on the frost" {
-  expect answer_and_time("drop tin; drop paper", "wait for tractor").1 == "10:49"
-  expect answer_and_time("drop spoon", "wait for tractor", :frost).1 == "10:49"
+  expect from_start("drop tin; drop paper; wait for tractor").time() == "10:49"
+  expect from_start("drop spoon; wait for tractor", :frost).time() == "10:49"
 }
 
 test "AGAIN asks for the same passer, and UNDO takes back the whole wait" {
@@ -88,7 +85,8 @@ test "any other wait is one minute" {
     "wait for ewe, dog",
     "wait for ewe with stick",
   )
-  expect answer_and_time("look", line) == ("You stand in a field.", "10:26")
+  waited = from_start(line)
+  expect (waited.answer, waited.time()) == ("You stand in a field.", "10:26")
 }
 
 test "a wait that's questioned costs nothing" {
@@ -99,8 +97,8 @@ test "a wait that's questioned costs nothing" {
     ("wait for ewe and dog", "I followed all of that but \"and\"."),
     ("wait for godot", "I don't know the word \"godot\"."),
   )
-  (answer, now) = answer_and_time("look", line)
-  expect answer.starts_with(reply) and now == "10:25"
+  questioned = from_start(line)
+  expect questioned.answer.starts_with(reply) and questioned.time() == "10:25"
 }
 
 test "HELP mentions it" {

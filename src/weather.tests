@@ -1,5 +1,5 @@
 import ./game { Game }
-import ./playing { play, type_in, waits }
+import ./playing { from_start, play, type_in, waits }
 
 test "bad weather adds one paragraph to the opening, which WEATHER repeats" {
   weather = each(Weather.gale, :rain, :frost)
@@ -78,29 +78,25 @@ test "in rain, light things sink as fast as heavy ones, and heavy ones no faster
   expect play("drop tin; z", :rain).contains("The cake tin stops sinking.")
 }
 
-fn status_after(commands: Str, weather: Weather) -> Text {
-  var game = Game.new(weather)
-  _ = type_in(edit game, commands)
-  game.status()
-}
-
 test "in rain the hole refills until none is left, but not while you look or are refused" {
-  expect status_after("dig; look; weather; dig with belt; frob", :rain).ends_with("by 48kg]")
-  expect status_after("dig; z", :rain).ends_with("by 49kg]")
-  expect status_after("dig; z; z; z; z", :rain).ends_with("by 50kg]")
-  expect status_after("dig; z", each(Weather.fair, :gale)).ends_with("by 48kg]")
+  expect from_start("dig; look; weather; dig with belt; frob", :rain).game
+    .status()
+    .ends_with("by 48kg]")
+  expect from_start("dig; z", :rain).game.status().ends_with("by 49kg]")
+  expect from_start("dig; z; z; z; z", :rain).game.status().ends_with("by 50kg]")
+  expect from_start("dig; z", each(Weather.fair, :gale)).game.status().ends_with("by 48kg]")
 }
 
 test "the hole refills after a failed dig" {
   scene = "twist hanger round umbrella; tie spoon to umbrella with lace; reverse it; dig with tin"
   expect play("{scene}; dig with spoon", :rain).contains("unwinds")
-  expect status_after("{scene}; dig with spoon", :rain).ends_with("by 46kg]")
+  expect from_start("{scene}; dig with spoon", :rain).game.status().ends_with("by 46kg]")
 }
 
 test "in a frost the mud holds with 70kg, and any way of digging is refused" {
   line = each("dig", "dig with tin", "dig with belt", "dig with hat", "use spoon on mud")
   expect play(line, :frost) == "The mud is frozen hard. There'll be no digging today."
-  expect status_after(line, :frost) == "[10:25, and the mud is winning by 60kg]"
+  expect from_start(line, :frost).game.status() == "[10:25, and the mud is winning by 60kg]"
 }
 
 test "in a frost, nothing suggests digging" {
@@ -132,8 +128,8 @@ test "in a frost, what's dropped stays put, and is a foothold only once it's sto
   scene = "drop spoon; drop tin; {waits(30)}"
   expect play("{scene}; look", :frost)
     .ends_with("Beside your boot you have the spoon and the cake tin.")
-  expect status_after(scene, :frost).ends_with("by 60kg]")
-  expect status_after("{scene}; stand on tin", :frost).ends_with("by 48kg]")
+  expect from_start(scene, :frost).game.status().ends_with("by 60kg]")
+  expect from_start("{scene}; stand on tin", :frost).game.status().ends_with("by 48kg]")
   expect play("{scene}; stand on spoon", :frost).starts_with("Your foot would only skid")
   expect play("{scene}; take spoon", :frost).starts_with("You pick up the spoon.")
 }
