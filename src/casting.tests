@@ -2,7 +2,8 @@ import random
 import ./body { Body, Make }
 import ./joints { Joint }
 import ./parts { Part }
-import ./things { Stock, Thing }
+import ./scenes { everything_in_hand }
+import ./things { Thing }
 import ./workshop
 import ./world { World }
 
@@ -69,7 +70,7 @@ fn far_end_grams(thing: Thing, hook: Size) -> Int {
 test "whatever is built, a throw is carried by its far end and the lashings on that" (seed: u64) {
   var rng = random.new(seed), parts = Part.all.map(part => part)
   rng.shuffle(edit parts)
-  var world = World { stock: Stock.new(part => part.body(), _ => :carried) }
+  var world = World { stock: everything_in_hand() }
   rods = parts.filter(part => not part.body().is_cord())
 
   // Each cord either lashes a rod on, or is knotted on as a piece.

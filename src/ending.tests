@@ -3,7 +3,7 @@ import ./game { Game }
 import ./joints { Joint }
 import ./listening { Listener }
 import ./playing { play, type_in, waits }
-import ./things { Stock }
+import ./scenes { everything_in_hand }
 import ./world { Exit }
 
 // The last paragraph of a fair-weather game's last answer, before the line that has to follow it.
@@ -15,12 +15,14 @@ fn closing_of(answer: Str) -> Text {
 
 fn closing(commands: Str) -> Text { closing_of(play(commands)) }
 
-const get_plank = "extend umbrella; take hat with umbrella; z; take twine with umbrella; tie umbrella to twine; take plank with umbrella; stand on plank"
-const to_the_gate = "{get_plank}; stand on paper; tie belt to twine; hook gate with umbrella"
+const get_hat_and_foothold = "extend umbrella; take hat with umbrella; z; take twine with umbrella; tie umbrella to twine; take plank with umbrella; stand on plank"
+
+const to_the_gate =
+  "{get_hat_and_foothold}; stand on paper; tie belt to twine; hook gate with umbrella"
 
 test "a careful escape arrives on time, with everything but the belt" {
   expect closing(
-    "{get_plank}; stand on paper; z; z; take sack with umbrella; stand on sack; tie belt to twine; hook gate with umbrella"
+    "{get_hat_and_foothold}; stand on paper; z; z; take sack with umbrella; stand on sack; tie belt to twine; hook gate with umbrella"
   )
     == "You reach St Swithin's at 10:43, with time to be shown to your pew. You have both boots, one brown and one grey. From the knee up, your suit is spotless. Your hat is on your head. One hand is fully employed in doing the job of your belt. The cake is perfect. The baby gets a silver spoon. You bring with you the belt-twine-umbrella contraption, and nobody likes to ask. The field keeps your newspaper. You are handed the baby without a moment's hesitation."
 }
@@ -33,10 +35,10 @@ test "a lost boot shows, and slows the walk" {
 
 test "eleven o'clock is on time, and a minute past isn't" {
   expect closing(
-    "{waits(15)}; {get_plank}; stand on paper; {waits(3)}; tie belt to twine; hook gate with umbrella"
+    "{waits(15)}; {get_hat_and_foothold}; stand on paper; {waits(3)}; tie belt to twine; hook gate with umbrella"
   ).contains("at 11:00, just ahead")
   expect closing(
-    "{waits(15)}; {get_plank}; stand on paper; {waits(4)}; tie belt to twine; hook gate with umbrella"
+    "{waits(15)}; {get_hat_and_foothold}; stand on paper; {waits(4)}; tie belt to twine; hook gate with umbrella"
   ).contains("at 11:01, and the door")
 }
 
@@ -73,7 +75,7 @@ test "it can be done without a stain on you" {
   var game = Game.new()
   _ = type_in(
     edit game,
-    "{get_plank}; stand on paper; take sack with umbrella; stand on sack; untie umbrella",
+    "{get_hat_and_foothold}; stand on paper; take sack with umbrella; stand on sack; untie umbrella",
   )
   _ = type_in(
     edit game,
@@ -100,9 +102,10 @@ test "a muddy belt leaves you mud round the waist" {
 
 test "mud on the cake is noticed when it's in a contraption" {
   muddy_cake = "dig with tin; dig with tin; dig with tin; twist hanger round tin"
-  expect closing("{get_plank}; {muddy_cake}; tie belt to twine; hook gate with it").contains(
-    "The cake has to be untied before it can be cut. There is mud on the cake, too. The baby gets"
-  )
+  expect closing("{get_hat_and_foothold}; {muddy_cake}; tie belt to twine; hook gate with it")
+    .contains(
+      "The cake has to be untied before it can be cut. There is mud on the cake, too. The baby gets"
+    )
 }
 
 test "the paragraph is true at every minute, with or without each stain and the boot" {
@@ -130,7 +133,7 @@ test "the paragraph is true at every minute, with or without each stain and the 
 }
 
 test "mud on a belonging is told truly, whether it's loose, a piece, a lashing or left behind" {
-  var world = World { stock: Stock.new(part => part.body(), _ => :carried) }
+  var world = World { stock: everything_in_hand() }
   part = each(Part.all)
   world.stock.muddy(part)
 

@@ -1,11 +1,9 @@
 import ./game { Game }
 import ./playing { play, type_in, waits }
+import ./scenes { get_plank, line_to_the_gate, loosened }
 
 const dig_out = "dig with tin; dig with tin; dig with tin"
 const get_stick = "extend umbrella; bend hanger; tie hanger to umbrella with lace; {waits(10)}; take stick with hanger"
-
-const get_plank =
-  "extend umbrella; z; z; take twine with umbrella; tie umbrella to twine; take plank with umbrella"
 
 test "digging and footholds each count against the mud, which the status line shows" {
   var game = Game.new()
@@ -85,8 +83,7 @@ const long_line =
   "extend umbrella; z; z; take twine with umbrella; tie belt to twine; tie umbrella to belt"
 
 test "your own clothes will just reach the gate, and part at the bootlace" {
-  story =
-    play("extend umbrella; tie belt to it; tie scarf to belt; tie lace to scarf; hook gate with it")
+  story = play(line_to_the_gate)
   expect story.contains("It needs 50kg, and at 14kg the knot between the bootlace and the scarf")
   expect story.contains("You sit down")
 }
@@ -122,7 +119,7 @@ test "two short levers wedged together do what neither could" {
 
 test "once the mud has lost, any way of trying gets you out" {
   var game = Game.new()
-  _ = type_in(edit game, "{get_plank}; stand on plank; {dig_out}; stand on tin; stand on paper")
+  _ = type_in(edit game, loosened)
   expect game.status().contains("one good PULL") and type_in(edit game, "hint").contains("PULL")
   expect type_in(edit game, each("walk", "lever with scarf")).contains("you step out")
 }

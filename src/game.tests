@@ -1,7 +1,8 @@
 import random
 import ./passers { Passer }
 import ./playing { play, trial, type_in }
-import ./things { Stock, Thing }
+import ./scenes { everything_in_hand }
+import ./things { Thing }
 
 test "undo takes back one action at a time, and its minute" {
   var game = Game.new()
@@ -123,9 +124,7 @@ const tinkering: List<Text> = [
 // with everything in hand.
 fn tinker(seed: u64, check: fn(Game)) {
   var rng = random.new(seed), game = Game.new()
-  if seed % 2 == 1 {
-    game.world.stock = Stock.new(part => part.body(), _ => :carried)
-  }
+  if seed % 2 == 1 { game.world.stock = everything_in_hand() }
 
   for _ in 0..60 {
     var line = copy tinkering[rng.below(tinkering.size)]

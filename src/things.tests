@@ -1,6 +1,6 @@
-const lashing = Joint { fastening: :lashing, max_pull: 1, max_bend: 1 }
+import ./scenes { everything_in_hand }
 
-fn all_carried() -> Stock { Stock.new(part => part.body(), _ => :carried) }
+const lashing = Joint { fastening: :lashing, max_pull: 1, max_bend: 1 }
 
 fn chain(stock: Stock, part: Part) -> List<Part> {
   stock.thing(part).pieces.map(piece => piece.part)
@@ -8,7 +8,7 @@ fn chain(stock: Stock, part: Part) -> List<Part> {
 
 // A cane, an umbrella and a hanger, lashed with the belt and the bootlace.
 fn with_pole() -> Stock {
-  var stock = all_carried()
+  var stock = everything_in_hand()
   stock.join(:cane, :umbrella, lashing, :belt)
   stock.join(:cane, :hanger, lashing, :bootlace)
   stock

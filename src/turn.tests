@@ -8,6 +8,7 @@ import ./listening { Listener, called, whereabouts_of }
 import ./narrator
 import ./passers { Passer }
 import ./scenery
+import ./scenes { everything_in_hand }
 import ./things { Place, Stock, Thing }
 import ./weather { Weather }
 import ./world { starting_place }
@@ -150,15 +151,10 @@ test "a tool that comes apart does so at its weakest loaded joint, and the narra
   expect breaks >= 30
 }
 
-// The field after a lucky morning's fishing, in which random play gets much further.
-fn with_everything_in_hand(weather: Weather) -> World {
-  World { stock: Stock.new(part => part.body(), _ => :carried), weather }
-}
-
 // A chain of random parts and joints, with a foothold to lever on and the plank to fish for. Whole
 // games seldom build one that has a hook on both sides of its weakest joint.
 fn with_random_chain(edit rng: random.Rng, weather: Weather) -> (World, Part) {
-  var world = with_everything_in_hand(weather)
+  var world = World { stock: everything_in_hand(), weather }
   world.stock.move(:sack, :foothold)
   world.stock.move(:plank, :lying(100))
   var parts = Part.all.filter(part => part is not :sack | :plank)
@@ -212,7 +208,12 @@ test "a break leaves the handle's side in hand, turned round just if it then rea
 // Plays a game to a listener, and calls `check` after each turn with the turn's narration.
 fn narrate_at_random(seed: u64, weather: Weather, check: fn(Listener, World, Text)) {
   var rng = random.new(seed)
-  var world = if seed % 2 == 0 { World.new(weather) } else { with_everything_in_hand(weather) }
+  var world = if seed % 2 == 0 {
+    World.new(weather)
+  } else {
+    World { stock: everything_in_hand(), weather }
+  }
+
   var listener = Listener.new(world)
   while world.exit is none {
     turn = play(world, random_action(edit rng, world, Part.all)) catch Refusal(_) { continue }

@@ -1,5 +1,6 @@
 import ./parts { Part }
 import ./playing { costs_nothing, from_start, play, trial }
+import ./scenes { loosened }
 
 test "\"dig tin\" doesn't dig with bare hands" {
   expect play("dig tin").starts_with("I don't see where the cake tin comes into that.")
@@ -50,9 +51,6 @@ test "wherever a bystander is named, the command either uses it or costs nothing
     }
   }
 }
-
-// After this, one PULL would end the game.
-const loosened = "extend umbrella; z; z; take twine with umbrella; tie umbrella to twine; take plank with umbrella; stand on plank; dig with tin; g; g; stand on tin; stand on paper"
 
 test "once the mud has lost, \"step on the hat\" doesn't walk you out of the game" {
   expect costs_nothing(loosened, each("step on the hat", "go and get the hat", "leave it"))

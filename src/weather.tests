@@ -1,5 +1,6 @@
 import ./game { Game }
 import ./playing { from_start, play, type_in, waits }
+import ./scenes { line_to_the_gate }
 
 test "bad weather adds one paragraph to the opening, which WEATHER repeats" {
   weather = each(Weather.gale, :rain, :frost)
@@ -17,9 +18,6 @@ test "HELP lists WEATHER and mentions the option" {
   expect play("help", each(Weather.all)).contains(each("WEATHER,", "--weather"))
   expect play("help").contains("\n  DIG (WITH something), PULL")
 }
-
-const line_to_the_gate =
-  "extend umbrella; tie belt to it; tie scarf to belt; tie lace to scarf; hook gate with it"
 
 test "a gale blows a line back from the gate too, whole, and that takes its minute" {
   var game = Game.new(:gale)
