@@ -1,8 +1,15 @@
 import random
 import ./passers { Passer }
 import ./playing { play, trial, type_in }
-import ./scenes { everything_in_hand }
 import ./things { Thing }
+import ./tinkering { tinker }
+
+// Only this file sees inside a Game, so it has the helpers that other tests need for that.
+
+pub fn game_in(world: World) -> Game { Game { world } }
+
+// A game is much quicker to copy without its history.
+pub fn forget_history(edit game: Game) { game.history.clear() }
 
 test "undo takes back one action at a time, and its minute" {
   var game = Game.new()
@@ -101,41 +108,6 @@ test "any jumble of words gets an answer, and either takes its minute or changes
 test "any text at all gets an answer" (line: Text) {
   var game = Game.new()
   expect not game.respond(line).is_blank()
-}
-
-const tinkering: List<Text> = [
-  "x A",
-  "bend A",
-  "bend A",
-  "roll A",
-  "extend A",
-  "tie A to B",
-  "tie A to B with C",
-  "join A to B",
-  "reverse A",
-  "untie A",
-  "drop A",
-  "stand on A",
-  "take A",
-  "take A with B",
-]
-
-// Types commands at random, and calls `check` with the game after each. Half of the games begin
-// with everything in hand.
-fn tinker(seed: u64, check: fn(Game)) {
-  var rng = random.new(seed), game = Game.new()
-  if seed % 2 == 1 { game.world.stock = everything_in_hand() }
-
-  for _ in 0..60 {
-    var line = copy tinkering[rng.below(tinkering.size)]
-    for blank in ["A", "B", "C"] {
-      line = line.replace(blank, Part.all[rng.below(Part.all.size)].name)
-    }
-
-    _ = game.respond(line)
-    game.history.clear()
-    check(game)
-  }
 }
 
 // What a line would take out of the player's hands.

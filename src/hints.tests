@@ -1,6 +1,7 @@
 import random
 import ./game { Game }
 import ./playing { play, type_in, waits }
+import ./tinkering { random_line }
 import ./weather { Weather }
 
 const bad_weathers: List<Weather> = [:gale, :rain, :frost]
@@ -74,15 +75,6 @@ const straying: List<Text> = [
   "lever with A",
 ]
 
-fn stray_line(edit rng: random.Rng) -> Text {
-  var line = copy straying[rng.below(straying.size)]
-  for blank in ["A", "B", "C"] {
-    line = line.replace(blank, Part.all[rng.below(Part.all.size)].name)
-  }
-
-  line
-}
-
 test "however you stray from the hints, following them again gets you out in both boots" (
   seed: u64,
 ) {
@@ -91,7 +83,7 @@ test "however you stray from the hints, following them again gets you out in bot
   for _ in 0..rng.below(10) { _ = game.respond(command_in(game.respond("hint"))) }
 
   for _ in 0..rng.below(40) {
-    _ = game.respond(stray_line(edit rng))
+    _ = game.respond(random_line(edit rng, straying))
     if game.is_over { return }
   }
 
@@ -118,7 +110,9 @@ test "a hint has you wait only for someone who's away, in words that work, and t
           waited += 1
         }
 
-        _ = game.respond(if rng.below(2) == 0 { command_in(hint) } else { stray_line(edit rng) })
+        _ = game.respond(
+          if rng.below(2) == 0 { command_in(hint) } else { random_line(edit rng, straying) }
+        )
       }
     }
   }

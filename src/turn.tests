@@ -38,9 +38,10 @@ fn random_action(edit rng: random.Rng, world: World, names: [Part]) -> Action {
   }
 }
 
-// Calls `check` with each world and the turn that was played in it.
-fn play_at_random(seed: u64, weather: Weather, check: fn(World, Turn)) {
-  var rng = random.new(seed), world = World.new(weather)
+// Plays on to the end of the game, and calls `check` with each world and the turn that was played
+// in it.
+fn play_at_random(seed: u64, take world: World, check: fn(World, Turn)) {
+  var rng = random.new(seed)
   while world.exit is none {
     turn = play(world, random_action(edit rng, world, Part.all)) catch Refusal(_) { continue }
     check(world, turn)
@@ -48,8 +49,12 @@ fn play_at_random(seed: u64, weather: Weather, check: fn(World, Turn)) {
   }
 }
 
+fn story_of(turn: Turn) -> Text {
+  turn.events.map(event => narrator.tell(event, turn.world)).join("\n")
+}
+
 test "every part is in exactly one place, and only moves as the rules allow" (seed: u64) {
-  play_at_random(seed, each(Weather.all), (before, turn) => {
+  play_at_random(seed, World.new(each(Weather.all)), (before, turn) => {
     var found = List<Int>()
     for thing in turn.world.stock.things {
       for piece in thing.pieces { found.push(Int(piece.part)) }
@@ -81,8 +86,8 @@ test "nothing is lost until you've been warned, and have then had a turn in whic
   var losses = 0, losses_in_long_waits = 0
   for seed in 0..200 {
     var warned = Set<Part>()
-    play_at_random(u64(seed), weather, (before, turn) => {
-      story = turn.events.map(event => narrator.tell(event, turn.world)).join("\n").lower_ascii()
+    play_at_random(u64(seed), World.new(weather), (before, turn) => {
+      story = story_of(turn).lower_ascii()
       for part in Part.all {
         thing = turn.world.stock.thing(part)
         if thing.place is :swallowed and before.stock.thing(part).place is not :swallowed {
@@ -120,7 +125,7 @@ test "a tool that comes apart does so at its weakest loaded joint, and the narra
   weather = each(Weather.all)
   var breaks = 0
   for seed in 0..300 {
-    play_at_random(u64(seed), weather, (before, turn) => {
+    play_at_random(u64(seed), World.new(weather), (before, turn) => {
       (tool, strain, tip) = work_in(turn.events[0]) else return
       kept = turn.world.stock.thing(tool.pieces[0].part).pieces.size
       story = narrator.tell(turn.events[0], turn.world)
@@ -207,21 +212,18 @@ test "a break leaves the handle's side in hand, turned round just if it then rea
 
 // Plays a game to a listener, and calls `check` after each turn with the turn's narration.
 fn narrate_at_random(seed: u64, weather: Weather, check: fn(Listener, World, Text)) {
-  var rng = random.new(seed)
-  var world = if seed % 2 == 0 {
+  start = if seed % 2 == 0 {
     World.new(weather)
   } else {
     World { stock: everything_in_hand(), weather }
   }
 
-  var listener = Listener.new(world)
-  while world.exit is none {
-    turn = play(world, random_action(edit rng, world, Part.all)) catch Refusal(_) { continue }
-    story = turn.events.map(event => narrator.tell(event, turn.world)).join("\n")
-    listener.hear(story, world, turn.world)
-    world = turn.world
-    check(listener, world, story)
-  }
+  var listener = Listener.new(start)
+  play_at_random(seed, start, (before, turn) => {
+    story = story_of(turn)
+    listener.hear(story, before, turn.world)
+    check(listener, turn.world, story)
+  })
 }
 
 const said_of_soft_mud: List<Text> = [
