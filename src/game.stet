@@ -40,10 +40,10 @@ fn help(weather: Weather) -> Text {
 data Step { before: World, action: Action }
 
 pub type Game {
-  world: World,
+  pub readonly world: World,
   history: List<Step> = [],
   refused: Action? = none,  // The latest action that was refused, until one is played or undone.
-  focus: Focus = Focus.new(),
+  pub readonly focus: Focus = Focus.new(),
   pub readonly is_over: Bool = false,
 }
   // It would be refused again, since the world hasn't changed.
