@@ -1,7 +1,7 @@
 import random
 import ./game { Game }
 import ./playing { play, type_in, waits }
-import ./tinkering { random_line }
+import ./tinkering { random_line, tinker }
 import ./weather { Weather }
 
 const bad_weathers: List<Weather> = [:gale, :rain, :frost]
@@ -134,4 +134,54 @@ test "in fair weather, the hint about the ewe goes by whether she's in sight" {
     == "Your own clothes make a weak line, and the ewe has something better. TAKE TWINE WITH a hook that reaches it."
   expect play("{scene}; {waits(each(0, 6, 15))}; hint")
     == "Your own clothes make a weak line. The ewe comes round every quarter of an hour with something better. WAIT FOR EWE."
+}
+
+test "following the hints gets you out" {
+  var game = Game.new()
+  steps = [
+    ("EXTEND UMBRELLA", "extend umbrella; take hat with umbrella"),
+    ("WAIT FOR EWE", "wait for ewe"),
+    ("TAKE TWINE WITH", "take twine with umbrella"),
+    ("The plank", "tie umbrella to twine; take plank with umbrella"),
+    ("STAND ON something", "stand on plank"),
+    ("down to 25kg", "dig with tin"),
+    ("HOOK the GATE", "tie belt to twine; hook gate with umbrella"),
+  ]
+
+  for (hint, commands) in steps {
+    expect type_in(edit game, "hint").contains(hint)
+    _ = type_in(edit game, commands)
+  }
+
+  expect game.is_over and game.world.has_boot and game.world.now <= 10 * 60 + 55
+}
+
+test "the hints move on once the umbrella is lost" {
+  expect play("drop umbrella; z; z; z; z; z; z; z; hint").contains("The ewe")
+}
+
+test "typing a hint's commands leaves you holding every object that they name" {
+  var followed = 0
+  for seed in 0..40 {
+    tinker(u64(seed), game => {
+      hint = next_step(game.world)
+      named = Part.all.filter(part => hint.contains(part.name.upper_ascii()))
+      if named.is_empty() { return }
+
+      // This leaves the player to find a tool, so it isn't a whole command.
+      if hint.ends_with("WITH a hook that reaches it.") { return }
+
+      // Its commands are the runs of words in capitals.
+      var after = copy game
+      for run in hint.words().list().split_where(word => word != word.upper_ascii()) {
+        _ = after.respond(run.join(" "))
+      }
+
+      expect (hint, named.all(part => after.world.stock.thing(part).place is :carried))
+        == (hint, true)
+      followed += 1
+    })
+  }
+
+  expect followed >= 30
 }

@@ -1,6 +1,8 @@
 import ./parts { Part }
 import ./playing { costs_nothing, from_start, play, trial }
+import ./scenery
 import ./scenes { loosened }
+import ./tinkering { tinker }
 
 test "\"dig tin\" doesn't dig with bare hands" {
   expect play("dig tin").starts_with("I don't see where the cake tin comes into that.")
@@ -224,6 +226,27 @@ test "that goes by the whole thing as it is now, and not by the named part as it
   with_cake = "stand on paper; tie tin to umbrella with lace; reverse it"
   expect costs_nothing(with_cake, "put umbrella under boot")
   expect play("stand on tin; roll paper; put paper under boot").contains("under your heel")
+}
+
+test "without the word LEVER, a thing levers exactly if it's stiff, and not broad or a scoop" {
+  phrase = each("put A under boot", "use A on boot", "pull boot with A", "push with A")
+  var levers = 0
+  for seed in 0..12 {
+    tinker(u64(seed), game => {
+      if game.world.footholds().is_empty() or game.world.shortfall() == 0 { return }
+      for thing in game.world.stock.things {
+        if thing.place is not :carried { continue }
+        is_just_a_lever = not scenery.entry(thing).contains("limp")
+          and thing.pieces.all(piece => piece.body.footing() == 0 and piece.body.scoop() == 0)
+
+        answer = trial(game, phrase.replace("A", thing.tip().part.name)).answer
+        expect (answer, answer.contains("under your heel")) == (answer, is_just_a_lever)
+        if is_just_a_lever and thing.is_contraption() { levers += 1 }
+      }
+    })
+  }
+
+  expect levers >= 10
 }
 
 test "a verb isn't taken for its opposite, or for a way to dig" {

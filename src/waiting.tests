@@ -1,5 +1,7 @@
 // WAIT FOR, as a player types it.
-import ./game { Game }
+import random
+import ./game { Game, have_same_history }
+import ./passers { Passer }
 import ./playing { from_start, play, type_in, waits }
 import ./weather { Weather }
 
@@ -103,4 +105,66 @@ test "a wait that's questioned costs nothing" {
 
 test "HELP mentions it" {
   expect play("help", each(Weather.all)).contains("\n  WAIT FOR the ewe, the wind, the spaniel or")
+}
+
+// The slow way: types WAIT until the narrator tells of the passer's arrival, or says that something
+// is nearly under, or the game ends. Returns what WAIT FOR should have said.
+fn wait_by_hand(edit game: Game, passer: Passer) -> Text {
+  var minutes = 0, told = ""
+  while not game.is_over
+      and not told.contains(passer.arrival())
+      and not told.contains("nearly under") {
+    told.add(game.respond("wait").trim_prefix("You stand in a field."))
+    minutes += 1
+  }
+
+  "You stand in a field{if minutes == 1 { "" } else { " for {minutes} minutes" }}.{told}"
+}
+
+// These leave things sinking, a hole to refill and passers with nothing to bring.
+const before_a_wait: List<Text> = [
+  "dig with tin",
+  "drop spoon",
+  "drop paper",
+  "drop twine",
+  "take twine with hanger",
+  "take sack with hanger",
+  "wait",
+  "wait for ewe",
+  "wait for wind",
+]
+
+test "at any point, WAIT FOR does and tells what plain WAITs would, and one UNDO takes it back" {
+  weather = each(Weather.all)
+  var unheard: List<Text> = ["for 2 minutes", "is here already", "nothing more", "half past eleven"]
+  if weather is not :frost { unheard += ["stops sinking", "nearly under", "closes over"] }
+  for seed in 0..6 {
+    var rng = random.new(u64(seed)), game = Game.new(weather)
+    _ = type_in(edit game, "extend umbrella; bend hanger; twist hanger round umbrella")
+    while not game.is_over {
+      for passer in Passer.all {
+        var quick = copy game, slow = copy game
+        answer = quick.respond("wait for {passer.name}")
+        unheard.retain(phrase => not answer.contains(phrase))
+        expected = if passer.cargo is some(cargo)
+            and game.world.stock.thing(cargo).place is not :passing(_) {
+          "The {passer.name} has nothing more to bring you."
+        } else if slow.respond("x {passer.name}").starts_with(passer.arrival()) {
+          "The {passer.name} is here already."
+        } else {
+          wait_by_hand(edit slow, passer)
+        }
+
+        expect (answer, quick.is_over) == (expected, slow.is_over)
+        expect quick.world == slow.world
+        if quick.is_over { continue }
+        if answer.starts_with("You stand") { _ = quick.respond("undo") }
+        expect quick.world == game.world and have_same_history(quick, game)
+      }
+
+      _ = game.respond(before_a_wait[rng.below(before_a_wait.size)])
+    }
+  }
+
+  expect unheard == []
 }
