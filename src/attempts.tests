@@ -89,7 +89,7 @@ test "what's left after a break is turned round, if that puts its hook farther o
   expect play("{pole}; take pipe with it; take pipe with contraption").contains("the pipe is yours")
 }
 
-test "so is what's left of a spade or a lever that was held by its hook" {
+test "a broken spade or lever that was held by its hook is turned round" {
   tool = "tie spoon to umbrella with belt; twist hanger round spoon; tie tin to hanger with scarf"
   job = each("dig with tin", "lever with tin")
   expect play("stand on paper; {tool}; reverse tin; {job}")

@@ -42,7 +42,7 @@ test "eleven o'clock is on time, and a minute past isn't" {
   ).contains("at 11:01, and the door")
 }
 
-test "what was done to the presents shows" {
+test "the closing paragraph tells what was done to the presents" {
   expect closing("dig with spoon; bend spoon; dig with tin; give up").contains(
     "passed off as chocolate. The baby gets a silver spoon that has seen service. You explain"
   )
@@ -50,7 +50,7 @@ test "what was done to the presents shows" {
     .contains("There is no cake. The baby's silver spoon awaits")
 }
 
-test "so does each way of getting dirty" {
+test "the closing paragraph tells each way in which you got dirty" {
   expect closing(
     "dig; extend umbrella; tie it to belt; tie scarf to belt; {waits(20)}; hook tractor with umbrella; give up"
   ).contains("You are mud to the elbows and all down the back.")
@@ -71,7 +71,7 @@ test "the farmer comes at half past eleven, whether you give up or not" {
     .starts_with("You reach St Swithin's at 11:38, in time for the photographs")
 }
 
-test "it can be done without a stain on you" {
+test "you can get out without a stain on you" {
   var game = Game.new()
   _ = type_in(
     edit game,

@@ -53,7 +53,7 @@ test "a lever needs a fulcrum, stiffness and length" {
     .contains("only good for 22kg, and it needs 38kg")
 }
 
-test "a lever that has all three gets you out" {
+test "a long, stiff lever with a fulcrum gets you out" {
   var game = Game.new()
   _ = type_in(edit game, "{get_stick}; {dig_out}; stand on tin; stand on paper")
   expect type_in(edit game, "use stick to lever boot").contains("comes up") and game.is_over

@@ -34,23 +34,17 @@ test "\"again\" doesn't go back past a refusal" {
   expect play("stand on spoon; undo; again") == play("stand on spoon")
 }
 
-test "the obvious things to try have answers" {
+test "PUT ON means to wear, wherever the ON comes" {
+  expect play(each("put on hat", "put the scarf on")).contains("put back on")
+}
+
+test "MAKE asks you to say how" { expect play("make a long hook").starts_with("Say how") }
+
+test "shouting, eating, dressing and taking off the boot each have an answer" {
   expect play("shout").contains("rook")
   expect play("eat cake").contains("christening")
   expect play("wear hat").contains("put back on")
   expect play(each("take off boot", "remove boot", "untie boot")).contains("sock")
-}
-
-test "phrasings that came up in play" {
-  expect play("twist hanger around umbrella").contains("The twist bears")
-  expect play(each("put on hat", "put the scarf on")).contains("put back on")
-  expect play("look around") == play("look")
-  expect play("tie belt to scarf; bend hanger; take hat with the hook")
-    .contains("the coat hanger out")
-  expect play("x cane; x contraption").contains("not sure what you mean")
-  expect play("make a long hook").starts_with("Say how")
-  expect play("wedge umbrella").starts_with("Name both things")
-  expect play("dig; x me").contains("looked better")
 }
 
 const vocabulary: List<Text> = Part.all.map(part => copy part.name)

@@ -10,7 +10,7 @@ test "a narrow thing sinks for eight minutes, with a warning, and is then gone f
   expect type_in(edit game, "take spoon") == "Your arm won't reach the spoon. The mud has had it."
 }
 
-test "it can be snatched back at the last moment, but it's muddy" {
+test "a sinking thing can be snatched back at the last moment, but it's muddy" {
   expect play("drop spoon; z; z; z; z; z; z; pick it up; i").contains("muddy spoon")
 }
 

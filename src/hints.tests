@@ -47,7 +47,7 @@ test "in bad weather, the hints get you to the church by eleven in both boots" {
     .contains("St Swithin's at {time}, with time to be shown to your pew. You have both boots")
 }
 
-test "they still do if you waste a few minutes along the way" {
+test "in bad weather, the hints get you there in time even if you waste a few minutes" {
   weather = each(bad_weathers)
   var game = Game.new(weather)
   for _ in 0..each(0..12) { _ = game.respond(command_in(game.respond("hint"))) }
@@ -136,7 +136,7 @@ test "in fair weather, the hint about the ewe goes by whether she's in sight" {
     == "Your own clothes make a weak line. The ewe comes round every quarter of an hour with something better. WAIT FOR EWE."
 }
 
-test "following the hints gets you out" {
+test "in fair weather, following the hints gets you out" {
   var game = Game.new()
   steps = [
     ("EXTEND UMBRELLA", "extend umbrella; take hat with umbrella"),

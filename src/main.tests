@@ -3,7 +3,7 @@ import server/scenarios { run_command }
 
 fn with_game(scene: fn()) { scenarios.run(main, autostart: false, scene) }
 
-test "it prints whole lines that fit the page, and stops at QUIT" with scenarios {
+test "the program prints whole lines that fit the page, and stops at QUIT" with scenarios {
   with_game(() => {
     run = run_command("", input: "help\nx tin\nquit\nlook\n")
     expect (run.exit_code, run.stderr) == (0, "")
@@ -13,7 +13,7 @@ test "it prints whole lines that fit the page, and stops at QUIT" with scenarios
   })
 }
 
-test "it stops quietly when the input ends, even in the middle of a line" with scenarios {
+test "the program stops quietly when its input ends, even in mid-line" with scenarios {
   with_game(() => {
     run = run_command("", input: "x church")
     expect run.exit_code == 0
@@ -27,7 +27,7 @@ test "control characters in the input don't reach the screen" with scenarios {
   })
 }
 
-test "it takes no operands" with scenarios {
+test "the program takes no operands" with scenarios {
   with_game(() => {
     expect run_command("--help").stdout.contains("usage")
     expect run_command("extra").exit_code == 2

@@ -88,7 +88,7 @@ fn first_to_give(tool: Tool, tip: Size, strain: Strain, load: Kg, max_grip: Kg?)
   :holds
 }
 
-test "it agrees with loading the tool a kilo at a time" (
+test "a tool gives way just as if it were loaded a kilo at a time" (
   links: List<Link>,
   strain: Strain,
   load: Small,

@@ -11,7 +11,7 @@ test "a passer arrives, gives a minute's warning, leaves and comes back" {
   expect type_in(edit game, waits(10)).contains("A ewe wanders up")
 }
 
-test "its cargo can be had for just as long as it's there" {
+test "a passer's cargo can be had for just as long as it's there" {
   minute = each(1..25)
   story = play(
     "extend umbrella; {waits(minute - 1)}; {each("take twine", "hook the sheep")} with umbrella"
@@ -21,11 +21,11 @@ test "its cargo can be had for just as long as it's there" {
   expect story.contains("no sign of the ewe") != is_there
 }
 
-test "it hangs on to its cargo" {
+test "a passer hangs on to its cargo" {
   expect play("extend tape; {waits(12)}; take stick with tape").contains("a pull of 6kg")
 }
 
-test "once it has lost its cargo it stays away" {
+test "a passer that has lost its cargo stays away" {
   var game = Game.new()
   expect type_in(edit game, "extend umbrella; z; z; take twine with umbrella")
     .contains("visibly tidier")

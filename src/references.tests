@@ -12,6 +12,15 @@ test "\"the hook\" and \"the rope\" aren't just whatever was last named" {
     .starts_with("You let the scarf-belt contraption fall")
 }
 
+test "\"the hook\" is what was bent into one, and not the newest contraption" {
+  expect play("tie belt to scarf; bend hanger; take hat with the hook")
+    .contains("the coat hanger out")
+}
+
+test "\"the contraption\" is questioned if nothing has been built" {
+  expect play("x cane; x contraption").contains("not sure what you mean")
+}
+
 test "\"the tube\" is whichever sheet was rolled" {
   get_sack = "extend umbrella; tie it to belt; z; z; z; z; z; z; take sack with umbrella"
   expect play("{get_sack}; roll sack; drop tube").starts_with("You let the feed sack fall")
@@ -61,7 +70,7 @@ test "what's picked up by hand becomes the latest tool" {
     .starts_with("You tie the coat hanger and the belt together.")
 }
 
-test "it doesn't if you couldn't reach it, or if you named a tool to get it with" {
+test "what's out of reach, or is taken with a tool, doesn't become the latest tool" {
   line = each("take hat", "take hat with umbrella", "take spoon with umbrella")
   expect play("drop spoon; extend umbrella; {line}; dig with it")
     .starts_with("The umbrella wouldn't")

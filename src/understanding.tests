@@ -60,7 +60,7 @@ test "once the mud has lost, \"step on the hat\" doesn't walk you out of the gam
   expect play("{loosened}; {walk}").contains("you step out")
 }
 
-test "nor does a step on to something misspelt or unnamed, or after a passer" {
+test "once the mud has lost, a walk to something misspelt, unnamed or passing costs nothing" {
   line = each("step on teh sakc", "step on that", "leave this", "go back", "run after the dog")
   expect costs_nothing(loosened, line)
 }
@@ -222,7 +222,7 @@ test "putting something under your foot only levers if that's all it's good for"
   expect costs_nothing("stand on paper", "put umbrella on boot")
 }
 
-test "that goes by the whole thing as it is now, and not by the named part as it was made" {
+test "whether a thing levers goes by all of it as it is now, and not by the part as made" {
   with_cake = "stand on paper; tie tin to umbrella with lace; reverse it"
   expect costs_nothing(with_cake, "put umbrella under boot")
   expect play("stand on tin; roll paper; put paper under boot").contains("under your heel")

@@ -5,7 +5,7 @@ import ./passers { Passer }
 import ./playing { from_start, play, type_in, waits }
 import ./weather { Weather }
 
-test "it lasts until the passer arrives, by any name for it or for what it brings" {
+test "WAIT FOR lasts until the passer arrives, by any name for it or for what it brings" {
   (names, minutes, time) = each(
     ("ewe,sheep,fleece,twine,baler twine,string,ewe's twine", 3, "10:28"),
     ("wind,gust,breeze,sack,feed sack,bag", 8, "10:33"),
@@ -25,7 +25,7 @@ test "a wait of one minute isn't counted out" {
   expect play("z; z; wait for ewe") == play("z; z; z")
 }
 
-test "it's refused for as long as the passer is in sight, and then waits for the next visit" {
+test "WAIT FOR is refused for as long as the passer is in sight, and then waits for the next visit" {
   line = each("wait for sheep", "wait for twine")
   weather = each(Weather.all)
   for (minutes, time) in [(3, "10:28"), (7, "10:32")] {
@@ -36,7 +36,7 @@ test "it's refused for as long as the passer is in sight, and then waits for the
   expect from_start("{waits(8)}; {line}", weather).time() == "10:43"
 }
 
-test "it's refused once you've taken what the passer brings, wherever that is now" {
+test "WAIT FOR is refused once you've taken what the passer brings, wherever that is now" {
   since = each("look", "drop twine", "drop twine; {waits(9)}", "tie spoon to tin with twine")
   scene = "extend umbrella; wait for ewe; take twine with umbrella; {since}"
   refused = from_start("{scene}; {each("wait for ewe", "wait for string")}")
@@ -51,7 +51,7 @@ test "the farmer lifts you out if half past eleven comes first" {
   expect answer.ends_with(play(waits(65)).trim_prefix("You stand in a field."))
 }
 
-test "it ends with the minute in which something is nearly under, and in time to take it" {
+test "WAIT FOR ends with the minute in which something is nearly under, and in time to take it" {
   (weather, time) = each((Weather.fair, "10:31"), (Weather.gale, "10:31"), (Weather.rain, "10:28"))
   waited = from_start("drop spoon; wait for tractor", weather)
   expect waited.answer.contains("The spoon is nearly under.") and waited.time() == time
@@ -59,13 +59,13 @@ test "it ends with the minute in which something is nearly under, and in time to
     .starts_with("You work the spoon out of the mud")
 }
 
-test "once you've been warned, only a fresh warning ends it early" {
+test "once you've been warned, only a fresh warning ends WAIT FOR early" {
   line = each("wait for tractor", "again")
   expect from_start("drop spoon; wait for tractor; {line}").time() == "10:49"
   expect from_start("drop spoon; drop belt; wait for tractor; {line}").time() == "10:32"
 }
 
-test "a new foothold doesn't end it, and nor does what lies on the frost" {
+test "a new foothold doesn't end WAIT FOR, and nor does what lies on the frost" {
   expect from_start("drop tin; drop paper; wait for tractor").time() == "10:49"
   expect from_start("drop spoon; wait for tractor", :frost).time() == "10:49"
 }
@@ -77,7 +77,7 @@ test "AGAIN asks for the same passer, and UNDO takes back the whole wait" {
   expect play("wait for ewe; again dog").starts_with("I don't see where the spaniel comes into")
 }
 
-test "any other wait is one minute" {
+test "a wait that isn't FOR just one passer takes one minute" {
   line = each(
     "wait",
     "wait for",
@@ -103,7 +103,7 @@ test "a wait that's questioned costs nothing" {
   expect questioned.answer.starts_with(reply) and questioned.time() == "10:25"
 }
 
-test "HELP mentions it" {
+test "HELP mentions WAIT FOR" {
   expect play("help", each(Weather.all)).contains("\n  WAIT FOR the ewe, the wind, the spaniel or")
 }
 

@@ -27,7 +27,7 @@ test "a gale blows a line back from the gate too, whole, and that takes its minu
   expect type_in(edit game, "i").contains("bootlace-scarf-belt-umbrella contraption")
 }
 
-test "in a gale, a stiff pole catches and breaks as ever" {
+test "in a gale, a stiff pole catches and breaks as in fair weather" {
   cane =
     "extend umbrella; bend hanger; twist it round umbrella; take cane with hanger; untie hanger"
   scene = "{cane}; wedge hanger into cane; take pipe with hanger"
@@ -35,7 +35,7 @@ test "in a gale, a stiff pole catches and breaks as ever" {
   expect play(scene, :gale) == play(scene)
 }
 
-test "in a gale, a tool with no hook is reported as ever" {
+test "in a gale, a tool with no hook is reported as in fair weather" {
   expect play("take hat with scarf", :gale) == play("take hat with scarf")
 }
 
@@ -132,7 +132,7 @@ test "in a frost, what's dropped stays put, and is a foothold only once it's sto
   expect play("{scene}; take spoon", :frost).starts_with("You pick up the spoon.")
 }
 
-test "so does what falls there when a lashing bursts" {
+test "in a frost, what falls beside your boot when a lashing bursts stays put" {
   scene =
     "stand on paper; extend umbrella; tie tin to umbrella with lace; reverse it; lever with tin"
   expect play(scene, :frost)
@@ -147,7 +147,7 @@ test "in a frost, neither a foothold nor a lever gets muddy" {
     .contains("The cake is perfect. The baby gets a silver spoon.")
 }
 
-test "nor do you when you fall" {
+test "in a frost, you don't get muddy when you fall" {
   fall = "{weak_line}; hook gate with umbrella"
   expect play(fall, :frost).contains("You sit down, suddenly and hard.")
   expect play("{fall}; x me", :frost) == play("x me")

@@ -44,6 +44,14 @@ test "each way of asking for a joint makes that joint" {
   expect play("bend hanger round umbrella").contains("The twist bears 6kg pulled or 2kg bent.")
 }
 
+test "TWIST AROUND makes a twist" {
+  expect play("twist hanger around umbrella").contains("The twist bears")
+}
+
+test "a joint with only one thing named asks for both" {
+  expect play("wedge umbrella").starts_with("Name both things")
+}
+
 test "tying one cord makes a loop, and putting one thing down drops it" {
   expect play("tie belt in a loop").contains("running loop")
   expect play(each("put tin down", "stick tin in the mud")).contains("You let the cake tin fall")
