@@ -1,11 +1,11 @@
 // A game in progress, which takes a line and answers it. It uses no ports.
 import ./ending
 import ./events { Refusal }
-import ./hints
 import ./narrator
 import ./orders
 import ./parts { Part }
 import ./references { Focus }
+import ./replies
 import ./scenery
 import ./sentence { Confusion, Sentence }
 import ./turn { Action }
@@ -14,34 +14,12 @@ import ./weather { Weather }
 import ./wording { clock }
 import ./world { World }
 
-fn help(weather: Weather) -> Text {
-  dig = if weather is :frost { "" } else { "DIG (WITH something), " }
-  """
-    Each of these takes a minute:
-      TAKE something (WITH a tool), DROP it or STAND ON it
-      BEND, STRAIGHTEN, EXTEND, COLLAPSE, ROLL, UNROLL or LOOP something
-      TIE one thing TO another (WITH a cord, if neither of them is one)
-      WEDGE one thing INTO another, or TWIST one thing ROUND another
-      EXTEND one thing WITH another, by whichever joint is handiest
-      REVERSE a contraption, to hold it by the other end
-      UNTIE one thing (FROM another), or DISMANTLE a whole contraption
-      {dig}PULL at your boot, or LEVER it WITH something
-      HOOK something solid WITH a tool, to haul yourself out
-      WAIT, do the same AGAIN, or GIVE UP and wait as long as it takes
-    This lasts until the one you name arrives:
-      WAIT FOR the ewe, the wind, the spaniel or the tractor
-    These take no time:
-      LOOK, INVENTORY, EXAMINE something, WEATHER, HINT, UNDO, HELP, QUIT
-    To choose the day, start the game with --weather fair, gale, rain or frost.
-    """
-}
-
 // An action that was played, and the world before it.
-data Step { before: World, action: Action }
+data HistoryEntry { before: World, action: Action }
 
 pub type Game {
   pub readonly world: World,
-  history: List<Step> = [],
+  history: List<HistoryEntry> = [],
   refused: Action? = none,  // The latest action that was refused, until one is played or undone.
   pub readonly focus: Focus = Focus.new(),
   pub readonly is_over: Bool = false,
@@ -97,15 +75,15 @@ spec fn Game.stands_as(self, before: Game) -> Bool {
   @world == before.world and @history == before.history and @is_over == before.is_over
 }
 
-spec fn Game.is_one_step_after(self, before: Game) -> Bool {
-  @history.last() is some(step)
-    and step.before == before.world
+spec fn Game.is_one_entry_after(self, before: Game) -> Bool {
+  @history.last() is some(entry)
+    and entry.before == before.world
     and @history[..@history.size - 1] == before.history
 }
 
 // What was last dug with, or none for bare hands.
 fn Game.latest_spade(self) -> Part? {
-  :dig(tool) = (try @history.last_where(step => step.action is :dig(_))).action else return none
+  :dig(tool) = (try @history.last_where(entry => entry.action is :dig(_))).action else return none
   tool
 }
 
@@ -131,69 +109,20 @@ fn Game.obey(edit self, said: Sentence) -> Text {
         and (said.verb is :again or (said.verb is :wait and said.says("for"))))
   }
 
-  // However long it took, it adds just one step to the history, which holds the world as it was.
-  claim if said.verb is not :undo | :quit { @stands_as(old self) or @is_one_step_after(old self) }
+  // However long it took, it adds just one entry to the history, which holds the world as it was.
+  claim if said.verb is not :undo | :quit { @stands_as(old self) or @is_one_entry_after(old self) }
 
-  // UNDO takes off one step, and puts back the world that it holds.
+  // UNDO takes off one entry, and puts back the world that it holds.
   claim if succeeds and said.verb is :undo and not (old @history).is_empty() {
-    (old self).is_one_step_after(self)
+    (old self).is_one_entry_after(self)
   }
 
   @focus.note_sentence(said, @world.stock)
   match said.verb {
-    :look => match said.objects.first() {
-      none => scenery.surroundings(@world)
-      some(:part(part)) => scenery.part_in_detail(@world, part)
-      some(:landmark(landmark)) => scenery.landmark_in_detail(@world, landmark)
-      some(:passer(passer)) => scenery.passer_in_detail(@world, passer)
-    }
-    :inventory => scenery.inventory(@world)
-    :weather => @world.weather.report()
-    :help => help(@world.weather)
-    :walk if @world.shortfall() == 0 => @act(said, :struggle)
-    :walk => "You set off. Your left boot does not, and after a moment you rejoin it."
-    :wait => @act(said, orders.wait(said))
-    :get => @act(said, orders.get(said))
-    :use => @act(said, orders.use(said))
-    :throw => @act(said, orders.throw(said))
-    :dig => @act(said, orders.dig(said, @latest_spade()))
-    :push => @act(said, orders.push(said))
-    :pull => @act(said, orders.pull(said))
-    :lever => @act(said, orders.lever(said))
-    :give_up => @act(said, :give_up)
-    :again => match @refused else @history.last()?.action {
-      some(latest) => @act(said, orders.again(said, latest))
-      none => "You haven't done anything yet."
-    }
-    :undo => {
-      understanding.confirm_bare(said)
-      @undo()
-    }
-    :hint => hints.next_step(@world)
-    :shout => "A rook passes on your remarks to another rook."
-    :eat => "Not before the christening."
-    :wear => "Whatever is still in one piece and tied to nothing, you'll put back on at the gate."
-    :make => "Say how: BEND the hanger, say, or TIE the belt TO the umbrella. HELP has more."
-    :drop => @act(said, orders.drop(said))
-    :tread => @act(said, orders.tread(said))
-    :bend => @act(said, orders.reshape(said, :bend))
-    :straighten => @act(said, orders.reshape(said, :straighten))
-    :roll => @act(said, orders.reshape(said, :roll))
-    :extend => @act(said, orders.reshape(said, :extend))
-    :collapse => @act(said, orders.reshape(said, :collapse))
-    :tie => @act(said, orders.tie(said))
-    :wedge => @act(said, orders.wedge(said))
-    :put => @act(said, orders.put(said))
-    :twist => @act(said, orders.join(said, :twist))
-    :join => @act(said, orders.join(said, :whatever_works))
-    :reverse => @act(said, orders.reverse(said))
-    :untie => @act(said, orders.untie(said))
-    :dismantle => @act(said, orders.dismantle(said))
-    :quit => {
-      understanding.confirm_bare(said)
-      @is_over = true
-      "You are, for all anyone knows, still there."
-    }
+    :again => @again(said)
+    :undo => @undo(said)
+    :quit => @quit(said)
+    else => replies.answer(said, @world) else @act(said, orders.action(said, @latest_spade()))
   }
 }
 
@@ -203,7 +132,7 @@ fn Game.act(edit self, said: Sentence, action: Action) -> Text {
   }
 
   claim if succeeds {
-    @is_one_step_after(old self) and @history.last()?.action == action
+    @is_one_entry_after(old self) and @history.last()?.action == action
   }
 
   understanding.confirm(said, action, @world.stock)
@@ -214,7 +143,7 @@ fn Game.act(edit self, said: Sentence, action: Action) -> Text {
 
   @refused = none
   @focus.note_played(action)
-  @history.push(Step { before: replace(edit @world, played.world), action })
+  @history.push(HistoryEntry { before: replace(edit @world, played.world), action })
   @is_over = @world.exit is not none
   var paragraphs = played.events.map(event => narrator.tell(event, @world))
   if @is_over { paragraphs.push(ending.closing_paragraph(@world)) }
@@ -222,9 +151,21 @@ fn Game.act(edit self, said: Sentence, action: Action) -> Text {
   paragraphs.join("\n\n")
 }
 
-fn Game.undo(edit self) -> Text {
-  step = @history.pop() else return "There's nothing to undo, short of the footpath."
-  @world = step.before
+fn Game.again(edit self, said: Sentence) -> Text {
+  latest = @refused else @history.last()?.action else return "You haven't done anything yet."
+  @act(said, orders.again(said, latest))
+}
+
+fn Game.undo(edit self, said: Sentence) -> Text {
+  understanding.confirm_bare(said)
+  entry = @history.pop() else return "There's nothing to undo, short of the footpath."
+  @world = entry.before
   @refused = none
   "On second thoughts, it's still {clock(@world.now)} and you never did that."
+}
+
+fn Game.quit(edit self, said: Sentence) -> Text {
+  understanding.confirm_bare(said)
+  @is_over = true
+  "You are, for all anyone knows, still there."
 }

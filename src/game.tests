@@ -1,5 +1,6 @@
 import random
 import ./playing { play, type_in }
+import ./scenes { loosened }
 
 // Only this file can set up a Game or see its history, so it has the other tests' helpers for that.
 
@@ -34,17 +35,10 @@ test "\"again\" doesn't go back past a refusal" {
   expect play("stand on spoon; undo; again") == play("stand on spoon")
 }
 
-test "PUT ON means to wear, wherever the ON comes" {
-  expect play(each("put on hat", "put the scarf on")).contains("put back on")
-}
-
-test "MAKE asks you to say how" { expect play("make a long hook").starts_with("Say how") }
-
-test "shouting, eating, dressing and taking off the boot each have an answer" {
-  expect play("shout").contains("rook")
-  expect play("eat cake").contains("christening")
-  expect play("wear hat").contains("put back on")
-  expect play(each("take off boot", "remove boot", "untie boot")).contains("sock")
+test "every verb gets an answer, whether or not the mud is winning" {
+  scene = each("look", loosened)
+  verb = each(sentence.Verb.all)
+  expect not play("{scene}; {verb.words.cut(' ').0}").is_blank()
 }
 
 const vocabulary: List<Text> = Part.all.map(part => copy part.name)

@@ -7,8 +7,42 @@ import ./sentence { Confusion, Noun, Sentence }
 import ./turn { Action }
 import ./world { Anchor }
 
+// Fails with a Confusion if the sentence doesn't settle it. `latest_spade` is for DIG AGAIN.
+pub fn action(said: Sentence, latest_spade: Part?) -> Action {
+  match said.verb {
+    :walk => :struggle
+    :wait => wait(said)
+    :get => get(said)
+    :use => use(said)
+    :throw => throw(said)
+    :drop => drop(said)
+    :tread => tread(said)
+    :bend => reshape(said, :bend)
+    :straighten => reshape(said, :straighten)
+    :roll => reshape(said, :roll)
+    :extend => reshape(said, :extend)
+    :collapse => reshape(said, :collapse)
+    :tie => tie(said)
+    :wedge => wedge(said)
+    :put => put(said)
+    :twist => join(said, :twist)
+    :join => join(said, :whatever_works)
+    :reverse => reverse(said)
+    :untie => untie(said)
+    :dismantle => dismantle(said)
+    :dig => dig(said, latest_spade)
+    :pull => pull(said)
+    :push => push(said)
+    :lever => lever(said)
+    :give_up => :give_up
+    :look | :inventory | :weather | :help | :hint | :shout | :eat | :wear | :make =>
+      panic("replies.stet answers these")
+    :again | :undo | :quit => panic("the game carries these out itself")
+  }
+}
+
 // Asks the question if the noun is missing.
-pub fn part_named(noun: Noun?, question: Str) -> Part {
+fn part_named(noun: Noun?, question: Str) -> Part {
   match noun {
     some(:part(part)) => part
     some(_) => fail Confusion { reply: "That's not something that you can get your hands round." }
@@ -48,7 +82,7 @@ fn passer_meant(noun: Noun) -> Passer? {
 }
 
 // "Wait for the dog with the stick" names one passer twice. With two passers, it's a plain wait.
-pub fn wait(said: Sentence) -> Action {
+fn wait(said: Sentence) -> Action {
   if not said.says("for") { return :wait }
   [passer, ..] = said.objects.filter_map(passer_meant) else return :wait
   named = if said.instrument is some(noun) { said.objects + [noun] } else { said.objects }
@@ -59,7 +93,7 @@ pub fn wait(said: Sentence) -> Action {
   }
 }
 
-pub fn get(said: Sentence) -> Action {
+fn get(said: Sentence) -> Action {
   if anchor_among(said.objects) is some(anchor) {
     question = "It's far beyond your arm. Try HOOK {anchor.name.upper_ascii()} WITH something."
     tool = said.instrument else said.objects.first_where(noun => noun is :part(_))
@@ -91,7 +125,7 @@ pub fn get(said: Sentence) -> Action {
 }
 
 // "Use the umbrella on the hat" is "take the hat with the umbrella".
-pub fn use(said: Sentence) -> Action {
+fn use(said: Sentence) -> Action {
   [tool, target] = said.objects
     else fail Confusion { reply: "Name a tool and then a target, as in USE UMBRELLA ON HAT." }
 
@@ -99,7 +133,7 @@ pub fn use(said: Sentence) -> Action {
 }
 
 // "Throw the spoon in the mud" is no way to dig.
-pub fn throw(said: Sentence) -> Action {
+fn throw(said: Sentence) -> Action {
   if said.objects is [_, :landmark(:mud | :boot | :me)] {
     fail Confusion {
       reply: "Throw it at something out in the field, or else DROP it.",
@@ -110,18 +144,18 @@ pub fn throw(said: Sentence) -> Action {
   use(said)
 }
 
-pub fn drop(said: Sentence) -> Action { :drop(only_object(said, "Drop what?")) }
+fn drop(said: Sentence) -> Action { :drop(only_object(said, "Drop what?")) }
 
-pub fn tread(said: Sentence) -> Action { :tread_in(only_object(said, "Stand on what?")) }
+fn tread(said: Sentence) -> Action { :tread_in(only_object(said, "Stand on what?")) }
 
-pub fn reshape(said: Sentence, reshaping: Reshaping) -> Action {
+fn reshape(said: Sentence, reshaping: Reshaping) -> Action {
   // "Extend the umbrella with the cane" and "bend the hanger round the cane" both make a joint.
   if reshaping is :extend and said.instrument is not none { return join(said, :whatever_works) }
   if reshaping is :bend and said.objects.size == 2 { return join(said, :twist) }
   :reshape(only_object(said, "What do you want to {reshaping.name}?"), reshaping)
 }
 
-pub fn join(said: Sentence, method: Method) -> Action {
+fn join(said: Sentence, method: Method) -> Action {
   if anchor_among(said.objects) is not none { return get(said) }
   question = "Name both things, as in TIE BELT TO UMBRELLA or WEDGE SPOON INTO CANE."
   first = part_named(said.objects.first(), question)
@@ -135,7 +169,7 @@ pub fn join(said: Sentence, method: Method) -> Action {
 }
 
 // "Tie the belt in a loop" names one thing, and makes no joint.
-pub fn tie(said: Sentence) -> Action {
+fn tie(said: Sentence) -> Action {
   if said is Sentence { objects: [:part(cord)], instrument: none, .. } and cord.body().is_cord() {
     return :reshape(cord, :bend)
   }
@@ -143,7 +177,7 @@ pub fn tie(said: Sentence) -> Action {
   join(said, :tie)
 }
 
-pub fn put(said: Sentence) -> Action {
+fn put(said: Sentence) -> Action {
   if said.objects is not [_] { return wedge(said) }
   if not said.says("down") {
     fail Confusion {
@@ -156,16 +190,16 @@ pub fn put(said: Sentence) -> Action {
 }
 
 // "Stick it in the mud" and "wedge it under the boot" make no joint either.
-pub fn wedge(said: Sentence) -> Action {
+fn wedge(said: Sentence) -> Action {
   if said.objects is [_, :landmark(:mud)] { return drop(said) }
   if said.objects is [:part(tool), :landmark(:boot)] and said.says("under") { return :lever(tool) }
 
   join(said, :wedge)
 }
 
-pub fn reverse(said: Sentence) -> Action { :reverse(only_object(said, "Reverse what?")) }
+fn reverse(said: Sentence) -> Action { :reverse(only_object(said, "Reverse what?")) }
 
-pub fn untie(said: Sentence) -> Action {
+fn untie(said: Sentence) -> Action {
   if said.objects is [:landmark(:boot)] {
     fail Confusion {
       reply: "The mud is over the top of it. You'd need a good pull even to leave in your sock.",
@@ -177,22 +211,22 @@ pub fn untie(said: Sentence) -> Action {
   :untie(part, part_named(said.objects[1], "Untie it from what?"))
 }
 
-pub fn dismantle(said: Sentence) -> Action { :dismantle(only_object(said, "Dismantle what?")) }
+fn dismantle(said: Sentence) -> Action { :dismantle(only_object(said, "Dismantle what?")) }
 
 // "Dig again" keeps to the spade that was last used.
-pub fn dig(said: Sentence, latest_spade: Part?) -> Action {
+fn dig(said: Sentence, latest_spade: Part?) -> Action {
   :dig(
     if said.says("again") and said.instrument is none { latest_spade } else { tool_if_any(said) }
   )
 }
 
 // With nothing named, it's the boot that's pulled.
-pub fn pull(said: Sentence) -> Action {
+fn pull(said: Sentence) -> Action {
   get(if said.objects.is_empty() { Sentence { ..said, objects: [:landmark(:boot)] } } else { said })
 }
 
 // Pushing is a way to heave at the boot, but never to get hold of something.
-pub fn push(said: Sentence) -> Action {
+fn push(said: Sentence) -> Action {
   if said.objects is not [] | [:landmark(:boot | :me), ..] {
     fail Confusion {
       reply: "You can PUSH with your free leg, STAND ON a thing, or WEDGE it INTO another.",
@@ -202,7 +236,7 @@ pub fn push(said: Sentence) -> Action {
   pull(said)
 }
 
-pub fn lever(said: Sentence) -> Action { :lever(part_named(said.instrument, "Lever with what?")) }
+fn lever(said: Sentence) -> Action { :lever(part_named(said.instrument, "Lever with what?")) }
 
 pub fn again(said: Sentence, latest: Action) -> Action {
   if said.instrument is not none {

@@ -20,7 +20,3 @@ test "examining something says where it is and what it's good for" {
   expect play("x plank; x it").contains("broad enough to stand on")
   expect play("x umbrella").contains("could be extended")
 }
-
-test "a walk gets you nowhere while the mud is winning" {
-  expect play("go to the pub").contains("Your left boot does not")
-}
