@@ -35,7 +35,10 @@ pub fn tell(event: Event, world: World) -> Text {
     :separated(things) => "You pick it apart, which gives you {listed(things.map(name))}."
     :fished(wanted, tool, target, cast) => {
       var success = "You draw it in, a little at a time, and {name(wanted)} is yours."
-      if wanted.place is :passing(passer) { success.add(" {passer.farewell()}") }
+      if wanted.place is :passing(passer) and passer.farewell() is some(farewell) {
+        success.add(" {farewell}")
+      }
+
       casting_at(name(wanted), tool, target, cast, success, world)
     }
     :arrived(passer) => "{passer.arrival()} That's {metres(passer.distance)} away."

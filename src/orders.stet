@@ -2,7 +2,7 @@
 import ./body { Reshaping }
 import ./joints { Method }
 import ./parts { Part }
-import ./passers { Passer }
+import ./passers { Passer, bringer_of }
 import ./sentence { Confusion, Noun, Sentence }
 import ./turn { Action }
 import ./world { Anchor }
@@ -76,7 +76,7 @@ fn anchor_among(nouns: [Noun]) -> Anchor? {
 fn passer_meant(noun: Noun) -> Passer? {
   match noun {
     :passer(passer) => passer
-    :part(part) => Passer.all.first_where(passer => passer.cargo == part)
+    :part(part) => bringer_of(part)
     :landmark(_) => none
   }
 }

@@ -12,6 +12,9 @@ pub table Passer | words: Str                      | cargo: Part? | distance: Cm
 
 pub const stay = 5
 
+// Whoever has a part at the start of the game, if anyone does.
+pub fn bringer_of(part: Part) -> Passer? { Passer.all.first_where(passer => passer.cargo == part) }
+
 // How many minutes ago its latest visit began, or none before the first.
 pub fn Passer.since_arrival(self, elapsed: Int) -> Int? {
   if elapsed < @first { none } else { (elapsed - @first) % @period }
@@ -42,10 +45,10 @@ pub table Passer.departure(self) -> Str {
   :tractor => "The tractor turns away up the field. It will be back for the next row."
 }
 
-// What it does on losing its cargo.
-pub table Passer.farewell(self) -> Str {
+// What it does on losing its cargo, if it has one.
+pub table Passer.farewell(self) -> Str? {
   :ewe     => "The ewe, visibly tidier, leaves without a word of thanks."
   :wind    => "The wind goes to look for something else."
   :spaniel => "The spaniel waits for you to throw it, understands that you won't, and goes home."
-  :tractor => "The farmer notices nothing."
+  :tractor => none
 }

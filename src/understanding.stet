@@ -2,7 +2,7 @@
 // again is free, but a wrong guess takes a minute and may spoil something.
 import ./levering
 import ./parts { Part }
-import ./passers { Passer }
+import ./passers { Passer, bringer_of }
 import ./sentence { Confusion, Landmark, Noun, Sentence, is_among }
 import ./things { Stock, Thing }
 import ./turn { Action }
@@ -13,7 +13,7 @@ pub fn confirm(said: Sentence, action: Action, stock: Stock) {
   claim if succeeds {
     every part: Part {
       if said.objects.has(:part(part)) or said.instrument == :part(part) {
-        handles(action, part) or (action is :wait and is_cargo(part))
+        handles(action, part) or (action is :wait and any passer: Passer { passer.cargo == part })
       }
     }
   }
@@ -90,7 +90,7 @@ fn stray(noun: Noun) -> Confusion {
 
 fn has_role(action: Action, noun: Noun, stock: Stock) -> Bool {
   match noun {
-    :part(part) => handles(action, part) or (action is :wait and is_cargo(part))
+    :part(part) => handles(action, part) or (action is :wait and bringer_of(part) is not none)
     :landmark(landmark) => goes_with(action, landmark)
     :passer(passer) => match action {
       :wait => true
@@ -114,8 +114,6 @@ fn handles(action: Action, part: Part) -> Bool {
     :dig(tool) => tool == part
   }
 }
-
-fn is_cargo(part: Part) -> Bool { Passer.all.any(passer => passer.cargo == part) }
 
 // As in "dig round the boot", or "pull myself out of the mud".
 table goes_with(action: Action, landmark: Landmark) -> Bool {

@@ -3,7 +3,7 @@ import ./body { Cm, Kg }
 import ./events { Event, Refusal }
 import ./mud
 import ./parts { Part }
-import ./passers { Passer }
+import ./passers { Passer, bringer_of }
 import ./things { Place, Stock, Thing }
 import ./weather { Weather }
 
@@ -32,16 +32,15 @@ pub data World {
   exit: Exit? = none,  // This is none for as long as the player is stuck.
 }
 
-pub table starting_place(part: Part) -> Place {
-  :umbrella or :scarf or :belt or :bootlace or :hanger => :carried
-  :tape or :newspaper or :spoon or :tin => :carried
-  :hat                                  => :lying(160)
-  :cane                                 => :lying(210)
-  :pipe                                 => :lying(290)
-  :plank                                => :lying(330)
-  :twine                                => :passing(:ewe)
-  :sack                                 => :passing(:wind)
-  :stick                                => :passing(:spaniel)
+pub fn starting_place(part: Part) -> Place {
+  if bringer_of(part) is some(passer) { return :passing(passer) }
+  match part {
+    :hat => :lying(160)
+    :cane => :lying(210)
+    :pipe => :lying(290)
+    :plank => :lying(330)
+    else => :carried
+  }
 }
 
 pub fn World.new(weather: Weather = :fair) -> World {
