@@ -8,7 +8,7 @@ import ./mishaps
 import ./parts { Part }
 import ./scenery { entry, whereabouts }
 import ./things { Link, Piece, Thing }
-import ./wording { capitalized, kind_of, listed, metres, name, rating }
+import ./wording { capitalized, kind_of, listed, name, rating }
 import ./world { Anchor, World }
 
 const rescue = "At half past eleven the farmer stops for his flask, sees you, and lifts you out under the arms like a lamb. The boot stays."
@@ -41,7 +41,7 @@ pub fn tell(event: Event, world: World) -> Text {
 
       casting_at(name(wanted), tool, target, cast, success, world)
     }
-    :arrived(passer) => "{passer.arrival()} That's {metres(passer.distance)} away."
+    :arrived(passer) => scenery.sighting(passer)
     :restless(passer) => passer.restlessness()
     :departed(passer) => passer.departure()
     :dug(none, gained) => "You push back your cuffs, for all the good it does, and dig with your hands. That loosens the mud's hold by {gained}kg."
@@ -186,8 +186,7 @@ pub fn explain(refusal: Refusal, world: World) -> Text {
       "You offer the {part.label} up to the {onto.label}. {why_not(method)}"
     :not_a_contraption(part) => "The {part.label} isn't joined to anything."
     :not_joined(part, other) => "There's no joint between the {part.label} and the {other.label}."
-    :out_of_sight(:wind) if world.weather is :gale => scenery.empty_gale
-    :out_of_sight(passer) => "There's no sign of the {passer.name} just now."
+    :out_of_sight(passer) => scenery.absence(passer, world.weather, " just now")
     :already_here(passer) => "The {passer.name} is here already."
     :nothing_to_bring(passer) => "The {passer.name} has nothing more to bring you."
     :dug_enough => "The hole now fills as fast as you empty it. Digging has done all it can."

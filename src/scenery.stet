@@ -150,12 +150,21 @@ table possibility(temper: Temper, shape: Shape) -> Str? {
   :fixed      | _        => none
 }
 
+fn mud_in_detail(world: World) -> Text {
+  (state, advice) = if world.weather is :frost {
+    ("frozen hard", "Something broad to stand on would help.")
+  } else {
+    ("cold", "Digging would help, and so would something broad to stand on.")
+  }
+
+  "The mud is grey, {state} and in no hurry, and has your left boot to the shin. Freeing it would take {world.shortfall()}kg more than your other leg can push. {advice}"
+}
+
 const gate = "A five-barred gate, hung on a post that has outlasted three farmers."
 
 pub fn landmark_in_detail(world: World, landmark: Landmark) -> Text {
   match landmark {
-    :boot | :mud if world.weather is :frost => "The mud is grey, frozen hard and in no hurry, and has your left boot to the shin. Freeing it would take {world.shortfall()}kg more than your other leg can push. Something broad to stand on would help."
-    :boot | :mud => "The mud is grey, cold and in no hurry, and has your left boot to the shin. Freeing it would take {world.shortfall()}kg more than your other leg can push. Digging would help, and so would something broad to stand on."
+    :boot | :mud => mud_in_detail(world)
     :gate if world.weather is :gale => "{gate} It would take your weight, if you could hold something stiff across the {metres(gate_distance)} to it."
     :gate if world.weather is :frost => "{gate} It's {metres(gate_distance)} away, and so glazed with ice that a hook would hardly grip it."
     :gate => "{gate} It would take your weight, if you could get a line across the {metres(gate_distance)} to it."
@@ -167,11 +176,20 @@ pub fn landmark_in_detail(world: World, landmark: Landmark) -> Text {
   }
 }
 
-// Nobody could say that there's no sign of the wind in a gale.
-pub const empty_gale = "The wind is all around you, but has nothing for you just now."
+pub fn sighting(passer: Passer) -> Text {
+  "{passer.arrival()} That's {metres(passer.distance)} away."
+}
+
+// `when` is any words that end the usual sentence, such as " just now".
+pub fn absence(passer: Passer, weather: Weather, when: Str = "") -> Text {
+  // Nobody could say that there's no sign of the wind in a gale.
+  if passer is :wind and weather is :gale {
+    "The wind is all around you, but has nothing for you just now."
+  } else {
+    "There's no sign of the {passer.name}{when}."
+  }
+}
 
 pub fn passer_in_detail(world: World, passer: Passer) -> Text {
-  if passer is :wind and world.weather is :gale and not world.can_see(passer) { return empty_gale }
-  if not world.can_see(passer) { return "There's no sign of the {passer.name}." }
-  "{passer.arrival()} That's {metres(passer.distance)} away."
+  if world.can_see(passer) { sighting(passer) } else { absence(passer, world.weather) }
 }
