@@ -113,12 +113,12 @@ test "the paragraph is true at every minute, with or without each stain and the 
   var heard = Listener.new(world)
   heard.has_boot = each(true, false)
   heard.has_muddy_hands = each(true, false)
-  world.falls = each(0, 1, 2)
+  heard.has_fallen = each(true, false)
   world.exit =
     each(Exit.stepped_out, :levered_out, :hauled_out(:gate), :hauled_out(:tractor), :rescued)
   world.has_boot = heard.has_boot
   world.has_muddy_hands = heard.has_muddy_hands
-  heard.has_fallen = world.falls > 0
+  world.has_fallen = heard.has_fallen
   heard.was_ploughed = world.exit == :hauled_out(:tractor)
   if each(true, false) {
     world.stock.muddy(:belt)

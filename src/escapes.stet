@@ -12,7 +12,7 @@ import ./world { Anchor, World, gate_distance }
 const handful: Kg = 2
 
 // A line pulls on the leg and not the boot. With any more than this, the foot comes out alone.
-const boot_grip: Kg = 25
+pub const boot_grip: Kg = 25
 
 // The most that a hook grips on the gate or the tow bar, when a frost has glazed them.
 const glazed_grip: Kg = 10
@@ -121,7 +121,7 @@ pub fn haul(edit world: World, anchor: Anchor, part: Part) -> Event {
       world.has_boot = target.load <= boot_grip
     }
 
-    if outcome is :breaks(_, _) { world.falls += 1 }
+    if outcome is :breaks(_, _) { world.has_fallen = true }
     break_if_overloaded(edit world, thing, outcome, distance)
   }
 

@@ -1,4 +1,5 @@
 // Suggests a next step. Hints name particular things, but they're only one way through.
+import ./escapes { boot_grip }
 import ./parts { Part }
 import ./passers { Passer }
 import ./routes { Step }
@@ -19,7 +20,7 @@ fn is_untried(world: World, part: Part) -> Bool {
     and thing.tip().body.shape is :as_made
 }
 
-fn in_fair_weather(world: World) -> Str {
+fn in_fair_weather(world: World) -> Text {
   if world.stock.things.all(thing => thing.place is not :carried or thing.tool().grip() == 0) {
     return "Nothing that you're holding would catch hold. You can BEND soft metal into a hook, or LOOP a cord."
   }
@@ -44,8 +45,8 @@ fn in_fair_weather(world: World) -> Str {
     return "Your free leg has nothing to push on. STAND ON something broad."
   }
 
-  if world.shortfall() > 25 {
-    return "Get the mud's lead down to 25kg, or a line will pull you out of your boot. DIG, or STAND ON more."
+  if world.shortfall() > boot_grip {
+    return "Get the mud's lead down to {boot_grip}kg, or a line will pull you out of your boot. DIG, or STAND ON more."
   }
 
   "Now HOOK the GATE with a line whose every joint is up to it, or LEVER with something long and rigid. EXAMINE a contraption to find its weak spot."
@@ -106,7 +107,7 @@ pub fn next_step(world: World) -> Text {
     :rain => along(
       routes.through_rain,
       world,
-      "Or else STAND ON something broad, DIG last of all, and then LEVER, or HOOK the GATE once the mud's lead is down to 25kg and your wet joints are up to it.",
+      "Or else STAND ON something broad, DIG last of all, and then LEVER, or HOOK the GATE once the mud's lead is down to {boot_grip}kg and your wet joints are up to it.",
     )
     :frost => along(
       routes.through_a_frost,

@@ -27,7 +27,7 @@ pub data World {
   now: Minute = start_time,
   dug: mud.Dug = 0,
   has_muddy_hands: Bool = false,
-  falls: Size = 0,
+  has_fallen: Bool = false,
   has_boot: Bool = true,
   exit: Exit? = none,  // This is none for as long as the player is stuck.
 }
@@ -76,7 +76,7 @@ pub fn World.muddy(edit self, part: Part) {
   if @is_messy() { @stock.muddy(part) }
 }
 
-pub fn World.has_muddy_back(self) -> Bool { @falls > 0 and @is_messy() }
+pub fn World.has_muddy_back(self) -> Bool { @has_fallen and @is_messy() }
 
 pub fn World.footholds(self) -> List<Thing> {
   @stock.things.filter(thing => thing.place is :foothold)
