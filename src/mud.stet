@@ -19,17 +19,8 @@ const lost_depth = 8
 // Where a thing is after one more minute in the mud. A broad one stops sinking and will take
 // weight.
 pub fn sink(depth: Size, grams: Int, footing: Kg, weather: Weather) -> Place {
-  // Only something broad becomes a foothold, and nothing broad is lost.
-  claim if result is :foothold { footing > 0 }
-  claim if result is :swallowed { footing <= 0 }
-
-  // It sinks slowly but surely: by 1 or 2 a minute, and it isn't lost until it's been 6 down.
-  claim result is :foothold | :swallowed | :sinking(_)
-  claim if result is :sinking(deeper) { depth < deeper <= depth + 2 and deeper < 8 }
-  claim if result is :swallowed { depth >= 6 }
-
-  // Something of a kilo or more goes twice as fast, as does everything in the rain. A broad thing
-  // beds in when it's 4 down.
+  // It sinks by 1 a minute, or by 2 if it weighs a kilo or it's raining. A broad thing beds in when
+  // it's 4 down, so only a narrow one is ever lost, at 8.
   claim result
     == if footing > 0 and depth + sinking_rate(grams, weather) >= 4 {
       :foothold

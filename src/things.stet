@@ -204,31 +204,20 @@ pub fn Stock.piece(self, part: Part) -> Piece {
 }
 
 pub fn Stock.move(edit self, part: Part, place: Place) {
-  // The whole thing moves, with its lashings, and nothing else does.
-  claim every other: Part {
-    @place_of(other)
-      == if (old self).thing(part).includes(other) { place } else { (old self).place_of(other) }
-  } by {
-    one_home(old @things, other)
-  }
-
-  // So whatever moves was in the same place as the part that's named.
-  claim every other: Part {
-    was = (old self).place_of(other)
-    @place_of(other) == was or (was == (old self).place_of(part) and @place_of(other) == place)
-  }
-
-  // What moves is just whichever of the things has that part.
+  // The whole thing that has the part moves, with its lashings, and nothing else does.
   claim every other: Part {
     every thing in old @things {
       if thing.includes(part) {
         @place_of(other) == if thing.includes(other) { place } else { (old self).place_of(other) }
       }
     }
+  } by {
+    one_home(old @things, other)
   }
 
   claim @is_grouped_as(old self)
 
+  proof one_home(@things, part)
   @things[index_of(@things, part)].place = place
 }
 
