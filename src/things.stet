@@ -100,6 +100,11 @@ pub type Stock { pub readonly things: List<Thing> }
 // Where a part is, whether it's loose, a piece or a lashing.
 pub spec fn Stock.place_of(self, part: Part) -> Place { place_among(@things, part) }
 
+// Whether no part has changed place.
+pub spec fn Stock.is_placed_as(self, before: Stock) -> Bool {
+  every part: Part { @place_of(part) == before.place_of(part) }
+}
+
 // Whether whatever was out on the tussocks or with a passer is still just where it was.
 pub spec fn Stock.leaves_distant_parts(self, before: Stock) -> Bool {
   every part: Part {
@@ -223,7 +228,7 @@ pub fn Stock.move(edit self, part: Part, place: Place) {
 
 // Muddies just that part, whether it's a piece or a lashing.
 pub fn Stock.muddy(edit self, part: Part) {
-  claim every other: Part { @place_of(other) == (old self).place_of(other) }
+  claim @is_placed_as(old self)
   claim @is_grouped_as(old self)
 
   edit thing = @things[index_of(@things, part)]
@@ -235,7 +240,7 @@ pub fn Stock.muddy(edit self, part: Part) {
 }
 
 pub fn Stock.reshape(edit self, part: Part, shape: Shape) {
-  claim every other: Part { @place_of(other) == (old self).place_of(other) }
+  claim @is_placed_as(old self)
 
   edit thing = @things[index_of(@things, part)]
   at = thing.position(part) else panic("a lashing can't be reshaped")
@@ -244,7 +249,7 @@ pub fn Stock.reshape(edit self, part: Part, shape: Shape) {
 
 // Swaps a contraption's handle and tip.
 pub fn Stock.reverse(edit self, part: Part) {
-  claim every other: Part { @place_of(other) == (old self).place_of(other) }
+  claim @is_placed_as(old self)
   claim @is_grouped_as(old self)
   claim every at, thing in old @things {
     if thing.includes(part) {
@@ -262,9 +267,7 @@ pub fn Stock.reverse(edit self, part: Part) {
 // Fastens the handle of `far` to the tip of `near`. They and the cord have to be separate things.
 pub fn Stock.join(edit self, near: Part, far: Part, joint: Joint, cord: Part?) {
   // Joining things that are in hand moves nothing.
-  claim if (old self).are_carried(near, far, cord) {
-    every other: Part { @place_of(other) == (old self).place_of(other) }
-  }
+  claim if (old self).are_carried(near, far, cord) { @is_placed_as(old self) }
 
   // The steps follow each part: it's either in what has been removed, or still where it was.
   spec before = self

@@ -69,9 +69,7 @@ fn assemble(edit world: World, part: Part, onto: Part, dry: Joint, cord: Part?) 
 // Nobody holds a boathook by the hook, whichever way round they said it or a break left it.
 pub fn point_hook_outward(edit world: World, part: Part) {
   claim world.stock.has_hook_outward(part)
-  claim every other: Part {
-    world.stock.place_of(other) == (old world).stock.place_of(other)
-  }
+  claim world.stock.is_placed_as((old world).stock)
 
   thing = world.stock.thing(part)
   tool = thing.tool()
@@ -133,15 +131,11 @@ fn any_joint_involves(thing: Thing, involved: [Part]) -> Bool {
 // Undoes each joint that all of the given parts are in.
 fn take_apart(edit world: World, thing: Thing, involved: [Part]) -> Event {
   proved require world.stock.place_of(thing.handle().part) is :carried
-  claim every part: Part {
-    world.stock.place_of(part) == (old world).stock.place_of(part)
-  }
+  claim world.stock.is_placed_as((old world).stock)
 
   // Working back from the tip leaves the nearer joints' numbers as they were.
   for at in reverse 0..thing.links.size {
-    invariant every part: Part {
-      world.stock.place_of(part) == (old world).stock.place_of(part)
-    }
+    invariant world.stock.is_placed_as((old world).stock)
 
     if joint_involves(thing, at, involved) {
       world.stock.split(thing.handle().part, at, :carried, :carried)

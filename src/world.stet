@@ -70,7 +70,7 @@ pub fn World.beside_boot(self) -> Place {
 pub fn World.is_messy(self) -> Bool { @weather is not :frost }
 
 pub fn World.muddy(edit self, part: Part) {
-  claim every other: Part { @stock.place_of(other) == (old @stock).place_of(other) }
+  claim @stock.is_placed_as(old @stock)
   claim @stock.is_grouped_as(old @stock)
 
   if @is_messy() { @stock.muddy(part) }
@@ -164,7 +164,7 @@ fn World.let_things_sink(edit self) -> List<Event> {
 }
 
 fn World.muddy_each_piece(edit self, thing: Thing) {
-  claim every part: Part { @stock.place_of(part) == (old @stock).place_of(part) }
+  claim @stock.is_placed_as(old @stock)
   claim @stock.is_grouped_as(old @stock)
 
   for piece in thing.all_pieces() { @muddy(piece.part) }
