@@ -96,6 +96,7 @@ pub fn break_if_overloaded(edit world: World, tool: Thing, outcome: Outcome, wor
   // What's kept wouldn't reach farther the other way round.
   claim if outcome is :breaks(_, _) { world.stock.has_hook_outward(tool.handle().part) }
 
+  // Only for other proofs.
   claim if (old world).stock.place_of(tool.handle().part) is :carried {
     world.stock.leaves_distant_parts((old world).stock)
   }

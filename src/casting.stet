@@ -27,6 +27,8 @@ fn overhang_limit(stiffness: Kg) -> Cm {
 // The spot nearest the hand that can't hold up all that lies between it and the tip.
 fn droop(tool: Tool, tip: Size) -> Spot? {
   require tip < tool.bodies.size
+
+  // Only for other proofs.
   claim (result is none) == stays_level(tool, tip)
   claim if result is some(spot) { droops_at(tool, tip, spot) }
 

@@ -26,6 +26,7 @@ pub fn dig(edit world: World, tool_part: Part?) -> Event {
     world.dug == (old world).dug + if result is :dug(_, gained) { gained } else { 0 }
   }
 
+  // Only for other proofs.
   claim world.stock.leaves_distant_parts((old world).stock)
 
   if world.weather is :frost { fail Refusal.frozen }
@@ -56,6 +57,7 @@ fn loosen(edit world: World, amount: Kg) -> Kg {
 }
 
 pub fn struggle(edit world: World) -> Event {
+  // While the mud is winning, a heave changes nothing.
   claim if (old world).shortfall() > 0 { world == old world }
 
   if world.shortfall() == 0 { world.exit = :stepped_out }
@@ -70,6 +72,7 @@ pub fn lever(edit world: World, part: Part) -> Event {
     not (old world).footholds().is_empty() and heave.load == needed and heave.outcome is :holds
   }
 
+  // Only for other proofs.
   claim world.stock.leaves_distant_parts((old world).stock)
 
   thing = world.carried(part)
@@ -103,6 +106,7 @@ pub fn haul(edit world: World, anchor: Anchor, part: Part) -> Event {
   // No piece of a line that breaks ends up farther off than what it was hooked to.
   claim attempts.leaves_nothing_beyond(old world, world, if anchor is :gate { 460 } else { 250 })
 
+  // Only for other proofs.
   claim world.stock.leaves_distant_parts((old world).stock)
 
   thing = world.carried(part)
@@ -129,8 +133,11 @@ pub fn haul(edit world: World, anchor: Anchor, part: Part) -> Event {
 }
 
 pub fn give_up(edit world: World) -> Event {
+  // Giving up ends the game, and it's the farmer who gets you out.
   claim world.exit is not none
   claim if (old world).exit is none { world.exit == :rescued }
+
+  // Only for other proofs.
   claim world.stock.leaves_distant_parts((old world).stock)
 
   while world.exit is none { _ = world.pass_minute(has_dug: false) }

@@ -88,6 +88,7 @@ fn Game.latest_spade(self) -> Part? {
 }
 
 fn Game.obey(edit self, said: Sentence) -> Text {
+  // Only for other proofs.
   claim if fails { @stands_as(old self) }
 
   // It costs nothing to look, to ask, or to be told that something can't be done.
@@ -127,6 +128,7 @@ fn Game.obey(edit self, said: Sentence) -> Text {
 }
 
 fn Game.act(edit self, said: Sentence, action: Action) -> Text {
+  // Only for other proofs.
   claim if succeeds and not @is_over and action is not :wait_for(_) {
     @world.now == (old @world).now + 1
   }

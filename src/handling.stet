@@ -7,6 +7,8 @@ pub fn pick_up(edit world: World, part: Part) -> Event {
   // An arm gets whatever is beside the boot and hasn't gone under, and nothing else.
   claim succeeds == ((old world).stock.place_of(part) is :sinking(_) | :on_frost | :foothold)
   claim if succeeds { world.stock.place_of(part) is :carried }
+
+  // Only for other proofs.
   claim world.stock.leaves_distant_parts((old world).stock)
 
   thing = world.stock.thing(part)
@@ -21,8 +23,11 @@ pub fn pick_up(edit world: World, part: Part) -> Event {
 }
 
 pub fn drop(edit world: World, part: Part) -> Event {
+  // Whatever is in hand can be dropped, and lands beside the boot.
   claim succeeds == ((old world).stock.place_of(part) is :carried)
   claim if succeeds { world.stock.place_of(part) == (old world).beside_boot() }
+
+  // Only for other proofs.
   claim world.stock.leaves_distant_parts((old world).stock)
 
   thing = world.carried(part)
@@ -39,6 +44,7 @@ pub fn tread_in(edit world: World, part: Part) -> Event {
       and world.stock.place_of(part) is :foothold
   }
 
+  // Only for other proofs.
   claim world.stock.leaves_distant_parts((old world).stock)
 
   thing = world.stock.thing(part)

@@ -16,6 +16,8 @@ const max_overlap = 10
 // The length from the near end of body `first` to the far end of body `last`.
 pub fn Tool.length_between(self, first: Size, last: Size) -> Cm {
   require first <= last < @bodies.size
+
+  // Only for other proofs.
   claim result == @span(first, last)
 
   var length = @bodies[first].length()
@@ -56,6 +58,7 @@ pub fn Tool.hook(self) -> Size? {
 
 // How far from the hand the hook is, or 0 if there's none.
 pub fn Tool.reach(self) -> Cm {
+  // Only for other proofs.
   claim result == reach_of(@bodies)
 
   if @hook() is some(at) { @length_between(0, at) } else { 0 }
@@ -63,7 +66,6 @@ pub fn Tool.reach(self) -> Cm {
 
 // The same, for a chain of bodies in either order.
 pub spec fn reach_of(bodies: [Body]) -> Int {
-  opaque
   tip = bodies.find_last_where(body => body.grip() > 0) else return 0
   range_list(0, tip + 1).sum(at => bodies[at].length())
     - range_list(0, tip).sum(at => overlap(bodies[at], bodies[at + 1]))
@@ -86,6 +88,8 @@ pub fn Tool.stiffness(self) -> Kg {
 
 fn Tool.floppiest_part(self, tip: Size) -> Size {
   require tip < @bodies.size
+
+  // Only for other proofs.
   claim result <= tip
   claim every at in 0..=tip { @bodies[result].stiffness() <= @bodies[at].stiffness() }
 
@@ -95,6 +99,8 @@ fn Tool.floppiest_part(self, tip: Size) -> Size {
 // Only the joints between the hand and the tip are loaded. Of equals, the nearest is the weakest.
 pub fn Tool.weakest_joint(self, tip: Size, strain: Strain) -> Size? {
   require tip < @bodies.size
+
+  // Only for other proofs.
   claim (result is none) == (tip == 0)
   claim if result is some(weakest) {
     weakest < tip

@@ -1,5 +1,7 @@
 // Where everything is. Only this module can move, join or split things, so it alone has to keep the
 // rule that every part is in exactly one place.
+part things_lemmas
+
 import ./body { Body, Cm, Kg, Shape }
 import ./joints { Joint }
 import ./mechanics { Tool, reach_of }
@@ -31,12 +33,14 @@ fn Thing.single(take piece: Piece, place: Place) -> Thing {
 pub fn Thing.is_contraption(self) -> Bool { not @links.is_empty() }
 
 pub fn Thing.handle(self) -> Piece {
+  // Only for other proofs.
   claim @includes(result.part)
 
   @pieces[0]
 }
 
 pub fn Thing.tip(self) -> Piece {
+  // Only for other proofs.
   claim @includes(result.part)
 
   @pieces[@links.size]
@@ -49,6 +53,7 @@ pub fn Thing.position(self, part: Part) -> Size? { @pieces.find_where(piece => p
 pub fn Thing.all_pieces(self) -> List<Piece> { @pieces + @links.filter_map(link => link.cord) }
 
 pub fn Thing.has(self, part: Part) -> Bool {
+  // Only for other proofs.
   claim result == @includes(part)
 
   @all_pieces().any(piece => piece.part == part)
@@ -64,16 +69,10 @@ pub fn Thing.grams(self) -> Int {
   @all_pieces().sum(piece => piece.body.make.grams)
 }
 
-proof fn weight_of_cords(links: [Link]) {
-  claim links.filter_map(link => link.cord).sum(piece => piece.body.make.grams)
-    == links.sum(link => if link.cord is some(cord) { cord.body.make.grams } else { 0 })
-
-  if links.size > 0 { weight_of_cords(links[..links.size - 1]) }
-}
-
 pub fn Thing.footing(self) -> Kg { @pieces.sum(piece => piece.body.footing()) }
 
 pub fn Thing.tool(self) -> Tool {
+  // Only for other proofs.
   claim result.bodies.size == @pieces.size
   claim every at, piece in @pieces { result.bodies[at] == piece.body }
   claim every at, link in @links { result.joints[at] == link.joint }
@@ -127,37 +126,11 @@ pub spec fn Stock.is_grouped_as(self, before: Stock) -> Bool {
   }
 }
 
-// Each part of each thing is where that thing is.
-pub proof fn Stock.things_are_in_place(self) {
-  claim every part: Part {
-    every thing in @things {
-      if thing.includes(part) { @place_of(part) == thing.place }
-    }
-  } by {
-    one_home(@things, part)
-  }
-}
-
 spec fn place_among(things: [Thing], part: Part) -> Place {
   if things.find_where(thing => thing.includes(part)) is some(at) {
     things[at].place
   } else {
     :swallowed
-  }
-}
-
-// A part that's in just one thing is in the one that a search finds.
-proof fn one_home(things: [Thing], part: Part) {
-  require total(things, part) == 1
-  claim any thing in things { thing.includes(part) }
-  claim every i in 0..things.size {
-    every j in 0..things.size {
-      if things[i].includes(part) and things[j].includes(part) { i == j }
-    }
-  }
-
-  claim every thing in things {
-    if thing.includes(part) { place_among(things, part) == thing.place }
   }
 }
 
@@ -175,6 +148,7 @@ pub fn Stock.new(body_of: fn(Part) -> Body, place_of: fn(Part) -> Place) -> Stoc
 }
 
 fn index_of(things: [Thing], part: Part) -> Size {
+  // Only for other proofs.
   claim result < things.size and things[result].includes(part)
 
   things.find_where(thing => thing.has(part)) else panic("every part is somewhere")
@@ -182,6 +156,7 @@ fn index_of(things: [Thing], part: Part) -> Size {
 
 // The thing that a part belongs to. The methods below also name a thing by any one of its parts.
 pub fn Stock.thing(self, part: Part) -> Thing {
+  // Only for other proofs.
   claim result.includes(part)
   claim every other: Part {
     if result.includes(other) { @place_of(other) == result.place }
@@ -220,6 +195,7 @@ pub fn Stock.move(edit self, part: Part, place: Place) {
     one_home(old @things, other)
   }
 
+  // Only for other proofs.
   claim @is_grouped_as(old self)
 
   proof one_home(@things, part)
@@ -228,6 +204,7 @@ pub fn Stock.move(edit self, part: Part, place: Place) {
 
 // Muddies just that part, whether it's a piece or a lashing.
 pub fn Stock.muddy(edit self, part: Part) {
+  // Only for other proofs.
   claim @is_placed_as(old self)
   claim @is_grouped_as(old self)
 
@@ -240,6 +217,7 @@ pub fn Stock.muddy(edit self, part: Part) {
 }
 
 pub fn Stock.reshape(edit self, part: Part, shape: Shape) {
+  // Only for other proofs.
   claim @is_placed_as(old self)
 
   edit thing = @things[index_of(@things, part)]
@@ -249,6 +227,7 @@ pub fn Stock.reshape(edit self, part: Part, shape: Shape) {
 
 // Swaps a contraption's handle and tip.
 pub fn Stock.reverse(edit self, part: Part) {
+  // Only for other proofs.
   claim @is_placed_as(old self)
   claim @is_grouped_as(old self)
   claim every at, thing in old @things {
@@ -322,6 +301,7 @@ pub spec fn Stock.are_carried(self, near: Part, far: Part, cord: Part?) -> Bool 
 }
 
 fn remove(edit things: List<Thing>, wanted: Part) -> Thing {
+  // Only for other proofs.
   claim every part: Part {
     total(things, part) + result.count(part) == total(old things, part)
   }
@@ -342,6 +322,7 @@ fn remove(edit things: List<Thing>, wanted: Part) -> Thing {
 }
 
 fn add(edit things: List<Thing>, thing: Thing) {
+  // Only for other proofs.
   claim every part: Part {
     total(things, part) == total(old things, part) + thing.count(part)
   }
@@ -358,6 +339,7 @@ fn add(edit things: List<Thing>, thing: Thing) {
 }
 
 fn Thing.only_piece(self) -> Piece {
+  // Only for other proofs.
   claim every part: Part {
     @count(part) == if result.part == part { 1 } else { 0 }
   }
@@ -367,6 +349,7 @@ fn Thing.only_piece(self) -> Piece {
 }
 
 fn joined(near: Thing, link: Link, far: Thing) -> Thing {
+  // Only for other proofs.
   claim every part: Part {
     result.count(part)
       == near.count(part) + far.count(part) + if link.is_lashed_with(part) { 1 } else { 0 }
@@ -381,6 +364,7 @@ fn joined(near: Thing, link: Link, far: Thing) -> Thing {
 
 // Whether a part is one of the pieces or lashings that are farther from the hand than a joint.
 pub spec fn Thing.is_beyond(self, joint: Size, part: Part) -> Bool {
+  // Only for other proofs.
   claim if result { @includes(part) }
 
   joint < @links.size
@@ -389,6 +373,7 @@ pub spec fn Thing.is_beyond(self, joint: Size, part: Part) -> Bool {
 }
 
 pub spec fn Thing.is_lashed_at(self, joint: Size, part: Part) -> Bool {
+  // Only for other proofs.
   claim if result { @includes(part) }
 
   joint < @links.size and @links[joint].is_lashed_with(part)
@@ -441,6 +426,8 @@ pub fn Stock.split(edit self, part: Part, at: Size, far_place: Place, cord_place
 
 fn halves(whole: Thing, at: Size, far_place: Place) -> (Thing, Thing) {
   require at < whole.links.size
+
+  // Only for other proofs.
   claim result.0.place == whole.place and result.1.place == far_place
   claim every part: Part {
     result.0.count(part) >= 0

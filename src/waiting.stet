@@ -23,7 +23,7 @@ pub fn wait_for(edit world: World, passer: Passer) -> List<Event> {
     invariant gives_fair_warning(before.stock, world.stock, [])
     invariant has_only_refilled(before, world)
 
-    // These are for the claims that `turn.play` makes of every action.
+    // These carry the claims that `turn.play` makes of every action.
     invariant world.weather == before.weather
     invariant world.exit == before.exit or world.exit == :rescued
     invariant world.stock.leaves_distant_parts(before.stock)

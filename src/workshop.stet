@@ -7,6 +7,7 @@ import ./things { Link, Thing }
 import ./world { World }
 
 pub fn reshape(edit world: World, part: Part, reshaping: Reshaping) -> Event {
+  // Only for other proofs.
   claim world.stock.leaves_distant_parts((old world).stock)
 
   thing = world.carried(part)
@@ -24,6 +25,7 @@ pub fn reshape(edit world: World, part: Part, reshaping: Reshaping) -> Event {
 }
 
 pub fn join(edit world: World, part: Part, onto: Part, method: Method) -> Event {
+  // Only for other proofs.
   claim world.stock.leaves_distant_parts((old world).stock)
 
   check_ends(world, part, onto)
@@ -33,6 +35,7 @@ pub fn join(edit world: World, part: Part, onto: Part, method: Method) -> Event 
 }
 
 pub fn lash(edit world: World, part: Part, onto: Part, cord: Part) -> Event {
+  // Only for other proofs.
   claim world.stock.leaves_distant_parts((old world).stock)
 
   if cord == part or cord == onto { return join(edit world, part, onto, :tie) }
@@ -68,7 +71,10 @@ fn assemble(edit world: World, part: Part, onto: Part, dry: Joint, cord: Part?) 
 
 // Nobody holds a boathook by the hook, whichever way round they said it or a break left it.
 pub fn point_hook_outward(edit world: World, part: Part) {
+  // The thing wouldn't reach farther the other way round.
   claim world.stock.has_hook_outward(part)
+
+  // Only for other proofs.
   claim world.stock.is_placed_as((old world).stock)
 
   thing = world.stock.thing(part)
@@ -81,6 +87,7 @@ pub fn point_hook_outward(edit world: World, part: Part) {
 }
 
 pub fn reverse(edit world: World, part: Part) -> Event {
+  // Only for other proofs.
   claim world.stock.leaves_distant_parts((old world).stock)
 
   _ = contraption_with(world, part)
@@ -96,6 +103,7 @@ fn contraption_with(world: World, part: Part) -> Thing {
 
 // Undoes the joints that a part is in, or just the one that it shares with another part.
 pub fn untie(edit world: World, part: Part, from: Part?) -> Event {
+  // Only for other proofs.
   claim world.stock.leaves_distant_parts((old world).stock)
 
   thing = contraption_with(world, part)
@@ -107,6 +115,7 @@ pub fn untie(edit world: World, part: Part, from: Part?) -> Event {
 }
 
 pub fn dismantle(edit world: World, part: Part) -> Event {
+  // Only for other proofs.
   claim world.stock.leaves_distant_parts((old world).stock)
 
   take_apart(edit world, contraption_with(world, part), [])
@@ -131,6 +140,8 @@ fn any_joint_involves(thing: Thing, involved: [Part]) -> Bool {
 // Undoes each joint that all of the given parts are in.
 fn take_apart(edit world: World, thing: Thing, involved: [Part]) -> Event {
   proved require world.stock.place_of(thing.handle().part) is :carried
+
+  // Only for other proofs.
   claim world.stock.is_placed_as((old world).stock)
 
   // Working back from the tip leaves the nearer joints' numbers as they were.

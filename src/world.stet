@@ -49,6 +49,7 @@ pub fn World.new(weather: Weather = :fair) -> World {
 
 // The thing that a part belongs to, which has to be in the player's hands.
 pub fn World.carried(self, part: Part) -> Thing {
+  // Only for other proofs.
   claim succeeds == (@stock.place_of(part) is :carried)
   claim if succeeds {
     result == @stock.thing(part) and @stock.place_of(result.handle().part) is :carried
@@ -61,6 +62,7 @@ pub fn World.carried(self, part: Part) -> Thing {
 
 // Where something is once it has been dropped, or has fallen within reach.
 pub fn World.beside_boot(self) -> Place {
+  // It lies on the frost if there is one, and otherwise it starts to sink.
   claim if @weather is :frost { result is :on_frost } else { result is :sinking(0) }
 
   if @weather is :frost { :on_frost } else { :sinking(0) }
@@ -70,6 +72,7 @@ pub fn World.beside_boot(self) -> Place {
 pub fn World.is_messy(self) -> Bool { @weather is not :frost }
 
 pub fn World.muddy(edit self, part: Part) {
+  // Only for other proofs.
   claim @stock.is_placed_as(old @stock)
   claim @stock.is_grouped_as(old @stock)
 
@@ -97,6 +100,7 @@ pub fn World.can_see(self, passer: Passer) -> Bool {
 
 // `has_dug` is whether digging gained anything in this minute.
 pub fn World.pass_minute(edit self, has_dug: Bool) -> List<Event> {
+  // Only for other proofs. These are a minute's share of the rules on `turn.play`.
   claim @now == old @now + 1
   claim @dug == old @dug - if @weather is :rain and not has_dug and old @dug > 0 { 1 } else { 0 }
   claim @exit == old @exit or @exit == :rescued
@@ -131,6 +135,7 @@ fn World.movement_of(self, passer: Passer) -> Event? {
 }
 
 fn World.let_things_sink(edit self) -> List<Event> {
+  // Only for other proofs.
   claim only_mud_moved(old @stock, @stock)
   claim gives_fair_warning(old @stock, @stock, result)
 
@@ -164,6 +169,7 @@ fn World.let_things_sink(edit self) -> List<Event> {
 }
 
 fn World.muddy_each_piece(edit self, thing: Thing) {
+  // Only for other proofs.
   claim @stock.is_placed_as(old @stock)
   claim @stock.is_grouped_as(old @stock)
 
