@@ -133,15 +133,26 @@ fn unclear(word: Str) -> Confusion {
   Confusion { reply: "I'm not sure what you mean by \"{word}\"." }
 }
 
-// Phrases that are read as one word, in the order that they're replaced. One with no spaces round
-// it is found inside longer words too, so "boot laces" becomes "bootlaces", but "tow barrel" stays.
+// Phrases that are read as one word. One with spaces round it has to be whole words, so "tow
+// barrel" stays as it is, where "boot laces" becomes "bootlaces".
 const rewordings: List<(Text, Text)> = [
   ("boot lace", "bootlace"),
   ("give up", "surrender"),
   ("take off", "remove"),
-  ("  ", " "),  // A loose hyphen, as in "tow - bar", leaves a wide gap.
   (" tow bar ", " towbar "),
 ]
+
+fn with_phrases_joined(take text: Text) -> Text {
+  for (phrase, wording) in rewordings {
+    // A loose hyphen, as in "tow - bar", leaves a wide gap, and the line's ends have none.
+    if phrase.starts_with(" ") { text = " {text.words().list().join(" ")} " }
+
+    // Two matches may share a space, and then one pass doesn't get both.
+    while text.contains(phrase) { text = text.replace(phrase, wording) }
+  }
+
+  text
+}
 
 fn words_of(line: Str, context: Context) -> List<Text> {
   var plain = ""
@@ -150,13 +161,7 @@ fn words_of(line: Str, context: Context) -> List<Text> {
     plain.push_char(if is_gap { ' ' } else { letter })
   }
 
-  var text = " {with_names_whole(plain, context)} "
-  for (phrase, wording) in rewordings {
-    // Two matches may share a space, and then one pass doesn't get both.
-    while text.contains(phrase) { text = text.replace(phrase, wording) }
-  }
-
-  text.words().map(word => copy word)
+  with_phrases_joined(with_names_whole(plain, context)).words().map(word => copy word)
 }
 
 // A hyphen is a gap, except in "belt-umbrella contraption", which becomes one word.

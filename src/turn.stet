@@ -101,7 +101,7 @@ pub fn play(before: World, action: Action) -> Turn {
 
   // WAIT FOR has passed its own minutes.
   if world.exit is none and action is not :wait_for(_) {
-    events += world.pass_minute(has_dug: world.dug > before.dug)
+    events.append(world.pass_minute(has_dug: world.dug > before.dug))
   }
 
   Turn { world, events }
